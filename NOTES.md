@@ -1,0 +1,20 @@
+# Notes
+
+## Open questions about the spec
+- **Can a reciter have two teachers for one poem?** The spec speaks of a tree, so each has at most
+  one. A wording borrowed from a second teacher shows up as a change that happened twice.
+- **What of a reciter whose teacher isn't known?** No link is invented, not even to the poet. They
+  head a chain of their own, and a difference between two chains is shown but not counted as a change.
+- **Are two spellings one wording?** Not here: wordings are the same only if every byte is, so a
+  transcriber's `'` for `’` counts as a change.
+- **Who may listen?** The data names living people, so even reading takes an account.
+
+## What must always hold
+1. A recorded wording is kept letter for letter.
+2. No inferred line is ever presented as someone's testimony.
+3. A line is explained by the fewest changes that fit its recordings, counting people who left none.
+4. When several explanations need equally few changes, none is hidden, and nothing that they
+   disagree on is called certain.
+5. Nobody can appear among their own teachers for a poem.
+6. The curator is only sent to a living reciter whose answer could tell the explanations apart.
+7. Only a curator lines up versions, and only a curator changes what someone else entered.

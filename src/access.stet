@@ -1,0 +1,73 @@
+// Who is calling, and which rows they may reach. A statement takes each table from one of these
+// functions, and those that allow a write ask for a caller who may make it.
+
+import json { Json }
+import keys
+import sql { Row }
+import server/auth
+import server/http { SignedIn, Staff }
+import server/tables
+import server/verbs { HasRole }
+
+// ## Callers
+
+// In order of rank, since the library knows a role by its number. Each may do all that those before
+// it may.
+pub type Role = listener | contributor | curator | admin
+pub Role is Json
+pub Role is Row
+
+pub type Listener = SignedIn<Text>
+pub type Contributor = HasRole<Text, 1>
+
+pub fn account_id(by: Contributor) -> Int {
+  by.caller.id.to_int() else panic("sign_in only gives numeric ids")
+}
+
+fn is_curator(by: Contributor) -> Bool { by.caller.role >= Int(Role.curator) }
+
+// The first migration adds this account, which is the admin.
+const admin_id: Str = "1"
+
+data TokenOwner is Row { id: Int, role: Role }
+
+// The admin's token is a setting. Every other is stored, as its hash.
+pub fn sign_in(request: http.SignInRequest, admin_token: keys.Key) -> auth.SignIn<Text> {
+  proof = auth.verify_key("ADMIN_TOKEN", request.bearer(), admin_token) catch e {
+    return auth.key_unavailable(e)
+  }
+
+  if proof is not none {
+    return auth.by_proof_lookup(proof, _ => :found(copy admin_id, Int(Role.admin)))
+  }
+
+  auth.by_hash(request.bearer(), hash => {
+    owner = Accounts.whole().find_by_token<TokenOwner>("token_hash", hash) else return :unknown
+    :found("{owner.id}", Int(owner.role))
+  })
+}
+
+// ## Tables
+
+pub type Accounts {}
+
+Accounts is tables.OfMember {
+  name = "account"
+  member_column = "id"
+}
+
+pub fn accounts_for_staff(staff: Staff<Text>) -> sql.Writable<Accounts, sql.Everyone> {
+  Accounts.whole().for_staff(staff)
+}
+
+pub type People {}
+
+People is tables.Shared {
+  name = "person"
+  fixed = ["added_by"]
+}
+
+// A contributor may write what they entered themselves, and a curator anything.
+pub fn people_to_write(by: Contributor) -> sql.Writable<People, sql.Everyone> {
+  People.rows().restrict_to("{is_curator(by)} or added_by = {account_id(by)}")
+}

@@ -1,0 +1,10 @@
+// Types that several routes read or send.
+import json { Json }
+import sql { Row }
+
+pub type Name = Text where 1 <= it.char_count() <= 200
+
+// The reply to a request that adds a row.
+pub data Added { id: Int }
+pub Added is Json
+pub Added is Row

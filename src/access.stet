@@ -1,6 +1,7 @@
 // Who is calling, and which rows they may reach. A statement takes each table from one of these
 // functions, and those that allow a write ask for a caller who may make it.
 
+import error
 import json { Json }
 import keys
 import sql { Row }
@@ -25,6 +26,10 @@ pub fn account_id(by: Contributor) -> Int {
 }
 
 fn is_curator(by: Contributor) -> Bool { by.caller.role >= Int(Role.curator) }
+
+pub fn not_yours() -> error.Error {
+  error.forbidden("Only a curator can change what someone else entered.", code: "not_yours")
+}
 
 // The first migration adds this account, which is the admin.
 const admin_id: Str = "1"
@@ -66,6 +71,8 @@ People is tables.Shared {
   name = "person"
   fixed = ["added_by"]
 }
+
+pub fn people(_: Listener) -> sql.Rows<People> { People.rows().read_only() }
 
 // A contributor may write what they entered themselves, and a curator anything.
 pub fn people_to_write(by: Contributor) -> sql.Writable<People, sql.Everyone> {

@@ -1,24 +1,58 @@
 // Poets, teachers and reciters. They needn't have an account or a recording.
+import error
 import json { Json }
 import sql { Row }
-import server/db { Tx }
+import server/db { Page, Tx }
 import server/http { Created }
 import server/row
 import server/verbs { Verbs }
-import ./access { Contributor }
-import ./wire { Added, Name }
+import ./access { Contributor, Listener }
+import ./wire { Added, Name, Paging }
 
-pub fn add_routes(edit router: http.Router<Text>) { router.change("POST /people", add_person) }
+pub fn add_routes(edit router: http.Router<Text>) {
+  router.change("POST /people", add_person)
+  router.read("GET /people", list_people)
+  router.query("GET /people/:id", show_person)
+  router.change("PATCH /people/:id", correct_person)
+}
 
 pub type Status = living | deceased | unknown
 pub Status is Json
 pub Status is Row
 
-data Details is Json { name: Name, status: Status = :unknown }
+pub data Person { id: Int, name: Text, status: Status }
+pub Person is Json
+pub Person is Row
+
+data Details is Json, Row { name: Name, status: Status = :unknown }
 
 fn add_person(by: Contributor, edit tx: Tx, new: Details) -> Created<Added> {
   Created(row.required(tx.execute_one<Added>("""
     insert into {access.people_to_write(by)} (name, status, added_by)
     values ({new.name}, {new.status}, {access.account_id(by)}) returning id
     """)))
+}
+
+data Search is http.Query { name: Name? = none }
+
+fn list_people(by: Listener, search: Search, paging: Paging) -> Page<Person> {
+  var rows = access.people(by)
+  if search.name is some(part) {
+    rows = rows.where("name ilike '%' || {db.escape_like(part)} || '%'")
+  }
+
+  db.page<Person>(rows, "id", paging.page())
+}
+
+fn show_person(by: Listener, edit tx: Tx, id: Int) -> Person {
+  error.found(tx.find<Person>(access.people(by), id))
+}
+
+data Editable is Row { id: Int, details: Details }
+
+fn correct_person(by: Contributor, edit tx: Tx, id: Int, patch: http.Patch<Details>) {
+  _ = show_person(by.caller, edit tx, id)
+  own = access.people_to_write(by)
+  before = tx.find<Editable>(own, id) else fail access.not_yours()
+  tx.save(own, before, Editable { id, details: patch.applied_to(before.details) })
 }

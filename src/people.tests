@@ -13,3 +13,28 @@ test "a contributor adds people, and a listener can't" {
     expect account("liban", "listener").post("/people", `{"name":"Cali"}`).status() == 403
   })
 }
+
+test "people are found by part of their name, by those who are signed in" {
+  with_server(() => {
+    (ayaan, liban) = (account("ayaan", "contributor"), account("liban", "listener"))
+    _ = new_person(ayaan, "Cali Warsame")
+    id = new_person(ayaan, "Xaawo Jaamac", "living")
+    expect liban.get("/people").int_at("items.size") == 2
+    expect liban.get("/people?name=jaam").json_at("items")
+      == `[{"id":2,"name":"Xaawo Jaamac","status":"living"}]`
+    expect liban.get("/people?name=%25").int_at("items.size") == 0
+    expect scenarios.anonymous().get("/people/{id}").status() == 401
+  })
+}
+
+test "a person is corrected by whoever entered them, or by a curator" {
+  with_server(() => {
+    (ayaan, bile) = (account("ayaan", "contributor"), account("bile", "contributor"))
+    path = "/people/{new_person(ayaan, "Cali", "living")}"
+    expect bile.patch(path, `{"name":"Xasan"}`).status() == 403
+    expect ayaan.patch(path, `{"name":"Cali Warsame"}`).status() == 204
+    expect account("hodan", "curator").patch(path, `{"status":"deceased"}`).status() == 204
+    expect bile.get(path).body == `{"id":1,"name":"Cali Warsame","status":"deceased"}`
+    expect ayaan.patch("/people/9", `{"name":"Xasan"}`).status() == 404
+  })
+}

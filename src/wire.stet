@@ -1,6 +1,7 @@
 // Types that several routes read or send.
 import json { Json }
 import sql { Row }
+import server/owned
 
 pub type Name = Text where 1 <= it.char_count() <= 200
 
@@ -8,3 +9,6 @@ pub type Name = Text where 1 <= it.char_count() <= 200
 pub data Added { id: Int }
 pub Added is Json
 pub Added is Row
+
+// Reads a list's `after` and `limit` from the query string.
+pub type Paging = owned.Wanted<100>

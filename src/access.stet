@@ -78,3 +78,16 @@ pub fn people(_: Listener) -> sql.Rows<People> { People.rows().read_only() }
 pub fn people_to_write(by: Contributor) -> sql.Writable<People, sql.Everyone> {
   People.rows().restrict_to("{is_curator(by)} or added_by = {account_id(by)}")
 }
+
+pub type Poems {}
+
+Poems is tables.Shared {
+  name = "poem"
+  fixed = ["added_by"]
+}
+
+pub fn poems(_: Listener) -> sql.Rows<Poems> { Poems.rows().read_only() }
+
+pub fn poems_to_write(by: Contributor) -> sql.Writable<Poems, sql.Everyone> {
+  Poems.rows().restrict_to("{is_curator(by)} or added_by = {account_id(by)}")
+}

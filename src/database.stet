@@ -32,5 +32,15 @@ pub Migrations is db.Schema {
           added_by bigint not null references account)
         """,
     ),
+    db.step(
+      "create_poem",
+      """
+        create table poem (
+          id bigserial primary key,
+          title text not null,
+          poet_id bigint references person,
+          added_by bigint not null references account)
+        """,
+    ),
   ]
 }

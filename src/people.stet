@@ -56,3 +56,8 @@ fn correct_person(by: Contributor, edit tx: Tx, id: Int, patch: http.Patch<Detai
   before = tx.find<Editable>(own, id) else fail access.not_yours()
   tx.save(own, before, Editable { id, details: patch.applied_to(before.details) })
 }
+
+// Fails with 400 if a request's field names nobody.
+pub fn check_named(by: Listener, edit tx: Tx, field: Str, id: Int) {
+  _ = error.check_field(field, tx.find<Person>(access.people(by), id), "isn't a known person")
+}

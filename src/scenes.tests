@@ -36,3 +36,7 @@ pub fn account(name: Str, role: Str) -> TestClient {
 pub fn new_person(by: TestClient, name: Str, status: Str = "deceased") -> Int {
   added(by.post("/people", json.object().put("name", name).put("status", status).finish()))
 }
+
+pub fn new_poem(by: TestClient, poet_id: Int) -> Int {
+  added(by.post("/poems", json.object().put("title", "Roob").put("poet_id", poet_id).finish()))
+}

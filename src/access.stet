@@ -67,27 +67,22 @@ pub fn accounts_for_staff(staff: Staff<Text>) -> sql.Writable<Accounts, sql.Ever
 
 pub type People {}
 
-People is tables.Shared {
-  name = "person"
-  fixed = ["added_by"]
-}
+People is tables.Shared { name = "person" }
 
 pub fn people(_: Listener) -> sql.Rows<People> { People.rows().read_only() }
 
-// A contributor may write what they entered themselves, and a curator anything.
+// A contributor may write what they entered themselves, and a curator anything. A row that a
+// curator has corrected counts as theirs.
 pub fn people_to_write(by: Contributor) -> sql.Writable<People, sql.Everyone> {
-  People.rows().restrict_to("{is_curator(by)} or added_by = {account_id(by)}")
+  People.rows().restrict_to("{is_curator(by)} or entered_by = {account_id(by)}")
 }
 
 pub type Poems {}
 
-Poems is tables.Shared {
-  name = "poem"
-  fixed = ["added_by"]
-}
+Poems is tables.Shared { name = "poem" }
 
 pub fn poems(_: Listener) -> sql.Rows<Poems> { Poems.rows().read_only() }
 
 pub fn poems_to_write(by: Contributor) -> sql.Writable<Poems, sql.Everyone> {
-  Poems.rows().restrict_to("{is_curator(by)} or added_by = {account_id(by)}")
+  Poems.rows().restrict_to("{is_curator(by)} or entered_by = {account_id(by)}")
 }

@@ -29,7 +29,7 @@ pub Migrations is db.Schema {
           id bigserial primary key,
           name text not null,
           status text not null check (status in ('living', 'deceased', 'unknown')),
-          added_by bigint not null references account)
+          entered_by bigint not null references account)
         """,
     ),
     db.step(
@@ -39,7 +39,7 @@ pub Migrations is db.Schema {
           id bigserial primary key,
           title text not null,
           poet_id bigint references person,
-          added_by bigint not null references account)
+          entered_by bigint not null references account)
         """,
     ),
   ]

@@ -28,7 +28,7 @@ data Details is Json, Row { name: Name, status: Status = :unknown }
 
 fn add_person(by: Contributor, edit tx: Tx, new: Details) -> Created<Added> {
   Created(row.required(tx.execute_one<Added>("""
-    insert into {access.people_to_write(by)} (name, status, added_by)
+    insert into {access.people_to_write(by)} (name, status, entered_by)
     values ({new.name}, {new.status}, {access.account_id(by)}) returning id
     """)))
 }
@@ -48,13 +48,14 @@ fn show_person(by: Listener, edit tx: Tx, id: Int) -> Person {
   error.found(tx.find<Person>(access.people(by), id))
 }
 
-data Editable is Row { id: Int, details: Details }
+data Editable is Row { id: Int, details: Details, entered_by: Int }
 
 fn correct_person(by: Contributor, edit tx: Tx, id: Int, patch: http.Patch<Details>) {
   _ = show_person(by.caller, edit tx, id)
   own = access.people_to_write(by)
   before = tx.find<Editable>(own, id) else fail access.not_yours()
-  tx.save(own, before, Editable { id, details: patch.applied_to(before.details) })
+  details = patch.applied_to(before.details)
+  tx.save(own, before, Editable { id, details, entered_by: access.account_id(by) })
 }
 
 // Fails with 400 if a request's field names nobody.

@@ -34,6 +34,7 @@ test "a person is corrected by whoever entered them, or by a curator" {
     expect bile.patch(path, `{"name":"Xasan"}`).status() == 403
     expect ayaan.patch(path, `{"name":"Cali Warsame"}`).status() == 204
     expect account("hodan", "curator").patch(path, `{"status":"deceased"}`).status() == 204
+    expect ayaan.patch(path, `{"status":"living"}`).status() == 403  // It's now the curator's.
     expect bile.get(path).body == `{"id":1,"name":"Cali Warsame","status":"deceased"}`
     expect ayaan.patch("/people/9", `{"name":"Xasan"}`).status() == 404
   })

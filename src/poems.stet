@@ -23,7 +23,7 @@ data Details is Json, Row { title: Name, poet_id: Int? = none }
 fn add_poem(by: Contributor, edit tx: Tx, new: Details) -> Created<Added> {
   if new.poet_id is some(poet_id) { people.check_named(by.caller, edit tx, "poet_id", poet_id) }
   Created(row.required(tx.execute_one<Added>("""
-    insert into {access.poems_to_write(by)} (title, poet_id, added_by)
+    insert into {access.poems_to_write(by)} (title, poet_id, entered_by)
     values ({new.title}, {new.poet_id}, {access.account_id(by)}) returning id
     """)))
 }
@@ -47,7 +47,7 @@ pub fn find(by: Listener, edit tx: Tx, id: Int) -> Poem {
   error.found(tx.find<Poem>(with_poets(by), id))
 }
 
-data Editable is Row { id: Int, details: Details }
+data Editable is Row { id: Int, details: Details, entered_by: Int }
 
 fn correct_poem(by: Contributor, edit tx: Tx, id: Int, patch: http.Patch<Details>) {
   _ = find(by.caller, edit tx, id)
@@ -55,5 +55,5 @@ fn correct_poem(by: Contributor, edit tx: Tx, id: Int, patch: http.Patch<Details
   before = tx.find<Editable>(own, id) else fail access.not_yours()
   details = patch.applied_to(before.details)
   if details.poet_id is some(poet_id) { people.check_named(by.caller, edit tx, "poet_id", poet_id) }
-  tx.save(own, before, Editable { id, details })
+  tx.save(own, before, Editable { id, details, entered_by: access.account_id(by) })
 }

@@ -26,6 +26,7 @@ test "a poem is corrected by whoever entered it, or by a curator" {
     expect ayaan.patch(path, `{"poet_id":9}`).status() == 400
     expect ayaan.patch(path, `{"title":"Geel"}`).status() == 204
     expect account("hodan", "curator").patch(path, `{"poet_id":null}`).status() == 204
+    expect ayaan.patch(path, `{"poet_id":1}`).status() == 403  // It's now the curator's.
     expect bile.get(path).body == `{"id":1,"title":"Geel","poet_id":null,"poet":null}`
   })
 }

@@ -21,3 +21,4 @@
 
 ## Other rules
 - An entry that a curator has corrected counts as the curator's, so its contributor can't undo that.
+- A poem's poet can't have a teacher for that poem.

@@ -86,3 +86,12 @@ pub fn poems(_: Listener) -> sql.Rows<Poems> { Poems.rows().read_only() }
 pub fn poems_to_write(by: Contributor) -> sql.Writable<Poems, sql.Everyone> {
   Poems.rows().restrict_to("{is_curator(by)} or entered_by = {account_id(by)}")
 }
+
+pub type Teachings {}
+Teachings is tables.Shared { name = "teaching" }
+
+pub fn teachings(_: Listener) -> sql.Rows<Teachings> { Teachings.rows().read_only() }
+
+pub fn teachings_to_write(by: Contributor) -> sql.Writable<Teachings, sql.Everyone> {
+  Teachings.rows().restrict_to("{is_curator(by)} or entered_by = {account_id(by)}")
+}

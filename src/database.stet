@@ -1,5 +1,6 @@
 // The tables. Where the database can keep a rule, it does, so that no route can forget it.
 import server/db
+import server/db_rules
 import server/idempotency_sql
 
 pub type Migrations {}
@@ -41,6 +42,46 @@ pub Migrations is db.Schema {
           poet_id bigint references person,
           entered_by bigint not null references account)
         """,
+    ),
+    db.step(
+      "create_teaching",
+      """
+        create table teaching (
+          poem_id bigint not null references poem,
+          learner_id bigint not null references person,
+          teacher_id bigint not null references person,
+          entered_by bigint not null references account,
+          primary key (poem_id, learner_id))
+        """,
+    ),
+    // `union` drops repeats, so the walk ends even if it goes round.
+    db_rules.on_insert(
+      "nobody_teaches_themselves",
+      "teaching",
+      """
+        new.learner_id not in (
+          with recursive above (id) as (
+            select new.teacher_id
+            union
+            select link.teacher_id from teaching link join above on link.learner_id = above.id
+            where link.poem_id = new.poem_id)
+          select above.id from above)
+        """,
+      message: "Nobody can be among their own teachers for a poem.",
+    ),
+    // A link is changed by replacing it, so that the rule above sees it.
+    db_rules.on_update("teaching_is_replaced", "teaching", "false"),
+    db_rules.always(
+      "poet_has_no_teacher",
+      "poem",
+      "not exists (select 1 from teaching where poem_id = poem.id and learner_id = poem.poet_id)",
+      message: "A poet can't have a teacher for their own poem.",
+    ),
+    db_rules.always(
+      "teaching_quota",
+      "poem",
+      "(select count(*) from teaching where poem_id = poem.id) <= 500",
+      message: "A poem can have at most 500 people with a teacher.",
     ),
   ]
 }

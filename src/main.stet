@@ -13,12 +13,14 @@ import ./access { Role }
 import ./accounts
 import ./database
 import ./people
+import ./teaching
 import ./poems
 
 fn add_routes(edit router: http.Router<Text>) {
   accounts.add_routes(edit router)
   people.add_routes(edit router)
   poems.add_routes(edit router)
+  teaching.add_routes(edit router)
   router.health("/healthz", () => true)
 }
 

@@ -12,7 +12,7 @@ import ./wire { Added, Name, Paging }
 pub fn add_routes(edit router: http.Router<Text>) {
   router.change("POST /people", add_person)
   router.read("GET /people", list_people)
-  router.query("GET /people/:id", show_person)
+  router.query("GET /people/:id", find)
   router.change("PATCH /people/:id", correct_person)
 }
 
@@ -44,14 +44,14 @@ fn list_people(by: Listener, search: Search, paging: Paging) -> Page<Person> {
   db.page<Person>(rows, "id", paging.page())
 }
 
-fn show_person(by: Listener, edit tx: Tx, id: Int) -> Person {
+pub fn find(by: Listener, edit tx: Tx, id: Int) -> Person {
   error.found(tx.find<Person>(access.people(by), id))
 }
 
 data Editable is Row { id: Int, details: Details, entered_by: Int }
 
 fn correct_person(by: Contributor, edit tx: Tx, id: Int, patch: http.Patch<Details>) {
-  _ = show_person(by.caller, edit tx, id)
+  _ = find(by.caller, edit tx, id)
   own = access.people_to_write(by)
   before = tx.find<Editable>(own, id) else fail access.not_yours()
   details = patch.applied_to(before.details)

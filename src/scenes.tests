@@ -40,3 +40,8 @@ pub fn new_person(by: TestClient, name: Str, status: Str = "deceased") -> Int {
 pub fn new_poem(by: TestClient, poet_id: Int) -> Int {
   added(by.post("/poems", json.object().put("title", "Roob").put("poet_id", poet_id).finish()))
 }
+
+pub fn teach(by: TestClient, poem_id: Int, teacher_id: Int, learner_id: Int) -> Reply {
+  body = json.object().put("teacher_id", teacher_id).finish()
+  by.put("/poems/{poem_id}/people/{learner_id}/teacher", body)
+}

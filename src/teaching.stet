@@ -1,0 +1,52 @@
+// Who taught a poem to whom. The database refuses a link that would close a circle.
+import error
+import json { Json }
+import server/db { Tx }
+import server/http
+import server/verbs { Verbs }
+import ./access { Contributor, Listener }
+import ./people
+import ./poems
+
+pub fn add_routes(edit router: http.Router<Text>) {
+  router.change("PUT /poems/:poem_id/people/:learner_id/teacher", put_teacher)
+  router.change("DELETE /poems/:poem_id/people/:learner_id/teacher", remove_teacher)
+}
+
+fn teacher_of(by: Listener, edit tx: Tx, poem_id: Int, learner_id: Int) -> Int? {
+  tx.one<Int>("""
+    select teacher_id from {access.teachings(by)}
+    where poem_id = {poem_id} and learner_id = {learner_id}
+    """)
+}
+
+data NewTeacher is Json { teacher_id: Int }
+
+fn put_teacher(by: Contributor, edit tx: Tx, poem_id: Int, learner_id: Int, new: NewTeacher) {
+  _ = poems.find(by.caller, edit tx, poem_id)
+  _ = people.find(by.caller, edit tx, learner_id)
+  set_teacher(by, edit tx, poem_id, learner_id, new.teacher_id)
+}
+
+// Anyone may repeat what's already known, which changes nothing.
+fn set_teacher(by: Contributor, edit tx: Tx, poem_id: Int, learner_id: Int, teacher_id: Int) {
+  people.check_named(by.caller, edit tx, "teacher_id", teacher_id)
+  if teacher_of(by.caller, edit tx, poem_id, learner_id) is some(known) {
+    if known == teacher_id { return }
+    remove_teacher(by, edit tx, poem_id, learner_id)
+  }
+
+  tx.execute("""
+    insert into {access.teachings_to_write(by)} (poem_id, learner_id, teacher_id, entered_by)
+    values ({poem_id}, {learner_id}, {teacher_id}, {access.account_id(by)})
+    """)
+}
+
+fn remove_teacher(by: Contributor, edit tx: Tx, poem_id: Int, learner_id: Int) {
+  _ = error.found(teacher_of(by.caller, edit tx, poem_id, learner_id))
+  _ = tx.execute_one<Int>("""
+    delete from {access.teachings_to_write(by)}
+    where poem_id = {poem_id} and learner_id = {learner_id} returning teacher_id
+    """)
+    else fail access.not_yours()
+}

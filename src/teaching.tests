@@ -1,0 +1,84 @@
+import keys
+import tasks
+import server/scenarios
+import server/test_db
+import ./scenes { account, new_person, new_poem, teach, test_keys, with_server }
+
+with scenarios
+with Keys, keys.KeyChecks = test_keys()
+
+// Adds people with the ids 1 to 5, and poem 1, whose poet is person 5.
+fn set_up() -> scenarios.TestClient {
+  ayaan = account("ayaan", "contributor")
+  for name in ["Asli", "Bile", "Cali", "Deeqa", "Warsame"] { _ = new_person(ayaan, name) }
+  _ = new_poem(ayaan, 5)
+  ayaan
+}
+
+fn link_count() -> Int { test_db.rows("select * from teaching").size }
+
+test "nobody can be among their own teachers, by a new link or a changed one" {
+  with_server(() => {
+    ayaan = set_up()
+    expect teach(ayaan, 1, 1, 1).status() == 409
+    for teacher in 1..4 { expect teach(ayaan, 1, teacher, teacher + 1).status() == 204 }
+    for teacher in 1..=4 {
+      for learner in 1..=teacher {
+        refusal = teach(ayaan, 1, teacher, learner)
+        expect refusal.status() == 409 and refusal.contains("among their own teachers")
+      }
+    }
+
+    expect link_count() == 3
+  })
+}
+
+test "two people can each teach the other a different poem" {
+  with_server(() => {
+    ayaan = set_up()
+    expect teach(ayaan, 1, 1, 2).status() == 204
+    expect teach(ayaan, new_poem(ayaan, 5), 2, 1).status() == 204
+  })
+}
+
+test "links that are sent at once can't close a circle" {
+  with_server(() => {
+    ayaan = set_up()
+    statuses = simulate(only: [], () => {
+      tasks.map_index(3, at => teach(ayaan, 1, at + 1, (at + 1) % 3 + 1).status())
+    })
+
+    expect statuses.sorted() == [204, 204, 409] and link_count() == 2
+  })
+}
+
+test "a poet has no teacher for their own poem" {
+  with_server(() => {
+    ayaan = set_up()
+    expect teach(ayaan, 1, 1, 5).status() == 409
+    expect teach(ayaan, 1, 1, 2).status() == 204
+    expect ayaan.patch("/poems/1", `{"poet_id":2}`).status() == 409
+  })
+}
+
+test "a link is changed by whoever entered it, or by a curator" {
+  with_server(() => {
+    (ayaan, bile, hodan) = (set_up(), account("bile", "contributor"), account("hodan", "curator"))
+    path = "/poems/1/people/2/teacher"
+    expect teach(ayaan, 1, 1, 2).status() == 204
+    expect teach(bile, 1, 1, 2).status() == 204  // This only agrees.
+    expect teach(bile, 1, 3, 2).status() == 403 and bile.delete(path).status() == 403
+    expect teach(ayaan, 1, 3, 2).status() == 204
+    expect teach(hodan, 1, 4, 2).status() == 204
+    expect ayaan.delete(path).status() == 403
+    expect hodan.delete(path).status() == 204 and hodan.delete(path).status() == 404
+  })
+}
+
+test "a link names a known poem and known people" {
+  with_server(() => {
+    ayaan = set_up()
+    expect teach(ayaan, 9, 1, 2).status() == 404 and teach(ayaan, 1, 1, 9).status() == 404
+    expect teach(ayaan, 1, 9, 2).status() == 400
+  })
+}

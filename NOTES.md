@@ -22,3 +22,5 @@
 ## Other rules
 - An entry that a curator has corrected counts as the curator's, so its contributor can't undo that.
 - A poem's poet can't have a teacher for that poem.
+- A line that Postgres can't keep exactly, such as one with a NUL, is refused and never mended.
+- A withdrawn recording stays readable, and can't be reinstated.

@@ -95,3 +95,22 @@ pub fn teachings(_: Listener) -> sql.Rows<Teachings> { Teachings.rows().read_onl
 pub fn teachings_to_write(by: Contributor) -> sql.Writable<Teachings, sql.Everyone> {
   Teachings.rows().restrict_to("{is_curator(by)} or entered_by = {account_id(by)}")
 }
+
+pub type Recordings {}
+Recordings is tables.Shared { name = "recording" }
+
+pub fn recordings(_: Listener) -> sql.Rows<Recordings> { Recordings.rows().read_only() }
+
+pub fn recordings_to_write(by: Contributor) -> sql.Writable<Recordings, sql.Everyone> {
+  Recordings.rows().restrict_to("{is_curator(by)} or entered_by = {account_id(by)}")
+}
+
+pub type RecordedLines {}
+RecordedLines is tables.Shared { name = "recorded_line" }
+
+pub fn recorded_lines(_: Listener) -> sql.Rows<RecordedLines> { RecordedLines.rows().read_only() }
+
+// The database only lets these be added along with their recording.
+pub fn recorded_lines_to_add(_: Contributor) -> sql.Writable<RecordedLines, sql.Everyone> {
+  RecordedLines.rows()
+}

@@ -83,5 +83,50 @@ pub Migrations is db.Schema {
       "(select count(*) from teaching where poem_id = poem.id) <= 500",
       message: "A poem can have at most 500 people with a teacher.",
     ),
+    db.step(
+      "create_recording",
+      """
+        create table recording (
+          id bigserial primary key,
+          poem_id bigint not null references poem,
+          reciter_id bigint not null references person,
+          note text not null,
+          line_count integer not null,
+          entered_by bigint not null references account,
+          entered_at timestamptz not null default now(),
+          is_withdrawn boolean not null default false,
+          unique (poem_id, id, reciter_id));
+        create table recorded_line (
+          recording_id bigint not null references recording,
+          position integer not null,
+          text text not null,
+          primary key (recording_id, position))
+        """,
+    ),
+    db_rules.on_update("line_is_never_edited", "recorded_line", "false"),
+    db_rules.on_delete("line_is_never_deleted", "recorded_line", "false"),
+    db_rules.on_insert(
+      "line_is_never_added_later",
+      "recorded_line",
+      """
+        new.position between 1
+          and (select recording.line_count from recording where recording.id = new.recording_id)
+        """,
+    ),
+    db_rules.on_update(
+      "recording_is_only_withdrawn",
+      "recording",
+      """
+        new.is_withdrawn
+          and (new.poem_id, new.reciter_id, new.note, new.line_count, new.entered_by, new.entered_at)
+            = (old.poem_id, old.reciter_id, old.note, old.line_count, old.entered_by, old.entered_at)
+        """,
+    ),
+    db_rules.always(
+      "recording_quota",
+      "poem",
+      "(select count(*) from recording where poem_id = poem.id and not is_withdrawn) <= 200",
+      message: "A poem can have at most 200 recordings that aren't withdrawn.",
+    ),
   ]
 }

@@ -13,6 +13,7 @@ import ./access { Role }
 import ./accounts
 import ./database
 import ./people
+import ./recordings
 import ./teaching
 import ./poems
 
@@ -21,6 +22,7 @@ fn add_routes(edit router: http.Router<Text>) {
   people.add_routes(edit router)
   poems.add_routes(edit router)
   teaching.add_routes(edit router)
+  recordings.add_routes(edit router)
   router.health("/healthz", () => true)
 }
 

@@ -45,3 +45,8 @@ pub fn teach(by: TestClient, poem_id: Int, teacher_id: Int, learner_id: Int) -> 
   body = json.object().put("teacher_id", teacher_id).finish()
   by.put("/poems/{poem_id}/people/{learner_id}/teacher", body)
 }
+
+pub fn record(by: TestClient, poem_id: Int, reciter_id: Int, lines: List<Text>) -> Reply {
+  body = json.object().put("reciter_id", reciter_id).put("lines", lines).finish()
+  by.post("/poems/{poem_id}/recordings", body)
+}

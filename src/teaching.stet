@@ -29,7 +29,7 @@ fn put_teacher(by: Contributor, edit tx: Tx, poem_id: Int, learner_id: Int, new:
 }
 
 // Anyone may repeat what's already known, which changes nothing.
-fn set_teacher(by: Contributor, edit tx: Tx, poem_id: Int, learner_id: Int, teacher_id: Int) {
+pub fn set_teacher(by: Contributor, edit tx: Tx, poem_id: Int, learner_id: Int, teacher_id: Int) {
   people.check_named(by.caller, edit tx, "teacher_id", teacher_id)
   if teacher_of(by.caller, edit tx, poem_id, learner_id) is some(known) {
     if known == teacher_id { return }

@@ -1,0 +1,105 @@
+import json
+import keys
+import server/db
+import server/scenarios
+import server/test_db
+import ./scenes { account, added, new_person, new_poem, record, test_keys, with_server }
+
+with scenarios
+with Keys, keys.KeyChecks = test_keys()
+
+// Adds people with the ids 1 to 3, and poem 1, whose poet is person 3.
+fn set_up() -> scenarios.TestClient {
+  ayaan = account("ayaan", "contributor")
+  for name in ["Asli", "Bile", "Warsame"] { _ = new_person(ayaan, name) }
+  _ = new_poem(ayaan, 3)
+  ayaan
+}
+
+fn lines_of(by: scenarios.TestClient, id: Int) -> List<Text> {
+  json.decode<List<Text>>(by.get("/recordings/{id}").json_at("lines"))
+}
+
+test "a wording is kept letter for letter" {
+  lines: List<Text> = [
+    "  Roobku waa DA'AY ",
+    "Roobku waa da’ay",
+    "𐒈𐒝𐒁 روب",
+    "e\u{301} \u{e9} \u{feff}\u{200f}",
+    "\t\r\n",
+    `"a", {b}, \N, \\ and '; --`,
+    "NULL",
+    "NULL",
+  ]
+
+  with_server(() => {
+    ayaan = set_up()
+    id = added(record(ayaan, 1, 1, lines))
+    scenarios.kill()
+    scenarios.start([])
+    expect lines_of(ayaan, id) == lines
+  })
+}
+
+test "a line that can't be kept exactly is refused, and never mended" {
+  with_server(() => {
+    ayaan = set_up()
+    for lines in [`["a\u0000b"]`, `["\ud800"]`, `[""]`, `[]`] {
+      expect ayaan.post("/poems/1/recordings", "\{\"reciter_id\":1,\"lines\":{lines}}").status()
+        == 400
+    }
+
+    expect record(ayaan, 1, 1, ["a".repeat(1001)]).status() == 400
+    expect ayaan.get("/poems/1/recordings").int_at("items.size") == 0
+  })
+}
+
+test "the database itself refuses to alter a recording" {
+  with_server(() => {
+    ayaan = set_up()
+    id = added(record(ayaan, 1, 1, ["kow", "laba"]))
+    with db.Pool = db.new_pool(), db.Db = test_db.of_scene() {
+      expect db.execute("update recorded_line set text = 'saddex'") fails _
+      expect db.execute("delete from recorded_line where position = 2") fails _
+      expect db.execute("insert into recorded_line values ({id}, 3, 'saddex')") fails _
+      expect db.execute("update recording set reciter_id = 2, is_withdrawn = true") fails _
+      expect db.execute("delete from recording") fails _
+      _ = db.execute("update recording set is_withdrawn = true")
+    }
+
+    expect lines_of(ayaan, id) == ["kow", "laba"]
+  })
+}
+
+test "a recording and its teacher are saved together or not at all" {
+  with_server(() => {
+    (ayaan, path) = (set_up(), "/poems/1/recordings")
+    expect ayaan.post(path, `{"reciter_id":2,"teacher_id":1,"lines":["kow"]}`).status() == 201
+    expect ayaan.post(path, `{"reciter_id":1,"teacher_id":2,"lines":["kow"]}`).status() == 409
+    expect ayaan.post(path, `{"reciter_id":9,"lines":["kow"]}`).status() == 400
+    expect ayaan.get(path).int_at("items.size") == 1
+    expect test_db.rows("select learner_id, teacher_id from teaching") == [["2", "1"]]
+  })
+}
+
+test "a recording is withdrawn by its contributor or a curator, and can still be read" {
+  with_server(() => {
+    (ayaan, bile, hodan) = (set_up(), account("bile", "contributor"), account("hodan", "curator"))
+    for by in [ayaan, hodan] {
+      id = added(record(ayaan, 1, 1, ["kow"]))
+      expect bile.post("/recordings/{id}/withdraw", "").status() == 403
+      expect by.post("/recordings/{id}/withdraw", "").status() == 204
+      expect bile.get("/recordings/{id}").json_at("is_withdrawn") == "true"
+      expect lines_of(bile, id) == ["kow"]
+    }
+  })
+}
+
+test "a retry doesn't add a recording twice, even if a reply is lost" {
+  with_server(() => {
+    ayaan = set_up().with_header("idempotency-key", "k")
+    _ = simulate(only: [:lost_reply], () => record(ayaan, 1, 1, ["kow", "laba"]))
+    expect lines_of(ayaan, added(record(ayaan, 1, 1, ["kow", "laba"]))) == ["kow", "laba"]
+    expect ayaan.get("/poems/1/recordings").int_at("items.size") == 1
+  })
+}

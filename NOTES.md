@@ -24,3 +24,5 @@
 - A poem's poet can't have a teacher for that poem.
 - A line that Postgres can't keep exactly, such as one with a NUL, is refused and never mended.
 - A withdrawn recording stays readable, and can't be reinstated.
+- A reciter may have several recordings, but the curator lets only one of them speak for each line.
+- Leaving a line out counts as a wording of its own. Saying lines in another order isn't a change.

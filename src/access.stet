@@ -6,6 +6,7 @@ import json { Json }
 import keys
 import sql { Row }
 import server/auth
+import server/db { Tx }
 import server/http { SignedIn, Staff }
 import server/tables
 import server/verbs { HasRole }
@@ -20,6 +21,7 @@ pub Role is Row
 
 pub type Listener = SignedIn<Text>
 pub type Contributor = HasRole<Text, 1>
+pub type Curator = HasRole<Text, 2>
 
 pub fn account_id(by: Contributor) -> Int {
   by.caller.id.to_int() else panic("sign_in only gives numeric ids")
@@ -113,4 +115,20 @@ pub fn recorded_lines(_: Listener) -> sql.Rows<RecordedLines> { RecordedLines.ro
 // The database only lets these be added along with their recording.
 pub fn recorded_lines_to_add(_: Contributor) -> sql.Writable<RecordedLines, sql.Everyone> {
   RecordedLines.rows()
+}
+
+pub type Readings {}
+Readings is tables.Shared { name = "reading" }
+
+pub fn readings(_: Listener) -> sql.Rows<Readings> { Readings.rows().read_only() }
+
+pub fn readings_to_write(_: Curator) -> sql.Writable<Readings, sql.Everyone> { Readings.rows() }
+
+// This is the only change to an alignment that doesn't take a curator.
+pub fn drop_readings_if_withdrawn(edit tx: Tx, recording_id: Int) {
+  tx.execute("""
+    delete from {Readings.rows()} where recording_id in (
+      select recording.id from {Recordings.rows()}
+      where recording.id = {recording_id} and recording.is_withdrawn)
+    """)
 }

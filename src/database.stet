@@ -128,5 +128,34 @@ pub Migrations is db.Schema {
       "(select count(*) from recording where poem_id = poem.id and not is_withdrawn) <= 200",
       message: "A poem can have at most 200 recordings that aren't withdrawn.",
     ),
+    // A reading says how a reciter has one of the poem's lines. It holds no words, and only points
+    // to a line of their own recording. Its position is null if they leave the line out.
+    db.step(
+      "create_reading",
+      """
+        create table reading (
+          poem_id bigint not null,
+          line integer not null,
+          reciter_id bigint not null,
+          recording_id bigint not null,
+          position integer,
+          primary key (poem_id, line, reciter_id),
+          unique (recording_id, position),
+          foreign key (poem_id, recording_id, reciter_id)
+            references recording (poem_id, id, reciter_id),
+          foreign key (recording_id, position) references recorded_line)
+        """,
+    ),
+    db_rules.always(
+      "withdrawn_is_not_evidence",
+      "recording",
+      "not is_withdrawn or not exists (select 1 from reading where recording_id = recording.id)",
+    ),
+    db_rules.always(
+      "line_quota",
+      "poem",
+      "(select count(distinct line) from reading where poem_id = poem.id) <= 500",
+      message: "A poem can have at most 500 lines.",
+    ),
   ]
 }

@@ -13,6 +13,7 @@ import ./access { Role }
 import ./accounts
 import ./database
 import ./people
+import ./alignment
 import ./recordings
 import ./teaching
 import ./poems
@@ -23,6 +24,7 @@ fn add_routes(edit router: http.Router<Text>) {
   poems.add_routes(edit router)
   teaching.add_routes(edit router)
   recordings.add_routes(edit router)
+  alignment.add_routes(edit router)
   router.health("/healthz", () => true)
 }
 

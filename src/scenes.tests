@@ -50,3 +50,7 @@ pub fn record(by: TestClient, poem_id: Int, reciter_id: Int, lines: List<Text>) 
   body = json.object().put("reciter_id", reciter_id).put("lines", lines).finish()
   by.post("/poems/{poem_id}/recordings", body)
 }
+
+pub fn line_up(by: TestClient, recording_id: Int, alignment: Str) -> Reply {
+  by.put("/recordings/{recording_id}/alignment", alignment)
+}

@@ -1,0 +1,104 @@
+// A curator lines up the versions, by saying which of the poem's lines each recorded line is.
+import error
+import json { Json }
+import sql { Row }
+import server/db { Tx }
+import server/http
+import server/verbs { Verbs }
+import ./access { Curator, Listener }
+import ./recordings { Recording, max_lines }
+
+pub fn add_routes(edit router: http.Router<Text>) {
+  router.change("PUT /recordings/:id/alignment", put_alignment)
+  router.query("GET /recordings/:id/alignment", show_alignment)
+}
+
+// The curator chooses these, and may leave gaps for lines that turn up later.
+pub type LineNumber = Int where 1 <= it <= 1_000_000
+
+type Placements = List<LineNumber?> where it.size <= max_lines
+type Omissions = List<LineNumber> where it.size <= max_lines
+
+// `lines` has an item for each recorded line, which is none if that isn't placed. `left_out` lists
+// the lines that this version is known to lack. The recording says nothing of any other line.
+data Alignment is Json { lines: Placements, left_out: Omissions = [] }
+
+data Reading is Row {
+  poem_id: Int,
+  line: LineNumber,
+  reciter_id: Int,
+  recording_id: Int,
+  position: Int?,
+}
+
+fn Reading.new(recording: Recording, line: LineNumber, position: Int?) -> Reading {
+  Reading {
+    poem_id: recording.poem_id,
+    line,
+    reciter_id: recording.reciter_id,
+    recording_id: recording.id,
+    position,
+  }
+}
+
+fn Alignment.readings(self, recording: Recording) -> List<Reading> {
+  if @lines.size != recording.line_count {
+    fail error.bad_request(
+      "`lines` needs one item for each of the {recording.line_count} recorded lines."
+    )
+  }
+
+  var readings = @left_out.map(line => Reading(recording, line, none))
+  for at, placement in @lines {
+    if placement is some(line) { readings.push(Reading(recording, line, at + 1)) }
+  }
+
+  if Set.of(readings.map(reading => reading.line)).size != readings.size {
+    fail error.bad_request("A line of the poem can only be named once.")
+  }
+
+  readings
+}
+
+// Replaces the recording's whole alignment.
+fn put_alignment(by: Curator, edit tx: Tx, id: Int, alignment: Alignment) {
+  recording = recordings.find(by.caller, edit tx, id)
+  if recording.is_withdrawn {
+    fail error.conflict("That recording was withdrawn.", code: "withdrawn")
+  }
+
+  readings = alignment.readings(recording)
+  rows = access.readings_to_write(by)
+  tx.execute("delete from {rows} where recording_id = {id}")
+
+  clash = tx.one<Reading>("""
+    select * from {rows}
+    where poem_id = {recording.poem_id} and reciter_id = {recording.reciter_id}
+      and line = any({readings.map(reading => Int(reading.line))})
+    order by line limit 1
+    """)
+  if clash is some(other) {
+    fail error.conflict(
+      "Recording {other.recording_id} already gives this reciter's line {other.line}.",
+      code: "line_taken",
+    )
+  }
+
+  _ = tx.insert_all(rows, readings)
+}
+
+fn show_alignment(by: Listener, edit tx: Tx, id: Int) -> Alignment {
+  recording = recordings.find(by, edit tx, id)
+  var lines = List<LineNumber?>.filled(recording.line_count, none), left_out = List<LineNumber>()
+  readings =
+    tx.all<Reading>("select * from {access.readings(by)} where recording_id = {id} order by line")
+  for reading in readings {
+    if reading.position is some(position) {
+      lines[position - 1] = reading.line
+    } else {
+      left_out.push(reading.line)
+    }
+  }
+
+  Alignment { lines, left_out }
+}

@@ -1,0 +1,77 @@
+import keys
+import tasks
+import server/scenarios
+import server/test_db
+import ./scenes { account, added, line_up, new_person, new_poem, record, test_keys, with_server }
+
+with scenarios
+with Keys, keys.KeyChecks = test_keys()
+
+// Adds recordings 1 and 2, which are by the same reciter, and have three lines and one.
+fn set_up() -> scenarios.TestClient {
+  hodan = account("hodan", "curator")
+  reciter = new_person(hodan, "Asli")
+  poem = new_poem(hodan, reciter)
+  _ = added(record(hodan, poem, reciter, ["kow", "laba", "saddex"]))
+  _ = added(record(hodan, poem, reciter, ["afar"]))
+  hodan
+}
+
+test "only a curator lines up a recording, and each alignment replaces the last" {
+  with_server(() => {
+    (hodan, ayaan) = (set_up(), account("ayaan", "contributor"))
+    expect ayaan.get("/recordings/1/alignment").body == `{"lines":[null,null,null],"left_out":[]}`
+    expect line_up(ayaan, 1, `{"lines":[1,2,3]}`).status() == 403
+    for sent in [
+      `{"lines":[30,null,10],"left_out":[20]}`,
+      `{"lines":[null,20,null],"left_out":[]}`,
+    ] {
+      expect line_up(hodan, 1, sent).status() == 204
+      expect ayaan.get("/recordings/1/alignment").body == sent
+    }
+  })
+}
+
+test "an alignment has to fit its recording, and name each line once" {
+  with_server(() => {
+    hodan = set_up()
+    for sent in [
+      `{"lines":[1,2]}`,
+      `{"lines":[1,2,3,4]}`,
+      `{"lines":[0,1,2]}`,
+      `{"lines":[1,2,2]}`,
+      `{"lines":[1,2,3],"left_out":[3]}`,
+    ] {
+      expect line_up(hodan, 1, sent).status() == 400
+    }
+
+    expect line_up(hodan, 9, `{"lines":[1]}`).status() == 404
+  })
+}
+
+test "only one of a reciter's recordings speaks for each line" {
+  with_server(() => {
+    hodan = set_up()
+    expect line_up(hodan, 1, `{"lines":[1,2,3]}`).status() == 204
+    expect line_up(hodan, 2, `{"lines":[4]}`).status() == 204
+    expect line_up(hodan, 2, `{"lines":[2]}`).text_at("code") == "line_taken"
+    expect hodan.get("/recordings/2/alignment").json_at("lines") == "[4]"
+
+    expect hodan.post("/recordings/1/withdraw", "").status() == 204
+    expect line_up(hodan, 2, `{"lines":[2]}`).status() == 204
+    expect line_up(hodan, 1, `{"lines":[5,6,7]}`).text_at("code") == "withdrawn"
+  })
+}
+
+test "a recording that's withdrawn while it's being lined up isn't left as evidence" {
+  with_server(() => {
+    hodan = set_up()
+    statuses = simulate(only: [], () => tasks.map_index(2, at => {
+      if at == 0 { return hodan.post("/recordings/1/withdraw", "").status() }
+      line_up(hodan, 1, `{"lines":[1,2,3]}`).status()
+    }))
+
+    expect statuses == [204, 204] or statuses == [204, 409]
+    expect test_db.rows("select * from reading").is_empty()
+  })
+}

@@ -13,6 +13,7 @@ import ./access { Role }
 import ./accounts
 import ./database
 import ./people
+import ./lineage
 import ./alignment
 import ./recordings
 import ./teaching
@@ -25,6 +26,7 @@ fn add_routes(edit router: http.Router<Text>) {
   teaching.add_routes(edit router)
   recordings.add_routes(edit router)
   alignment.add_routes(edit router)
+  lineage.add_routes(edit router)
   router.health("/healthz", () => true)
 }
 

@@ -1,0 +1,52 @@
+// Everyone who is known to have carried a poem: its poet, its reciters and their teachers.
+import json { Json }
+import sql { Row }
+import server/db { Tx }
+import server/http
+import server/verbs { Verbs }
+import ./access { Listener }
+import ./people { Status }
+import ./poems { Poem }
+import ./tree { Tree }
+
+pub fn add_routes(edit router: http.Router<Text>) {
+  router.query("GET /poems/:poem_id/people", show_people)
+}
+
+// `recording_ids` leaves out those that were withdrawn.
+pub data Member { id: Int, name: Text, status: Status, teacher_id: Int?, recording_ids: List<Int> }
+pub Member is Json { writes_null = true }
+pub Member is Row
+
+// The members are in the tree's order.
+pub data Lineage { poem: Poem, tree: Tree, members: List<Member> }
+
+pub fn load(by: Listener, edit tx: Tx, poem_id: Int) -> Lineage {
+  poem = poems.find(by, edit tx, poem_id)
+  links = access.teachings(by).where("poem_id = {poem_id}")
+  standing = access.recordings(by).where("poem_id = {poem_id} and not is_withdrawn")
+  found = tx.all<Member>("""
+    select person.id, person.name, person.status, teaching.teacher_id,
+      array(select recording.id from {standing} where reciter_id = person.id order by 1)
+        as recording_ids
+    from {access.people(by)} left join {links} on teaching.learner_id = person.id
+    where person.id in (
+      select {poem.poet_id}::bigint
+      union select learner_id from {links}
+      union select teacher_id from {links}
+      union select reciter_id from {standing})
+    order by person.id
+    """)
+
+  (arranged, ids) = tree.arrange(Map.of(found, member => (member.id, member.teacher_id)))
+    else panic("the database refuses a circle of teachers")
+  by_id = Map.of(found, member => (member.id, member))
+  Lineage { poem, tree: arranged, members: ids.map(id => by_id[id]) }
+}
+
+data PeopleReply is Json { poem: Poem, people: List<Member> }
+
+fn show_people(by: Listener, edit tx: Tx, poem_id: Int) -> PeopleReply {
+  lineage = load(by, edit tx, poem_id)
+  PeopleReply { poem: lineage.poem, people: lineage.members }
+}

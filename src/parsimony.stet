@@ -18,12 +18,12 @@ pub data Evidence { tree: Tree, wording_count: Size, recorded: List<Int?> }
 pub type Solution {
   pub readonly evidence: Evidence,
   pub readonly fewest_changes: Int,
-  extra: List<List<Int>>,
+  pub readonly extra: List<List<Int>>,
 }
 
 // One change always gets from a teacher's wording to one that suits the branch, so no best
 // explanation pays this much. It's the price of a wording that contradicts a recording.
-const ruled_out = 2
+pub const ruled_out = 2
 
 // Takes the number of a person's pupils that each wording suits. Returns the most that the person
 // can suit, and their row of `extra`.

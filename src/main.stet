@@ -13,6 +13,7 @@ import ./access { Role }
 import ./accounts
 import ./database
 import ./people
+import ./lines
 import ./lineage
 import ./alignment
 import ./recordings
@@ -27,6 +28,7 @@ fn add_routes(edit router: http.Router<Text>) {
   recordings.add_routes(edit router)
   alignment.add_routes(edit router)
   lineage.add_routes(edit router)
+  lines.add_routes(edit router)
   router.health("/healthz", () => true)
 }
 

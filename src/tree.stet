@@ -10,6 +10,8 @@ pub type Tree { pub readonly teachers: List<Int?> }
 
 pub fn Tree.size(self) -> Size { @teachers.size }
 
+pub fn Tree.chain_count(self) -> Int { @teachers.count(teacher => teacher is none) }
+
 // Takes each person's id and their teacher's. Returns their tree, and the id of each person in it.
 // Returns none if someone can't be traced to the head of a chain.
 pub fn arrange(teacher_ids: Map<Int, Int?>) -> (Tree, List<Int>)? {
@@ -36,4 +38,14 @@ pub fn arrange(teacher_ids: Map<Int, Int?>) -> (Tree, List<Int>)? {
 
   if ids.size != teacher_ids.size { return none }
   (Tree { teachers }, ids)
+}
+
+// Returns the head of each person's chain.
+pub fn Tree.heads(self) -> List<Int> {
+  var heads = List<Int>()
+  for person, teacher in @teachers {
+    heads.push(if teacher is some(at) { heads[at] } else { person })
+  }
+
+  heads
 }

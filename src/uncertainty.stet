@@ -39,7 +39,7 @@ fn passed_on(may_be_taught: [Bool], extra: [Int]) -> List<Bool> {
   })
 }
 
-fn Findings.teacher(self, person: Int) -> Int? { @solution.evidence.tree.teachers[person] }
+pub fn Findings.teacher(self, person: Int) -> Int? { @solution.evidence.tree.teachers[person] }
 
 pub fn Findings.possible_wordings(self, person: Int) -> List<Int> {
   var wordings = List<Int>()

@@ -1,0 +1,132 @@
+// What a listener is told about one line. Words only ever appear beside the recording that they
+// come from. What's inferred refers to a wording by its number, which counts from 1.
+import json { Json }
+import ./collation { Collation, Reading }
+import ./lineage { Lineage }
+import ./uncertainty { Certainty }
+
+const max_explanations = 10
+
+data Source { reciter_id: Int, recording_id: Int, position: Int? }
+Source is Json { writes_null = true }
+
+// `teacher_id` is none if the wording is already there at the head of a chain.
+data Entry { person_id: Int, teacher_id: Int?, certainty: Certainty }
+Entry is Json { writes_null = true }
+
+// `text` is none for the versions that lack the line.
+data Wording { number: Int, text: Text?, sources: List<Source>, inferred_entries: List<Entry> }
+Wording is Json { writes_null = true }
+
+data Recorded { wording: Int, text: Text, recording_id: Int, position: Int }
+data LeftOut { wording: Int, recording_id: Int }
+data Inferred { possible_wordings: List<Int> }
+
+// How a person's wording is known. Only `recorded` is their testimony, since it's the curator who
+// judges that a line was left out.
+type Basis = recorded(Recorded) | left_out(LeftOut) | inferred(Inferred) | unknown
+Basis is Json { tag = :member("basis") }
+
+data Person { id: Int, name: Text, teacher_id: Int?, line: Basis }
+Person is Json { writes_null = true }
+
+data Change { teacher_id: Int, learner_id: Int, from: Int, to: Int }
+data Explanation { inferred_changes: List<Change> }
+
+// Changes are only counted within a chain, so `chain_count` says how many have evidence.
+pub data Report {
+  line: Int,
+  fewest_changes: Int,
+  chain_count: Int,
+  is_uncertain: Bool,
+  wordings: List<Wording>,
+  people: List<Person>,
+  explanations: List<Explanation>,
+  has_more_explanations: Bool,
+}
+
+pub Report is Json
+
+pub fn of_line(poem: Lineage, line: Int, readings: [Reading]) -> Report {
+  collated = collation.collate(poem, readings)
+  solution = collated.findings.solution
+  found = solution.explanations(max_explanations + 1)
+  Report {
+    line,
+    fewest_changes: solution.fewest_changes,
+    chain_count: solution.evidence.tree.chain_count(),
+    is_uncertain: collated.findings.is_uncertain(),
+    wordings: wordings(collated, readings),
+    people: poem.members.map(member => Person {
+      id: member.id,
+      name: member.name,
+      teacher_id: member.teacher_id,
+      line: basis(member.id, collated, readings),
+    }),
+    explanations: found.first_items(max_explanations).map(chosen => explanation(collated, chosen)),
+    has_more_explanations: found.size > max_explanations,
+  }
+}
+
+fn sources(readings: [Reading], text: Text?) -> List<Source> {
+  readings.filter(reading => reading.text == text).map(reading => Source {
+    reciter_id: reading.reciter_id,
+    recording_id: reading.recording_id,
+    position: reading.position,
+  })
+}
+
+fn wordings(collated: Collation, readings: [Reading]) -> List<Wording> {
+  var all = List<Wording>()
+  for at, text in collated.wordings {
+    all.push(Wording {
+      number: at + 1,
+      text,
+      sources: sources(readings, text),
+      inferred_entries: [],
+    })
+  }
+
+  for person, person_id in collated.ids {
+    teacher_id = collated.findings.teacher(person).map(teacher => collated.ids[teacher])
+    for entry in collated.findings.entries(person) {
+      all[entry.wording].inferred_entries.push(Entry {
+        person_id,
+        teacher_id,
+        certainty: entry.certainty,
+      })
+    }
+  }
+
+  all
+}
+
+fn basis(person_id: Int, collated: Collation, readings: [Reading]) -> Basis {
+  if readings.first_where(reading => reading.reciter_id == person_id) is some(own) {
+    wording = 1 + (collated.wordings.find(own.text) else panic("every reading has a wording"))
+    text = own.text else return :left_out(LeftOut { wording, recording_id: own.recording_id })
+    position = own.position else panic("a text comes from a recorded line")
+    return :recorded(Recorded { wording, text, recording_id: own.recording_id, position })
+  }
+
+  person = collated.ids.find(person_id) else return :unknown
+  :inferred(Inferred {
+    possible_wordings: collated.findings.possible_wordings(person).map(at => at + 1),
+  })
+}
+
+fn explanation(collated: Collation, chosen: [Int]) -> Explanation {
+  var changes = List<Change>()
+  for learner, wording in chosen {
+    teacher = collated.findings.teacher(learner) else continue
+    if chosen[teacher] == wording { continue }
+    changes.push(Change {
+      teacher_id: collated.ids[teacher],
+      learner_id: collated.ids[learner],
+      from: chosen[teacher] + 1,
+      to: wording + 1,
+    })
+  }
+
+  Explanation { inferred_changes: changes }
+}

@@ -1,16 +1,19 @@
 // The routes that explain a poem's lines. Each reads the poem as it was at one moment, and works
 // its answer out afresh, so nothing that's inferred is ever stored.
 import error
-import server/db { Tx }
+import sql { Row }
+import server/db { Page, Tx }
 import server/http
+import server/owned
 import server/verbs { Verbs }
 import ./access { Listener }
 import ./alignment { LineNumber }
 import ./collation { Reading }
 import ./lineage
-import ./report { Report }
+import ./report { Report, Summary }
 
 pub fn add_routes(edit router: http.Router<Text>) {
+  router.read("GET /poems/:poem_id/lines", list_lines)
   router.read("GET /poems/:poem_id/lines/:line", show_line)
 }
 
@@ -22,6 +25,33 @@ fn load_readings(by: Listener, edit tx: Tx, poem_id: Int, lines: [Int]) -> List<
     where reading.poem_id = {poem_id} and reading.line = any({lines})
     order by reading.line, recording_id
     """)
+}
+
+data Numbered is Row { line: Int }
+
+fn numbered_lines(by: Listener, poem_id: Int) -> sql.Rows<Numbered> {
+  "select distinct line from {access.readings(by)} where poem_id = {poem_id}"
+}
+
+fn list_lines(
+  by: Listener,
+  request: http.Request,
+  poem_id: Int,
+  paging: owned.Wanted<50>,
+) -> Page<Summary> {
+  (poem, readings, next) = db.snapshot(tx => {
+    page = tx.page<Numbered>(numbered_lines(by, poem_id), "line", paging.page())
+    lines = page.items.map(item => item.line)
+    (lineage.load(by, edit tx, poem_id), load_readings(by, edit tx, poem_id, lines), page.next)
+  })
+
+  items = request.compute(() => {
+    readings
+      .chunks_by(reading => reading.line)
+      .map(same => report.summary(poem, same[0].line, same))
+  })
+
+  Page { items, next }
 }
 
 fn show_line(by: Listener, request: http.Request, poem_id: Int, line: LineNumber) -> Report {

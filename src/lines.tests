@@ -102,3 +102,23 @@ test "a report says when there are more explanations than it lists" {
     }
   })
 }
+
+test "a poem's lines are listed in order, a page at a time" {
+  with_server(() => {
+    hodan = family()
+    first = hodan.get("/poems/1/lines?limit=2")
+    expect first.int_at("items.size") == 2
+    expect first.int_at("items.0.wordings.size") == 1
+      and first.int_at("items.0.fewest_changes") == 0
+    expect first.json_at("items.1.is_uncertain") == "true"
+    expect first.text_at("items.1.wordings.0.text") == "LABA"
+
+    expect hodan.get("/poems/1/lines?after={first.text_at("next")}").json_at("items")
+      == `[{"line":3,"fewest_changes":1,"chain_count":1,"is_uncertain":false,"wordings":[`
+        + `{"text":"saddex","sources":[{"reciter_id":3,"recording_id":1,"position":3},`
+        + `{"reciter_id":5,"recording_id":3,"position":3}]},`
+        + `{"text":null,"sources":[{"reciter_id":4,"recording_id":2,"position":null}]}]}]`
+    expect hodan.get("/poems/{scenes.new_poem(hodan, 1)}/lines").json_at("items") == "[]"
+    expect hodan.get("/poems/9/lines").status() == 404
+  })
+}

@@ -130,3 +130,28 @@ fn explanation(collated: Collation, chosen: [Int]) -> Explanation {
 
   Explanation { inferred_changes: changes }
 }
+
+data Heard { text: Text?, sources: List<Source> }
+Heard is Json { writes_null = true }
+
+// The part of a report that a list of the poem's lines shows.
+pub data Summary {
+  line: Int,
+  fewest_changes: Int,
+  chain_count: Int,
+  is_uncertain: Bool,
+  wordings: List<Heard>,
+}
+
+pub Summary is Json
+
+pub fn summary(poem: Lineage, line: Int, readings: [Reading]) -> Summary {
+  collated = collation.collate(poem, readings)
+  Summary {
+    line,
+    fewest_changes: collated.findings.solution.fewest_changes,
+    chain_count: collated.findings.solution.evidence.tree.chain_count(),
+    is_uncertain: collated.findings.is_uncertain(),
+    wordings: collated.wordings.map(text => Heard { text, sources: sources(readings, text) }),
+  }
+}

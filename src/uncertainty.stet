@@ -4,7 +4,7 @@ import json { Json }
 import ./parsimony { Evidence, Solution, ruled_out }
 
 // `is_possible[person][wording]` says whether any best explanation gives them that wording.
-pub type Findings { pub readonly solution: Solution, is_possible: List<List<Bool>> }
+pub type Findings { pub readonly solution: Solution, pub readonly is_possible: List<List<Bool>> }
 
 pub fn findings(evidence: Evidence) -> Findings {
   solution = parsimony.solve(evidence)

@@ -6,7 +6,8 @@ import server/db { Page, Tx }
 import server/http
 import server/owned
 import server/verbs { Verbs }
-import ./access { Listener }
+import ./access { Curator, Listener }
+import ./advice { Advice }
 import ./alignment { LineNumber }
 import ./collation { Reading }
 import ./lineage
@@ -15,6 +16,7 @@ import ./report { Report, Summary }
 pub fn add_routes(edit router: http.Router<Text>) {
   router.read("GET /poems/:poem_id/lines", list_lines)
   router.read("GET /poems/:poem_id/lines/:line", show_line)
+  router.read("GET /poems/:poem_id/whom-to-ask", whom_to_ask)
 }
 
 // Returns the readings of these lines, in order of line and then of recording.
@@ -61,4 +63,13 @@ fn show_line(by: Listener, request: http.Request, poem_id: Int, line: LineNumber
 
   if readings.is_empty() { fail error.not_found() }
   request.compute(() => report.of_line(poem, line, readings))
+}
+
+fn whom_to_ask(by: Curator, request: http.Request, poem_id: Int) -> Advice {
+  (poem, readings) = db.snapshot(tx => {
+    lines = tx.all<Int>("select line from {numbered_lines(by.caller, poem_id)} as numbered")
+    (lineage.load(by.caller, edit tx, poem_id), load_readings(by.caller, edit tx, poem_id, lines))
+  })
+
+  request.compute(() => advice.whom_to_ask(poem, readings))
 }

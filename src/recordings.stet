@@ -15,7 +15,8 @@ import ./teaching
 import ./wire { Added, Paging }
 
 pub fn add_routes(edit router: http.Router<Text>) {
-  router.with(http.Options { max_body: 1 << 20 }, group => {
+  // This has room for the longest recording, even if JSON escapes every byte.
+  router.with(http.Options { max_body: 4 << 20 }, group => {
     group.change("POST /poems/:poem_id/recordings", add_recording)
   })
 

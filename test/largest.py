@@ -1,0 +1,121 @@
+#!/usr/bin/env python3
+"""Runs the largest poem that the limits allow through the built server.
+
+An unrecorded poet taught 500 living pupils. 200 of them are recorded, and no two agree on any of
+500 lines, so every line is a 200-way tie that any of the other 300 could settle.
+"""
+import json
+import os
+import re
+import secrets
+import subprocess
+import time
+import urllib.error
+import urllib.request
+
+PUPILS, RECORDINGS, LINES, LINE_BYTES = 500, 200, 500, 1000
+TOKEN = secrets.token_hex(16)
+slowest = {}
+
+
+def call(method, path, body=None, status=200):
+    data = None if body is None else json.dumps(body).encode()
+    headers = {"authorization": f"Bearer {TOKEN}", "content-type": "application/json"}
+    request = urllib.request.Request(os.environ["URL"] + path, data, headers, method=method)
+    started = time.monotonic()
+    try:
+        reply = urllib.request.urlopen(request, timeout=60)
+    except urllib.error.HTTPError as refusal:
+        reply = refusal
+    text = reply.read()
+    route = method + " " + re.sub(r"\d+", ":n", path)
+    slowest[route] = max(slowest.get(route, 0), time.monotonic() - started)
+    assert reply.status == status, (method, path, reply.status, text[:300])
+    return json.loads(text) if text else None
+
+
+def wait_for_server():
+    for _ in range(300):
+        try:
+            return urllib.request.urlopen(os.environ["URL"] + "/healthz", timeout=5)
+        except OSError:
+            time.sleep(0.1)
+    raise SystemExit("the server didn't start")
+
+
+def add_person(name):
+    return call("POST", "/people", {"name": name, "status": "living"}, 201)["id"]
+
+
+def version(reciter):
+    return [f" {reciter}:{line}".rjust(LINE_BYTES, "a") for line in range(LINES)]
+
+
+def fill_poem():
+    poet = call("POST", "/people", {"name": "Poet", "status": "deceased"}, 201)["id"]
+    poem = "/poems/%d" % call("POST", "/poems", {"title": "Roob", "poet_id": poet}, 201)["id"]
+    pupils = [add_person(f"Pupil {number}") for number in range(PUPILS)]
+    for pupil in pupils:
+        call("PUT", f"{poem}/people/{pupil}/teacher", {"teacher_id": poet}, 204)
+    for pupil in pupils[:RECORDINGS]:
+        body = {"reciter_id": pupil, "lines": version(pupil)}
+        recording = "/recordings/%d" % call("POST", f"{poem}/recordings", body, 201)["id"]
+        call("PUT", f"{recording}/alignment", {"lines": list(range(1, LINES + 1))}, 204)
+    assert call("GET", recording)["lines"] == body["lines"]
+
+    # One more of anything is refused.
+    extra = add_person("One too many")
+    call("PUT", f"{poem}/people/{extra}/teacher", {"teacher_id": poet}, 409)
+    call("POST", f"{poem}/recordings", {"reciter_id": extra, "lines": ["kow"]}, 409)
+    call("POST", f"{poem}/recordings", {"reciter_id": extra, "lines": ["kow"] * (LINES + 1)}, 400)
+    call("PUT", f"{recording}/alignment", {"lines": list(range(2, LINES + 2))}, 409)
+    return poem
+
+
+def read_poem(poem):
+    assert len(call("GET", f"{poem}/people")["people"]) == PUPILS + 1
+
+    page = call("GET", f"{poem}/lines")["items"]
+    assert len(page) == 50 and all(len(line["wordings"]) == RECORDINGS for line in page)
+
+    line = call("GET", f"{poem}/lines/{LINES}")
+    assert line["fewest_changes"] == RECORDINGS - 1 and line["has_more_explanations"]
+    assert len(line["people"][0]["line"]["possible_wordings"]) == RECORDINGS
+
+    ask = call("GET", f"{poem}/whom-to-ask")["ask"]
+    assert len(ask) == PUPILS - RECORDINGS
+    assert all(len(candidate["could_settle"]) == LINES for candidate in ask)
+
+
+def check_longest_chain():
+    poem = "/poems/%d" % call("POST", "/poems", {"title": "Geel"}, 201)["id"]
+    chain = [add_person(f"Link {number}") for number in range(PUPILS)]
+    for teacher, pupil in zip(chain, chain[1:]):
+        call("PUT", f"{poem}/people/{pupil}/teacher", {"teacher_id": teacher}, 204)
+    refusal = call("PUT", f"{poem}/people/{chain[0]}/teacher", {"teacher_id": chain[-1]}, 409)
+    assert "their own teachers" in refusal["error"]
+
+    # JSON takes six bytes for each of these, which makes the largest possible request.
+    for reciter, letter in (chain[0], "\x01"), (chain[-1], "\x02"):
+        body = {"reciter_id": reciter, "lines": [letter * LINE_BYTES] * LINES}
+        recording = "/recordings/%d" % call("POST", f"{poem}/recordings", body, 201)["id"]
+        assert call("GET", recording)["lines"] == body["lines"]
+        call("PUT", f"{recording}/alignment", {"lines": list(range(1, LINES + 1))}, 204)
+    assert len(call("GET", f"{poem}/lines/1")["wordings"][1]["inferred_entries"]) == PUPILS - 1
+
+
+with open("server.log", "w") as log:
+    settings = {**os.environ, "ADMIN_TOKEN": TOKEN}
+    server = subprocess.Popen([os.environ["PROGRAM"]], env=settings, stderr=log)
+try:
+    wait_for_server()
+    read_poem(fill_poem())
+    check_longest_chain()
+except BaseException:
+    print(open("server.log").read()[-2000:])
+    raise
+finally:
+    server.terminate()
+    server.wait()
+    for route, seconds in slowest.items():
+        print(f"{seconds:6.2f}s {route}")

@@ -4,9 +4,13 @@
 
 pub type Tree { pub readonly teachers: List<Int?> }
   // Going from pupil to teacher always lowers the number, so it never leads back to the start.
-  claim every person, teacher in @teachers {
+  claim teachers_come_first(@teachers)
+
+pub spec fn teachers_come_first(teachers: [Int?]) -> Bool {
+  every person, teacher in teachers {
     if teacher is some(earlier) { 0 <= earlier < person }
   }
+}
 
 pub fn Tree.size(self) -> Size { @teachers.size }
 
@@ -18,6 +22,8 @@ pub fn arrange(teacher_ids: Map<Int, Int?>) -> (Tree, List<Int>)? {
   var pupil_ids = Map<Int, List<Int>>()
   var ids = List<Int>(), teachers = List<Int?>()
   for id, teacher_id in teacher_ids {
+    invariant teachers_come_first(teachers) and teachers.size == ids.size
+
     if teacher_id is some(known) {
       pupil_ids.get_or_insert(known, []).push(id)
     } else {
@@ -28,7 +34,11 @@ pub fn arrange(teacher_ids: Map<Int, Int?>) -> (Tree, List<Int>)? {
 
   var teacher = 0
   while teacher < ids.size {
+    invariant teachers_come_first(teachers) and teachers.size == ids.size
+
     for id in pupil_ids.swap_remove(ids[teacher]) else [] {
+      invariant teachers_come_first(teachers) and teachers.size == ids.size and teacher < ids.size
+
       ids.push(id)
       teachers.push(teacher)
     }

@@ -1,15 +1,22 @@
 // What a line's best explanations agree on, and what they leave open. There may be far too many to
 // list, so this works it out in one pass down the tree.
+part proofs/uncertainty
+
 import json { Json }
-import ./parsimony { Evidence, Solution, ruled_out }
+import ./parsimony { Evidence, Solution, ruled_out, taught_to }
 
 // `is_possible[person][wording]` says whether any best explanation gives them that wording.
 pub type Findings { pub readonly solution: Solution, pub readonly is_possible: List<List<Bool>> }
+  claim @is_possible.size == @solution.extra.size and are_worked_out(@solution, @is_possible)
 
 pub fn findings(evidence: Evidence) -> Findings {
+  claim result.solution.evidence == evidence
+
   solution = parsimony.solve(evidence)
   var is_possible = List<List<Bool>>()
   for person, extra in solution.extra {
+    invariant is_possible.size == person and are_worked_out(solution, is_possible)
+
     row = match evidence.tree.teachers[person] {
       some(teacher) => passed_on(is_possible[teacher], extra)
       none => extra.map(cost => cost == 0)
@@ -24,6 +31,9 @@ pub fn findings(evidence: Evidence) -> Findings {
 // Whether a pupil may have changed the line. They only do if what they're taught doesn't suit their
 // branch, and they then take a wording that does.
 fn may_change(may_be_taught: [Bool], extra: [Int]) -> Bool {
+  require may_be_taught.size == extra.size
+  claim result == has_misfit(may_be_taught, extra)
+
   for wording, cost in extra {
     if may_be_taught[wording] and cost > 0 { return true }
   }
@@ -33,6 +43,9 @@ fn may_change(may_be_taught: [Bool], extra: [Int]) -> Bool {
 
 // Returns a pupil's possible wordings, given their teacher's.
 fn passed_on(may_be_taught: [Bool], extra: [Int]) -> List<Bool> {
+  require may_be_taught.size == extra.size
+  claim is_passed_on(may_be_taught, extra, result)
+
   can_change = may_change(may_be_taught, extra)
   List.filled_by(extra.size, wording => {
     (may_be_taught[wording] and extra[wording] < ruled_out) or (can_change and extra[wording] == 0)
@@ -42,8 +55,19 @@ fn passed_on(may_be_taught: [Bool], extra: [Int]) -> List<Bool> {
 pub fn Findings.teacher(self, person: Int) -> Int? { @solution.evidence.tree.teachers[person] }
 
 pub fn Findings.possible_wordings(self, person: Int) -> List<Int> {
+  // No best explanation's wording is left off the list.
+  claim every best: List<Int> {
+    if @solution.is_best(best) { result.has(best[person]) }
+  }
+
+  proof covers_all(self)
+
   var wordings = List<Int>()
   for wording, is_possible in @is_possible[person] {
+    invariant every earlier in 0..wording {
+      if @is_possible[person][earlier] { wordings.has(earlier) }
+    }
+
     if is_possible { wordings.push(wording) }
   }
 
@@ -51,11 +75,27 @@ pub fn Findings.possible_wordings(self, person: Int) -> List<Int> {
 }
 
 pub fn Findings.is_in_doubt(self, person: Int) -> Bool {
+  require 0 <= person < @is_possible.size
+  claim if not result { has_at_most_one(@is_possible[person]) }
+
+  proof counts_two(@is_possible[person])
+
   @is_possible[person].count(is_possible => is_possible) > 1
 }
 
 pub fn Findings.is_uncertain(self) -> Bool {
+  // A tie is never hidden.
+  claim every one: List<Int> {
+    every other: List<Int> {
+      if @solution.is_best(one) and @solution.is_best(other) and one != other { result }
+    }
+  }
+
+  proof covers_all(self)
+
   for person in 0..@is_possible.size {
+    invariant every earlier in 0..person { has_at_most_one(@is_possible[earlier]) }
+
     if @is_in_doubt(person) { return true }
   }
 
@@ -69,8 +109,31 @@ pub Certainty is Json
 // A wording enters with someone who has it, and either heads a chain or was taught another.
 pub data Entry { wording: Int, certainty: Certainty }
 
+spec fn enters(solution: Solution, wordings: [Int], person: Int, wording: Int) -> Bool {
+  wordings.get(person) == wording
+    and taught_to(solution.evidence.tree.teachers, wordings, person) != wording
+}
+
 // Returns the wordings that enter with this person in any best explanation.
 pub fn Findings.entries(self, person: Int) -> List<Entry> {
+  // Nowhere that a wording may have entered is left out.
+  claim every best: List<Int> {
+    if @solution.is_best(best) and enters(@solution, best, person, best[person]) {
+      any entry in result { entry.wording == best[person] }
+    }
+  }
+
+  // What's called certain is so in every best explanation.
+  claim every best: List<Int> {
+    every entry in result {
+      if @solution.is_best(best) and entry.certainty is :certain {
+        enters(@solution, best, person, entry.wording)
+      }
+    }
+  }
+
+  proof covers_all(self)
+
   extra = @solution.extra[person]
   teacher = @teacher(person)
   if teacher is some(at) and not may_change(@is_possible[at], extra) { return [] }
@@ -78,6 +141,20 @@ pub fn Findings.entries(self, person: Int) -> List<Entry> {
   is_in_doubt = @is_in_doubt(person)
   var entries = List<Entry>()
   for wording, cost in extra {
+    invariant every earlier in 0..wording {
+      if extra[earlier] == 0 {
+        any entry in entries { entry.wording == earlier }
+      }
+    }
+
+    invariant every entry in entries {
+      0 <= entry.wording < wording
+        and extra[entry.wording] == 0
+        and if entry.certainty is :certain {
+          not is_in_doubt and not (teacher is some(at) and @is_possible[at][entry.wording])
+        }
+    }
+
     if cost != 0 { continue }
     may_be_taught = teacher is some(at) and @is_possible[at][wording]
     certainty: Certainty = if is_in_doubt or may_be_taught { :possible } else { :certain }

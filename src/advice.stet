@@ -13,6 +13,10 @@ pub Advice is Json
 
 // Takes all of a poem's readings, in order of line. The most useful person comes first.
 pub fn whom_to_ask(poem: Lineage, readings: [Reading]) -> Advice {
+  claim every one in result.ask {
+    one.person.status == :living and poem.members.has(one.person)
+  }
+
   living = poem.members.filter(member => member.status == :living)
   var candidates = Map.of(living, member => (member.id, Candidate { person: member }))
   var nobody_to_ask = List<Int>()

@@ -47,7 +47,42 @@ pub data Report {
 
 pub Report is Json
 
+spec fn has_reading(
+  readings: [Reading],
+  reciter_id: Int,
+  recording_id: Int,
+  position: Int?,
+  text: Text?,
+) -> Bool {
+  any reading in readings {
+    reading.reciter_id == reciter_id
+      and reading.recording_id == recording_id
+      and reading.position == position
+      and reading.text == text
+  }
+}
+
+// A person is only quoted from their own reading, and a reading is never replaced by a guess.
+spec fn is_honest(basis: Basis, person_id: Int, readings: [Reading]) -> Bool {
+  match basis {
+    :recorded(said) => has_reading(readings, person_id, said.recording_id, said.position, said.text)
+    :left_out(_) => any reading in readings {
+      reading.reciter_id == person_id and reading.text is none
+    }
+    :inferred(_) | :unknown => every reading in readings { reading.reciter_id != person_id }
+  }
+}
+
+spec fn are_sources(sources: [Source], text: Text?, readings: [Reading]) -> Bool {
+  every source in sources {
+    has_reading(readings, source.reciter_id, source.recording_id, source.position, text)
+  }
+}
+
 pub fn of_line(poem: Lineage, line: Int, readings: [Reading]) -> Report {
+  claim every person in result.people { is_honest(person.line, person.id, readings) }
+  claim every wording in result.wordings { are_sources(wording.sources, wording.text, readings) }
+
   collated = collation.collate(poem, readings)
   solution = collated.findings.solution
   found = solution.explanations(max_explanations + 1)
@@ -69,6 +104,8 @@ pub fn of_line(poem: Lineage, line: Int, readings: [Reading]) -> Report {
 }
 
 fn sources(readings: [Reading], text: Text?) -> List<Source> {
+  claim are_sources(result, text, readings)
+
   readings.filter(reading => reading.text == text).map(reading => Source {
     reciter_id: reading.reciter_id,
     recording_id: reading.recording_id,
@@ -77,6 +114,8 @@ fn sources(readings: [Reading], text: Text?) -> List<Source> {
 }
 
 fn wordings(collated: Collation, readings: [Reading]) -> List<Wording> {
+  claim every wording in result { are_sources(wording.sources, wording.text, readings) }
+
   var all = List<Wording>()
   for at, text in collated.wordings {
     all.push(Wording {
@@ -102,6 +141,8 @@ fn wordings(collated: Collation, readings: [Reading]) -> List<Wording> {
 }
 
 fn basis(person_id: Int, collated: Collation, readings: [Reading]) -> Basis {
+  claim is_honest(result, person_id, readings)
+
   if readings.first_where(reading => reading.reciter_id == person_id) is some(own) {
     wording = 1 + (collated.wordings.find(own.text) else panic("every reading has a wording"))
     text = own.text else return :left_out(LeftOut { wording, recording_id: own.recording_id })
@@ -146,6 +187,8 @@ pub data Summary {
 pub Summary is Json
 
 pub fn summary(poem: Lineage, line: Int, readings: [Reading]) -> Summary {
+  claim every wording in result.wordings { are_sources(wording.sources, wording.text, readings) }
+
   collated = collation.collate(poem, readings)
   Summary {
     line,

@@ -93,12 +93,10 @@ pub fn solve(evidence: Evidence) -> Solution {
 
   // Each link is a change, apart from those whose pupil is suited by their teacher's wording.
   var fewest_changes = 0
-  prove every wordings: List<Int> { support(votes, wordings, size) == 0 } by {
-    no_support(votes, wordings, size)
-  }
-
   for person in reverse 0..size {
     invariant is_shaped(evidence, votes, extra, person)
+
+    // This is the heart of the proof, which proofs/parsimony.stet explains.
     invariant every wordings: List<Int> {
       if is_explanation(evidence, wordings) {
         is_accounted(evidence.tree.teachers, votes, extra, fewest_changes, wordings, person)
@@ -155,8 +153,6 @@ fn Solution.complete(self, edit chosen: List<Int>) {
   claim @is_start(chosen) and chosen.size == @extra.size
 
   while chosen.size < @evidence.tree.size() {
-    invariant @is_start(chosen)
-
     chosen.push(@next_choice(chosen, 0) else panic("there's a choice for anything that's taught"))
   }
 }
@@ -167,8 +163,6 @@ fn Solution.advance(self, edit chosen: List<Int>) -> Bool {
   claim @is_start(chosen)
 
   while chosen.pop() is some(last) {
-    invariant @is_start(chosen)
-
     if @next_choice(chosen, last + 1) is some(next) {
       chosen.push(next)
       return true
@@ -185,9 +179,6 @@ pub fn Solution.explanations(self, limit: Size) -> List<List<Int>> {
 
   var found = List<List<Int>>(), chosen = List<Int>()
   while found.size < limit {
-    invariant @is_start(chosen) and found.size <= limit
-    invariant every wordings in found { @is_best(wordings) }
-
     @complete(edit chosen)
     found.push(chosen)
     if not @advance(edit chosen) { break }

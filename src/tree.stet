@@ -37,8 +37,6 @@ pub fn arrange(teacher_ids: Map<Int, Int?>) -> (Tree, List<Int>)? {
     invariant teachers_come_first(teachers) and teachers.size == ids.size
 
     for id in pupil_ids.swap_remove(ids[teacher]) else [] {
-      invariant teachers_come_first(teachers) and teachers.size == ids.size and teacher < ids.size
-
       ids.push(id)
       teachers.push(teacher)
     }

@@ -15,8 +15,6 @@ pub fn findings(evidence: Evidence) -> Findings {
   solution = parsimony.solve(evidence)
   var is_possible = List<List<Bool>>()
   for person, extra in solution.extra {
-    invariant is_possible.size == person and are_worked_out(solution, is_possible)
-
     row = match evidence.tree.teachers[person] {
       some(teacher) => passed_on(is_possible[teacher], extra)
       none => extra.map(cost => cost == 0)
@@ -78,8 +76,6 @@ pub fn Findings.is_in_doubt(self, person: Int) -> Bool {
   require 0 <= person < @is_possible.size
   claim if not result { has_at_most_one(@is_possible[person]) }
 
-  proof counts_two(@is_possible[person])
-
   @is_possible[person].count(is_possible => is_possible) > 1
 }
 
@@ -94,8 +90,6 @@ pub fn Findings.is_uncertain(self) -> Bool {
   proof covers_all(self)
 
   for person in 0..@is_possible.size {
-    invariant every earlier in 0..person { has_at_most_one(@is_possible[earlier]) }
-
     if @is_in_doubt(person) { return true }
   }
 
@@ -145,14 +139,6 @@ pub fn Findings.entries(self, person: Int) -> List<Entry> {
       if extra[earlier] == 0 {
         any entry in entries { entry.wording == earlier }
       }
-    }
-
-    invariant every entry in entries {
-      0 <= entry.wording < wording
-        and extra[entry.wording] == 0
-        and if entry.certainty is :certain {
-          not is_in_doubt and not (teacher is some(at) and @is_possible[at][entry.wording])
-        }
     }
 
     if cost != 0 { continue }

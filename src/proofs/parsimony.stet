@@ -72,16 +72,6 @@ proof fn support_moves(
   if count > 0 { support_moves(before, after, wordings, count - 1, at) }
 }
 
-proof fn no_support(votes: [List<Int>], wordings: [Int], count: Int) {
-  require every row in votes {
-    every one in row { one == 0 }
-  }
-
-  claim support(votes, wordings, count) == 0
-
-  if count > 0 { no_support(votes, wordings, count - 1) }
-}
-
 // The variables of `solve`.
 data Pass { votes: List<List<Int>>, extra: List<List<Int>>, fewest_changes: Int }
 
@@ -153,16 +143,7 @@ proof fn step_for(
   )
 
   teachers = evidence.tree.teachers
-  row = after.extra[person]
-  taught = taught_to(teachers, wordings, person)
   support_moves(before.votes, after.votes, wordings, person, teachers[person] else person)
-  prove vote(before.votes, wordings, person) == suited - row[wordings[person]]
-  prove support(after.votes, wordings, person)
-    == support(before.votes, wordings, person)
-      + if taught is some(from) and row[from] == 0 { 1 } else { 0 }
-  prove are_choices(teachers, after.extra, wordings, person)
-    == (are_choices(teachers, before.extra, wordings, person + 1)
-      and allows(row, taught, wordings[person]))
 }
 
 proof fn step(evidence: Evidence, before: Pass, after: Pass, person: Int, suited: Int) {

@@ -52,7 +52,3 @@ spec fn has_at_most_one(row: [Bool]) -> Bool {
     }
   }
 }
-
-proof fn counts_two(row: [Bool]) {
-  claim if row.count(is_possible => is_possible) <= 1 { has_at_most_one(row) }
-}

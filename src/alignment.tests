@@ -1,5 +1,6 @@
 import keys
 import tasks
+import server/db
 import server/scenarios
 import server/test_db
 import ./scenes { account, added, line_up, new_person, new_poem, record, test_keys, with_server }
@@ -73,5 +74,17 @@ test "a recording that's withdrawn while it's being lined up isn't left as evide
 
     expect statuses == [204, 204] or statuses == [204, 409]
     expect test_db.rows("select * from reading").is_empty()
+  })
+}
+
+test "the database itself refuses a reading that isn't from the reciter's own recording" {
+  with_server(() => {
+    other = new_person(set_up(), "Bile")
+    with db.Pool = db.new_pool(), db.Db = test_db.of_scene() {
+      // The columns are the poem, its line, the reciter, the recording and the position.
+      expect db.execute("insert into reading values (1, 1, {other}, 1, 1)") fails _
+      expect db.execute("insert into reading values (1, 1, 1, 1, 4)") fails _
+      _ = db.execute("insert into reading values (1, 1, 1, 1, 3)")
+    }
   })
 }

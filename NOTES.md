@@ -26,3 +26,7 @@
 - A withdrawn recording stays readable, and can't be reinstated.
 - A reciter may have several recordings, but the curator lets only one of them speak for each line.
 - Leaving a line out counts as a wording of its own. Saying lines in another order isn't a change.
+- A recording is only evidence for the lines that a curator has lined up. Until then its reciter's
+  wording is inferred like anyone's, and they may be suggested as someone to ask.
+- Withdrawing a recording clears its alignment, and leaves its reciter's teacher as it was.
+- Nothing is inferred for a chain in which nobody has a reading of the line.

@@ -2,3 +2,94 @@
 
 An HTTP service on Postgres that follows a Somali poem from reciter to reciter, and works out where
 each differing line most likely entered its transmission.
+
+## Running it
+Postgres 14 or later has to be installed.
+
+    export ADMIN_TOKEN=$(openssl rand -hex 16)
+    stet run        # serves http://127.0.0.1:8080, on a development database
+    stet release    # writes a release to out/, which uses the Postgres that DATABASE_URL names
+
+`HOST` and `PORT` say where it listens, and `HOSTS` lists the names that it answers to.
+
+## An example
+Warsame made a poem, and taught it to Asli, Bile and Cali. Asli and Bile differ on a line, and only
+Cali is left to ask. In another shell, with the same `ADMIN_TOKEN` and a new database:
+
+```sh
+api() { curl -s -X "$1" "127.0.0.1:${PORT:-8080}$2" -H "Authorization: Bearer $ADMIN_TOKEN" ${3:+--json "$3"}; echo; }
+api POST /people '{"name": "Warsame", "status": "deceased"}'
+for name in Asli Bile Cali; do api POST /people '{"name": "'$name'", "status": "living"}'; done
+api POST /poems '{"title": "Roob", "poet_id": 1}'
+api POST /poems/1/recordings '{"reciter_id": 2, "teacher_id": 1, "lines": ["Roobkii gugaa yimid"]}'
+api POST /poems/1/recordings '{"reciter_id": 3, "teacher_id": 1, "lines": ["Roobkii dayrtaa yimid"]}'
+api PUT /poems/1/people/4/teacher '{"teacher_id": 1}'
+for id in 1 2; do api PUT /recordings/$id/alignment '{"lines": [1]}'; done
+api GET /poems/1/lines/1        # one change, which came with either Asli or Bile
+api GET /poems/1/whom-to-ask    # Cali could settle line 1
+```
+
+## Routes
+Each takes a bearer token. The roles are `listener`, `contributor`, `curator` and `admin`, and each
+may do all that those before it may. A contributor can only change or withdraw their own entries.
+
+| Route | Least role | Body, or what it does |
+|-|-|-|
+| `POST /accounts` | admin | `name`, `role` |
+| `POST /accounts/:id/token` | admin | Gives a new token, and ends the last |
+| `POST /people`, `PATCH /people/:id` | contributor | `name`, `status` (`living`, `deceased` or `unknown`) |
+| `POST /poems`, `PATCH /poems/:id` | contributor | `title`, optional `poet_id` |
+| `PUT`, `DELETE /poems/:id/people/:id/teacher` | contributor | `teacher_id` |
+| `POST /poems/:id/recordings` | contributor | `reciter_id`, `lines`, optional `teacher_id` and `note` |
+| `POST /recordings/:id/withdraw` | contributor | Takes it out of the evidence |
+| `PUT /recordings/:id/alignment` | curator | `lines`, optional `left_out` (below) |
+| `GET /poems/:id/whom-to-ask` | curator | Living reciters who could help, the most useful first |
+| `GET /people?name=`, `/people/:id`, `/poems`, `/poems/:id` | listener | People and poems |
+| `GET /poems/:id/recordings`, `/recordings/:id`, `/recordings/:id/alignment` | listener | Recordings |
+| `GET /poems/:id/people` | listener | The teaching tree, teachers first |
+| `GET /poems/:id/lines`, `/poems/:id/lines/:line` | listener | Each line's wordings, or one line in full |
+
+Lists of `items` take `limit`, and `after` set to the last page's `next`. A write may be retried under
+an `Idempotency-Key` header. `/healthz` needs no token. A poem can have 500 lines, 500 people with a
+teacher and 200 recordings that aren't withdrawn, and a recorded line can have 1,000 bytes.
+
+**Lining up.** The curator numbers the poem's lines, with gaps if they like. `{"lines": [10, null, 30],
+"left_out": [20]}` says that a recording's first line is line 10, its second isn't placed, its third is
+line 30, and that this version lacks line 20. It says nothing of other lines, so a fragment is fine.
+
+**Reading a line.** A change is a pupil whose wording isn't their teacher's.
+- `wordings` has each recorded `text`, its `sources`, and its `inferred_entries`: the people with whom
+  it entered, which is `certain` if every explanation with the fewest changes agrees, and otherwise
+  `possible`. An entry with no `teacher_id` is the earliest known holder. A null `text` is an omission.
+- `people` gives the `basis` of each person's wording: `recorded`, `left_out`, `inferred` or `unknown`.
+  Only `recorded` has words. `inferred` only has the numbers of the possible wordings.
+- `explanations` lists up to ten of those that tie. The rest of the reply covers all of them.
+- `chain_count` is over 1 if no known teacher joins the recordings, and `fewest_changes` and
+  `is_uncertain` then only speak of each chain by itself.
+
+**Whom to ask.** `could_settle` lists the lines where some answer would leave just one explanation of
+the uncertainty that the person is part of. `could_narrow` lists those where it could only rule some out.
+
+## What's proved, and what isn't
+Proved, for any teaching tree and any readings of a line, whenever an answer is given:
+- No explanation of the line needs fewer changes than the number found, and each explanation that's
+  listed needs just that many and contradicts no reading.
+- If two explanations tie, the line is found uncertain. No wording that one of them gives a person
+  is left out, nor anyone with whom it enters. An entry that's called certain is in all of them.
+- A report only quotes a person from a reading of their own, letter for letter, and never infers a
+  wording for someone who has one.
+- Only people who are marked as living are suggested to the curator.
+
+The first two are about numbered people and wordings. Building the tree from the stored rows, loading
+and numbering the readings, and turning the numbers back into a reply are only tested. So is that a
+wording which nobody recorded needn't be considered.
+
+Tested against a model that tries every explanation: that nothing is called possible or uncertain
+unless it is, and whose answer would settle or narrow a tie.
+
+Checked by the database on every write, and tested: nobody is among their own teachers, even if links
+are sent at once; a recorded line is never edited or deleted; a reading points to that reciter's own
+recording; and a poem's limits.
+
+Only tested: that odd characters come back unchanged, who may use each route, retries, and the largest
+poem, which test/largest.py runs through the built server.

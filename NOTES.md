@@ -21,6 +21,8 @@
 
 ## Other rules
 - An entry that a curator has corrected counts as the curator's, so its contributor can't undo that.
+- A teacher link that a curator deleted or replaced can only be put back by a curator. A contributor
+  gets 403 for it, even as part of a recording, but may name another teacher if the reciter has none.
 - A poem's poet can't have a teacher for that poem.
 - A line that Postgres can't keep exactly, such as one with a NUL, is refused and never mended.
 - A withdrawn recording stays readable, and can't be reinstated.

@@ -98,6 +98,29 @@ pub fn teachings_to_write(by: Contributor) -> sql.Writable<Teachings, sql.Everyo
   Teachings.rows().restrict_to("{is_curator(by)} or entered_by = {account_id(by)}")
 }
 
+pub type OverruledTeachings {}
+OverruledTeachings is tables.Shared { name = "overruled_teaching" }
+
+// Remembers a link that the caller has taken away, if they're a curator.
+pub fn overrule_if_curator(
+  by: Contributor,
+  edit tx: Tx,
+  poem_id: Int,
+  learner_id: Int,
+  teacher_id: Int,
+) {
+  if not is_curator(by) { return }
+  tx.execute("""
+    insert into {OverruledTeachings.rows()} (poem_id, learner_id, teacher_id)
+    values ({poem_id}, {learner_id}, {teacher_id}) on conflict do nothing
+    """)
+}
+
+// The links that this caller may not enter, because a curator took them away.
+pub fn barred_teachings(by: Contributor) -> sql.Rows<OverruledTeachings> {
+  OverruledTeachings.rows().where("not {is_curator(by)}").read_only()
+}
+
 pub type Recordings {}
 Recordings is tables.Shared { name = "recording" }
 

@@ -19,6 +19,7 @@ fn set_up_team(name: Str) -> Customer {
 
   (poet, reciter) = (new_person(curator, "{name} poet"), new_person(curator, "{name} reciter"))
   poem = new_poem(curator, poet)
+  _ = teach(curator, poem, new_person(curator, "{name} wrong teacher"), reciter)
   _ = teach(curator, poem, poet, reciter)
   recording = added(record(curator, poem, reciter, ["{name} kow", "{name} laba"]))
   _ = line_up(curator, recording, `{"lines":[1,2],"left_out":[3,4]}`)
@@ -53,6 +54,7 @@ fn set_up_team(name: Str) -> Customer {
         "select * from recording where entered_by in (select id from account where role = 'curator')",
       ),
       ([contributor], "select * from reading"),
+      ([contributor], "select * from overruled_teaching"),
     ],
   }
 }

@@ -157,5 +157,29 @@ pub Migrations is db.Schema {
       "(select count(distinct line) from reading where poem_id = poem.id) <= 500",
       message: "A poem can have at most 500 lines.",
     ),
+    // A deleted link leaves no row to count as the curator's, so it's remembered here.
+    db.step(
+      "create_overruled_teaching",
+      """
+        create table overruled_teaching (
+          poem_id bigint not null references poem,
+          learner_id bigint not null references person,
+          teacher_id bigint not null references person,
+          primary key (poem_id, learner_id, teacher_id))
+        """,
+    ),
+    db_rules.on_insert(
+      "only_a_curator_restores_a_link",
+      "teaching",
+      """
+        not exists (
+            select 1 from overruled_teaching gone
+            where gone.poem_id = new.poem_id and gone.learner_id = new.learner_id
+              and gone.teacher_id = new.teacher_id)
+          or exists (
+            select 1 from account
+            where account.id = new.entered_by and account.role in ('curator', 'admin'))
+        """,
+    ),
   ]
 }

@@ -36,6 +36,17 @@ pub fn set_teacher(by: Contributor, edit tx: Tx, poem_id: Int, learner_id: Int, 
     remove_teacher(by, edit tx, poem_id, learner_id)
   }
 
+  barred = tx.one<Int>("""
+    select teacher_id from {access.barred_teachings(by)}
+    where poem_id = {poem_id} and learner_id = {learner_id} and teacher_id = {teacher_id}
+    """)
+  if barred is not none {
+    fail error.forbidden(
+      "A curator took that link away, so only a curator can put it back.",
+      code: "overruled",
+    )
+  }
+
   tx.execute("""
     insert into {access.teachings_to_write(by)} (poem_id, learner_id, teacher_id, entered_by)
     values ({poem_id}, {learner_id}, {teacher_id}, {access.account_id(by)})
@@ -44,9 +55,10 @@ pub fn set_teacher(by: Contributor, edit tx: Tx, poem_id: Int, learner_id: Int, 
 
 fn remove_teacher(by: Contributor, edit tx: Tx, poem_id: Int, learner_id: Int) {
   _ = error.found(teacher_of(by.caller, edit tx, poem_id, learner_id))
-  _ = tx.execute_one<Int>("""
+  teacher_id = tx.execute_one<Int>("""
     delete from {access.teachings_to_write(by)}
     where poem_id = {poem_id} and learner_id = {learner_id} returning teacher_id
     """)
     else fail access.not_yours()
+  access.overrule_if_curator(by, edit tx, poem_id, learner_id, teacher_id)
 }

@@ -1,5 +1,6 @@
 import keys
 import tasks
+import server/db
 import server/scenarios
 import server/test_db
 import ./scenes { account, new_person, new_poem, teach, test_keys, with_server }
@@ -80,5 +81,58 @@ test "a link names a known poem and known people" {
     ayaan = set_up()
     expect teach(ayaan, 9, 1, 2).status() == 404 and teach(ayaan, 1, 1, 9).status() == 404
     expect teach(ayaan, 1, 9, 2).status() == 400
+  })
+}
+
+test "a link that a curator took away can only be put back by a curator" {
+  with_server(() => {
+    (ayaan, bile, hodan) = (set_up(), account("bile", "contributor"), account("hodan", "curator"))
+    path = "/poems/1/people/2/teacher"
+    expect teach(ayaan, 1, 1, 2).status() == 204 and hodan.delete(path).status() == 204
+    for by in [ayaan, bile] {
+      refusal = teach(by, 1, 1, 2)
+      expect refusal.status() == 403 and refusal.text_at("code") == "overruled"
+      recording = `{"reciter_id":2,"teacher_id":1,"lines":["kow"]}`
+      expect by.post("/poems/1/recordings", recording).status() == 403
+    }
+
+    expect link_count() == 0
+
+    // Nor does it come back in place of another link, which stays as it was.
+    expect teach(ayaan, 1, 3, 2).status() == 204 and teach(ayaan, 1, 1, 2).status() == 403
+    expect test_db.rows("select teacher_id from teaching") == [["3"]]
+
+    // Replacing a link takes it away too.
+    expect teach(hodan, 1, 1, 2).status() == 204
+    expect teach(ayaan, 1, 1, 2).status() == 204  // This only agrees.
+    expect hodan.delete(path).status() == 204
+    expect teach(ayaan, 1, 3, 2).status() == 403 and link_count() == 0
+  })
+}
+
+test "taking a link away bars no other link, and bars nothing if a contributor does it" {
+  with_server(() => {
+    (ayaan, hodan) = (set_up(), account("hodan", "curator"))
+    path = "/poems/1/people/2/teacher"
+    for by in [ayaan, hodan] {
+      expect teach(ayaan, 1, 1, 2).status() == 204 and by.delete(path).status() == 204
+    }
+
+    expect teach(ayaan, new_poem(ayaan, 5), 1, 2).status() == 204
+    expect teach(ayaan, 1, 1, 3).status() == 204 and teach(ayaan, 1, 4, 2).status() == 204
+  })
+}
+
+test "the database itself refuses to edit a link, or to let a contributor put one back" {
+  with_server(() => {
+    (ayaan, hodan) = (set_up(), account("hodan", "curator"))
+    _ = teach(ayaan, 1, 1, 2)
+    _ = hodan.delete("/poems/1/people/2/teacher")
+    with db.Pool = db.new_pool(), db.Db = test_db.of_scene() {
+      // The columns are the poem, the learner, the teacher and the account. Ayaan's is 2.
+      expect db.execute("insert into teaching values (1, 2, 1, 2)") fails _
+      _ = db.execute("insert into teaching values (1, 2, 1, 3)")
+      expect db.execute("update teaching set teacher_id = 2") fails _
+    }
   })
 }

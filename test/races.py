@@ -1,0 +1,116 @@
+#!/usr/bin/env python3
+"""Races the routes that touch the same rows, through two copies of the built server.
+
+Each round starts its requests together, a little out of step, and has an exact outcome.
+"""
+import json
+import os
+import random
+import secrets
+import subprocess
+import time
+import urllib.error
+import urllib.request
+from concurrent.futures import ThreadPoolExecutor
+
+ROUNDS = 200
+ADMIN = secrets.token_hex(16)
+PORTS = [int(os.environ["PORT"]) + copy for copy in range(2)]
+pool = ThreadPoolExecutor(3)
+
+
+def call(method, path, body=None, token=ADMIN, port=PORTS[0]):
+    data = None if body is None else json.dumps(body).encode()
+    headers = {"authorization": f"Bearer {token}", "content-type": "application/json"}
+    request = urllib.request.Request(f"http://127.0.0.1:{port}{path}", data, headers, method=method)
+    try:
+        reply = urllib.request.urlopen(request, timeout=60)
+    except urllib.error.HTTPError as refusal:
+        reply = refusal
+    return reply.status, json.loads(reply.read() or "null")
+
+
+def add(path, body, token=ADMIN):
+    status, reply = call("POST", path, body, token)
+    assert status == 201, (path, status, reply)
+    return reply["id"]
+
+
+def race(*requests):
+    """Sends the requests at once, to alternate servers, and returns their statuses."""
+
+    def send(at):
+        time.sleep(random.uniform(0, 0.004))
+        return call(*requests[at], port=PORTS[at % 2])[0]
+
+    return list(pool.map(send, range(len(requests))))
+
+
+def teach(poem, teacher, learner, token=ADMIN):
+    return "PUT", f"{poem}/people/{learner}/teacher", {"teacher_id": teacher}, token
+
+
+def link_count(poem):
+    people = call("GET", f"{poem}/people")[1]["people"]
+    return sum(person["teacher_id"] is not None for person in people)
+
+
+def close_a_circle(poem, people, contributor):
+    statuses = race(*(teach(poem, people[at - 1], people[at]) for at in range(3)))
+    assert sorted(statuses) == [204, 204, 409] and link_count(poem) == 2, statuses
+
+
+def withdraw_while_lining_up(poem, people, contributor):
+    body = {"reciter_id": people[0], "lines": ["kow"]}
+    recording = "/recordings/%d" % add(f"{poem}/recordings", body, contributor)
+    statuses = race(
+        ("POST", f"{recording}/withdraw", None, contributor),
+        ("PUT", f"{recording}/alignment", {"lines": [1]}),
+    )
+    assert statuses in ([204, 204], [204, 409]), statuses
+    assert call("GET", f"{poem}/lines")[1]["items"] == []
+
+
+def repeat_a_link_while_it_is_deleted(poem, people, contributor):
+    link = teach(poem, people[0], people[1], contributor)
+    assert call(*link)[0] == 204
+    statuses = race(("DELETE", link[1]), link)
+    assert statuses in ([204, 204], [204, 403]) and link_count(poem) == 0, statuses
+
+
+def wait_for_server(port):
+    for _ in range(300):
+        try:
+            return urllib.request.urlopen(f"http://127.0.0.1:{port}/healthz", timeout=5)
+        except OSError:
+            time.sleep(0.1)
+    raise SystemExit("a server didn't start")
+
+
+def start(port):
+    settings = {**os.environ, "ADMIN_TOKEN": ADMIN, "PORT": str(port)}
+    with open("server.log", "a") as log:
+        return subprocess.Popen([os.environ["PROGRAM"]], env=settings, stderr=log)
+
+
+def main():
+    for port in PORTS:
+        wait_for_server(port)
+    account = add("/accounts", {"name": "Ayaan", "role": "contributor"})
+    contributor = call("POST", f"/accounts/{account}/token")[1]["token"]
+    people = [add("/people", {"name": name}) for name in ("Asli", "Bile", "Cali")]
+    for scene in close_a_circle, withdraw_while_lining_up, repeat_a_link_while_it_is_deleted:
+        for _ in range(ROUNDS):
+            scene("/poems/%d" % add("/poems", {"title": "Roob"}), people, contributor)
+
+
+servers = [start(port) for port in PORTS]
+try:
+    main()
+except BaseException:
+    print(open("server.log").read()[-2000:])
+    raise
+finally:
+    for server in servers:
+        server.terminate()
+        server.wait()

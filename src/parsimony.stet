@@ -3,7 +3,7 @@
 // The line's wordings are numbered from 0. An explanation gives everyone in the tree a wording, and
 // agrees with every recording. A change is a pupil whose wording isn't their teacher's. A best
 // explanation is one with the fewest changes.
-part proofs/parsimony
+part proofs/parsimony, proofs/listing
 
 import ./tree { Tree, teachers_come_first }
 
@@ -138,21 +138,42 @@ fn is_choice(extra: [Int], taught: Int?, wording: Int) -> Bool {
 // Returns the next person's first choice from `start` on, given the wordings of those before them.
 fn Solution.next_choice(self, chosen: [Int], start: Int) -> Int? {
   claim if result is some(wording) and @is_start(chosen) { @is_start(chosen + [wording]) }
+  claim if result is some(wording) { wording >= start }
+  claim every best: List<Int> {
+    if @is_best(best)
+        and chosen.size < best.size
+        and chosen.is_prefix_of(best)
+        and best[chosen.size] >= start {
+      result is some(wording) and wording <= best[chosen.size]
+    }
+  }
 
   person = chosen.size
   taught = @evidence.tree.teachers[person].map(teacher => chosen[teacher])
   for wording in start..@evidence.wording_count {
+    invariant every earlier in start..wording { not allows(@extra[person], taught, earlier) }
+
     if is_choice(@extra[person], taught, wording) { return wording }
   }
 
   none
 }
 
+// Gives everyone who's left their first choice.
 fn Solution.complete(self, edit chosen: List<Int>) {
   proved require @is_start(chosen)
   claim @is_start(chosen) and chosen.size == @extra.size
+  claim (old chosen).is_prefix_of(chosen)
+  claim every best: List<Int> {
+    if @is_best(best) and is_before(best, chosen) { is_before(best, old chosen) }
+  }
 
   while chosen.size < @evidence.tree.size() {
+    invariant @is_start(chosen) and (old chosen).is_prefix_of(chosen)
+    invariant every best: List<Int> {
+      if @is_best(best) and is_before(best, chosen) { is_before(best, old chosen) }
+    }
+
     chosen.push(@next_choice(chosen, 0) else panic("there's a choice for anything that's taught"))
   }
 }
@@ -161,8 +182,17 @@ fn Solution.complete(self, edit chosen: List<Int>) {
 fn Solution.advance(self, edit chosen: List<Int>) -> Bool {
   proved require @is_start(chosen)
   claim @is_start(chosen)
+  claim if result { is_before(old chosen, chosen) }
+  claim every best: List<Int> {
+    if @is_best(best) and is_before(old chosen, best) { result and not is_before(best, chosen) }
+  }
 
   while chosen.pop() is some(last) {
+    invariant @is_start(chosen) and chosen.is_prefix_of(old chosen)
+    invariant every best: List<Int> {
+      if @is_best(best) and is_before(old chosen, best) { is_before(chosen, best) }
+    }
+
     if @next_choice(chosen, last + 1) is some(next) {
       chosen.push(next)
       return true
@@ -175,10 +205,23 @@ fn Solution.advance(self, edit chosen: List<Int>) -> Bool {
 // Returns the first `limit` best explanations. There can be exponentially many.
 pub fn Solution.explanations(self, limit: Size) -> List<List<Int>> {
   claim every wordings in result { @is_best(wordings) }
-  claim result.is_empty() == (limit == 0)
+  claim result.is_empty() == (limit == 0) and result.size <= limit
+
+  // None is listed twice, and none is left out unless the list is full.
+  claim result.all_distinct(wordings => wordings)
+  claim every best: List<Int> {
+    if @is_best(best) and result.size < limit { result.has(best) }
+  }
 
   var found = List<List<Int>>(), chosen = List<Int>()
   while found.size < limit {
+    invariant @is_start(chosen) and found.size <= limit
+    invariant found.all_distinct(wordings => wordings)
+    invariant every wordings in found { @is_best(wordings) and is_before(wordings, chosen) }
+    invariant every best: List<Int> {
+      if @is_best(best) and is_before(best, chosen) { found.has(best) }
+    }
+
     @complete(edit chosen)
     found.push(chosen)
     if not @advance(edit chosen) { break }

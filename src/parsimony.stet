@@ -77,6 +77,7 @@ fn weigh(votes: [Int], recorded: Int?) -> (Int, List<Int>) {
 
   if recorded is some(known) {
     row = List.filled_by(votes.size, wording => if wording == known { 0 } else { ruled_out })
+    prove if 0 <= known < row.size { row[known] == 0 }
     return (votes[known], row)
   }
 

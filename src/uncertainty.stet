@@ -1,9 +1,9 @@
 // What a line's best explanations agree on, and what they leave open. There may be far too many to
 // list, so this works it out in one pass down the tree.
-part proofs/uncertainty
+part proofs/uncertainty, proofs/examples
 
 import json { Json }
-import ./parsimony { Evidence, Solution, ruled_out, taught_to }
+import ./parsimony { Evidence, Solution, allows, ruled_out, taught_to }
 
 // `is_possible[person][wording]` says whether any best explanation gives them that wording.
 pub type Findings { pub readonly solution: Solution, pub readonly is_possible: List<List<Bool>> }
@@ -52,16 +52,25 @@ fn passed_on(may_be_taught: [Bool], extra: [Int]) -> List<Bool> {
 
 pub fn Findings.teacher(self, person: Int) -> Int? { @solution.evidence.tree.teachers[person] }
 
+pub spec fn may_have(solution: Solution, person: Int, wording: Int) -> Bool {
+  any best: List<Int> { solution.is_best(best) and best.get(person) == wording }
+}
+
 pub fn Findings.possible_wordings(self, person: Int) -> List<Int> {
-  // No best explanation's wording is left off the list.
+  // No best explanation's wording is left off the list, and no other is on it.
   claim every best: List<Int> {
     if @solution.is_best(best) { result.has(best[person]) }
   }
 
+  claim every wording in result { may_have(@solution, person, wording) }
+
   proof covers_all(self)
 
+  row = @is_possible[person]
+  proof is_real(self, person)
+
   var wordings = List<Int>()
-  for wording, is_possible in @is_possible[person] {
+  for wording, is_possible in row {
     invariant every earlier in 0..wording {
       if @is_possible[person][earlier] { wordings.has(earlier) }
     }
@@ -72,20 +81,35 @@ pub fn Findings.possible_wordings(self, person: Int) -> List<Int> {
   wordings
 }
 
+// Whether two best explanations give this person different wordings.
+pub spec fn varies(solution: Solution, person: Int) -> Bool {
+  any one: List<Int> {
+    any other: List<Int> {
+      solution.is_best(one) and solution.is_best(other) and one.get(person) != other.get(person)
+    }
+  }
+}
+
 pub fn Findings.is_in_doubt(self, person: Int) -> Bool {
   require 0 <= person < @is_possible.size
-  claim if not result { has_at_most_one(@is_possible[person]) }
+  claim result == not has_at_most_one(@is_possible[person])
+  claim result == varies(@solution, person)
+
+  proof covers_all(self)
+  proof doubt_is_real(self, person)
 
   @is_possible[person].count(is_possible => is_possible) > 1
 }
 
 pub fn Findings.is_uncertain(self) -> Bool {
-  // A tie is never hidden.
+  // A tie is never hidden, and never made up.
   claim every one: List<Int> {
     every other: List<Int> {
       if @solution.is_best(one) and @solution.is_best(other) and one != other { result }
     }
   }
+
+  claim result == any person in 0..@is_possible.size { varies(@solution, person) }
 
   proof covers_all(self)
 
@@ -103,9 +127,21 @@ pub Certainty is Json
 // A wording enters with someone who has it, and either heads a chain or was taught another.
 pub data Entry { wording: Int, certainty: Certainty }
 
-spec fn enters(solution: Solution, wordings: [Int], person: Int, wording: Int) -> Bool {
+pub spec fn enters(solution: Solution, wordings: [Int], person: Int, wording: Int) -> Bool {
   wordings.get(person) == wording
     and taught_to(solution.evidence.tree.teachers, wordings, person) != wording
+}
+
+pub spec fn may_enter(solution: Solution, person: Int, wording: Int) -> Bool {
+  any best: List<Int> {
+    solution.is_best(best) and enters(solution, best, person, wording)
+  }
+}
+
+pub spec fn may_not_enter(solution: Solution, person: Int, wording: Int) -> Bool {
+  any best: List<Int> {
+    solution.is_best(best) and not enters(solution, best, person, wording)
+  }
 }
 
 // Returns the wordings that enter with this person in any best explanation.
@@ -126,6 +162,12 @@ pub fn Findings.entries(self, person: Int) -> List<Entry> {
     }
   }
 
+  // Every entry is in some best explanation, and one that's only possible is missing from another.
+  claim every entry in result {
+    may_enter(@solution, person, entry.wording)
+      and if entry.certainty is :possible { may_not_enter(@solution, person, entry.wording) }
+  }
+
   proof covers_all(self)
 
   extra = @solution.extra[person]
@@ -142,6 +184,7 @@ pub fn Findings.entries(self, person: Int) -> List<Entry> {
     }
 
     if cost != 0 { continue }
+    proof entry_is_real(self, person, wording)
     may_be_taught = teacher is some(at) and @is_possible[at][wording]
     certainty: Certainty = if is_in_doubt or may_be_taught { :possible } else { :certain }
     entries.push(Entry { wording, certainty })

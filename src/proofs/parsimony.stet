@@ -5,7 +5,7 @@
 part of parsimony
 
 pub spec fn is_row(extra: [Int], wording_count: Int, recorded: Int?) -> Bool {
-  extra.size == wording_count and every wording, cost in extra {
+  extra.size == wording_count and extra.has(0) and every wording, cost in extra {
     cost >= 0 and if recorded is some(known) and known != wording { cost >= ruled_out }
   }
 }
@@ -175,6 +175,6 @@ proof fn step(evidence: Evidence, before: Pass, after: Pass, person: Int, suited
 }
 
 // Whether these wordings of the first few people are all choices.
-spec fn Solution.is_start(self, chosen: [Int]) -> Bool {
+pub spec fn Solution.is_start(self, chosen: [Int]) -> Bool {
   chosen.size <= @extra.size and are_choices(@evidence.tree.teachers, @extra, chosen, 0)
 }

@@ -7,7 +7,7 @@ import server/verbs { Verbs }
 import ./access { Listener }
 import ./people { Status }
 import ./poems { Poem }
-import ./tree { Tree }
+import ./tree { Tree, teachers_come_first }
 
 pub fn add_routes(edit router: http.Router<Text>) {
   router.query("GET /poems/:poem_id/people", show_people)
@@ -18,8 +18,38 @@ pub data Member { id: Int, name: Text, status: Status, teacher_id: Int?, recordi
 pub Member is Json { writes_null = true }
 pub Member is Row
 
-// The members are in the tree's order.
-pub data Lineage { poem: Poem, tree: Tree, members: List<Member> }
+pub type Lineage {
+  pub readonly poem: Poem,
+  pub readonly tree: Tree,
+  pub readonly members: List<Member>,
+}
+  claim is_tree_of(@tree.teachers, @members)
+
+// Whether the members are in the tree's order, each just once, and it has just their own links.
+pub spec fn is_tree_of(teachers: [Int?], members: [Member]) -> Bool {
+  teachers.size == members.size
+    and teachers_come_first(teachers)
+    and members.all_distinct(member => member.id)
+    and every person, member in members {
+      match teachers[person] {
+        some(teacher) => member.teacher_id == members[teacher].id
+        none => member.teacher_id is none
+      }
+    }
+}
+
+// Returns none if someone is there twice, or can't be traced to the head of a chain.
+pub fn arrange(poem: Poem, members: [Member]) -> Lineage? {
+  claim if result is some(lineage) {
+    (every member in members { lineage.members.has(member) })
+      and every member in lineage.members { members.has(member) }
+  }
+
+  by_id = Map.of(members, member => (member.id, member))
+  if by_id.size != members.size { return none }
+  (arranged, ids) = try tree.arrange(Map.of(members, member => (member.id, member.teacher_id)))
+  Lineage { poem, tree: arranged, members: ids.map(id => by_id[id]) }
+}
 
 pub fn load(by: Listener, edit tx: Tx, poem_id: Int) -> Lineage {
   poem = poems.find(by, edit tx, poem_id)
@@ -38,10 +68,7 @@ pub fn load(by: Listener, edit tx: Tx, poem_id: Int) -> Lineage {
     order by person.id
     """)
 
-  (arranged, ids) = tree.arrange(Map.of(found, member => (member.id, member.teacher_id)))
-    else panic("the database refuses a circle of teachers")
-  by_id = Map.of(found, member => (member.id, member))
-  Lineage { poem, tree: arranged, members: ids.map(id => by_id[id]) }
+  arrange(poem, found) else panic("the database refuses a second teacher, and a circle of them")
 }
 
 data PeopleReply is Json { poem: Poem, people: List<Member> }

@@ -16,13 +16,43 @@ pub fn Tree.size(self) -> Size { @teachers.size }
 
 pub fn Tree.chain_count(self) -> Int { @teachers.count(teacher => teacher is none) }
 
+// Whether everyone in the tree is there once, and under the teacher that they were given.
+spec fn is_faithful(teachers: [Int?], ids: [Int], teacher_ids: Map<Int, Int?>) -> Bool {
+  teachers.size == ids.size
+    and teachers_come_first(teachers)
+    and ids.all_distinct(id => id)
+    and every person, id in ids {
+      teacher_ids.get(id) == some(teachers[person].map(teacher => ids[teacher]))
+    }
+}
+
+// Whether these are some of a teacher's pupils, and none of them is in `ids` yet.
+spec fn are_waiting(
+  pupils: [Int],
+  teacher_id: Int,
+  ids: [Int],
+  teacher_ids: Map<Int, Int?>,
+) -> Bool {
+  pupils.all_distinct(id => id) and every id in pupils {
+    teacher_ids.get(id) == some(some(teacher_id)) and not ids.has(id)
+  }
+}
+
 // Takes each person's id and their teacher's. Returns their tree, and the id of each person in it.
 // Returns none if someone can't be traced to the head of a chain.
 pub fn arrange(teacher_ids: Map<Int, Int?>) -> (Tree, List<Int>)? {
+  claim if result is some((tree, ids)) {
+    is_faithful(tree.teachers, ids, teacher_ids) and every id, _ in teacher_ids { ids.has(id) }
+  }
+
   var pupil_ids = Map<Int, List<Int>>()
   var ids = List<Int>(), teachers = List<Int?>()
   for id, teacher_id in teacher_ids {
-    invariant teachers_come_first(teachers) and teachers.size == ids.size
+    invariant is_faithful(teachers, ids, teacher_ids)
+    invariant every placed in ids { not _rest.has(placed) }
+    invariant every key, pupils in pupil_ids {
+      are_waiting(pupils, key, ids, teacher_ids) and every pupil in pupils { not _rest.has(pupil) }
+    }
 
     if teacher_id is some(known) {
       pupil_ids.get_or_insert(known, []).push(id)
@@ -34,9 +64,16 @@ pub fn arrange(teacher_ids: Map<Int, Int?>) -> (Tree, List<Int>)? {
 
   var teacher = 0
   while teacher < ids.size {
-    invariant teachers_come_first(teachers) and teachers.size == ids.size
+    invariant is_faithful(teachers, ids, teacher_ids)
+    invariant every key, pupils in pupil_ids { are_waiting(pupils, key, ids, teacher_ids) }
 
-    for id in pupil_ids.swap_remove(ids[teacher]) else [] {
+    taught = pupil_ids.swap_remove(ids[teacher]) else []
+    for at, id in taught {
+      invariant is_faithful(teachers, ids, teacher_ids) and 0 <= teacher < ids.size
+      invariant not pupil_ids.has(ids[teacher])
+      invariant are_waiting(taught[at..], ids[teacher], ids, teacher_ids)
+      invariant every key, pupils in pupil_ids { are_waiting(pupils, key, ids, teacher_ids) }
+
       ids.push(id)
       teachers.push(teacher)
     }
@@ -45,6 +82,7 @@ pub fn arrange(teacher_ids: Map<Int, Int?>) -> (Tree, List<Int>)? {
   }
 
   if ids.size != teacher_ids.size { return none }
+  proof pigeonhole(ids, id => id, teacher_ids.keys())
   (Tree { teachers }, ids)
 }
 

@@ -1,7 +1,7 @@
 // What a listener is told about one line. Words only ever appear beside the recording that they
 // come from. What's inferred refers to a wording by its number, which counts from 1.
 import json { Json }
-import ./collation { Collation, Reading }
+import ./collation { Collation, Reading, are_wordings_of }
 import ./lineage { Lineage }
 import ./uncertainty { Certainty }
 
@@ -62,26 +62,57 @@ spec fn has_reading(
   }
 }
 
+// Whether `number` stands for this wording, in a report whose wordings have these texts.
+spec fn is_number_of(number: Int, text: Text?, texts: [Text?]) -> Bool {
+  1 <= number <= texts.size and texts[number - 1] == text
+}
+
 // A person is only quoted from their own reading, and a reading is never replaced by a guess.
-spec fn is_honest(basis: Basis, person_id: Int, readings: [Reading]) -> Bool {
+spec fn is_honest(basis: Basis, person_id: Int, texts: [Text?], readings: [Reading]) -> Bool {
   match basis {
     :recorded(said) => has_reading(readings, person_id, said.recording_id, said.position, said.text)
-    :left_out(_) => any reading in readings {
-      reading.reciter_id == person_id and reading.text is none
+      and is_number_of(said.wording, said.text, texts)
+    :left_out(gap) => is_number_of(gap.wording, none, texts) and any reading in readings {
+      reading.reciter_id == person_id
+        and reading.recording_id == gap.recording_id
+        and reading.text is none
     }
     :inferred(_) | :unknown => every reading in readings { reading.reciter_id != person_id }
   }
 }
 
+// Whether there's one source for each reading that has this text, and no other.
 spec fn are_sources(sources: [Source], text: Text?, readings: [Reading]) -> Bool {
-  every source in sources {
-    has_reading(readings, source.reciter_id, source.recording_id, source.position, text)
-  }
+  sources.size == readings.count(reading => reading.text == text)
+    and (every source in sources {
+      has_reading(readings, source.reciter_id, source.recording_id, source.position, text)
+    })
+    and every reading in readings {
+      reading.text != text or any source in sources {
+        source.reciter_id == reading.reciter_id
+          and source.recording_id == reading.recording_id
+          and source.position == reading.position
+      }
+    }
 }
 
+spec fn texts_of(wordings: [Wording]) -> [Text?] { wordings.map(wording => wording.text) }
+
 pub fn of_line(poem: Lineage, line: Int, readings: [Reading]) -> Report {
-  claim every person in result.people { is_honest(person.line, person.id, readings) }
-  claim every wording in result.wordings { are_sources(wording.sources, wording.text, readings) }
+  claim result.line == line
+
+  // Each recorded wording is listed once, letter for letter, with all of its sources.
+  claim are_wordings_of(texts_of(result.wordings), readings)
+  claim every at, wording in result.wordings {
+    wording.number == at + 1 and are_sources(wording.sources, wording.text, readings)
+  }
+
+  // Each of the poem's people is shown, under their own teacher.
+  claim result.people.map(person => (person.id, person.name, person.teacher_id))
+    == poem.members.map(member => (member.id, member.name, member.teacher_id))
+  claim every person in result.people {
+    is_honest(person.line, person.id, texts_of(result.wordings), readings)
+  }
 
   collated = collation.collate(poem, readings)
   solution = collated.findings.solution
@@ -114,7 +145,10 @@ fn sources(readings: [Reading], text: Text?) -> List<Source> {
 }
 
 fn wordings(collated: Collation, readings: [Reading]) -> List<Wording> {
-  claim every wording in result { are_sources(wording.sources, wording.text, readings) }
+  claim texts_of(result) == collated.wordings
+  claim every at, wording in result {
+    wording.number == at + 1 and are_sources(wording.sources, wording.text, readings)
+  }
 
   var all = List<Wording>()
   for at, text in collated.wordings {
@@ -141,7 +175,7 @@ fn wordings(collated: Collation, readings: [Reading]) -> List<Wording> {
 }
 
 fn basis(person_id: Int, collated: Collation, readings: [Reading]) -> Basis {
-  claim is_honest(result, person_id, readings)
+  claim is_honest(result, person_id, collated.wordings, readings)
 
   if readings.first_where(reading => reading.reciter_id == person_id) is some(own) {
     wording = 1 + (collated.wordings.find(own.text) else panic("every reading has a wording"))
@@ -187,6 +221,8 @@ pub data Summary {
 pub Summary is Json
 
 pub fn summary(poem: Lineage, line: Int, readings: [Reading]) -> Summary {
+  claim result.line == line
+  claim are_wordings_of(result.wordings.map(wording => wording.text), readings)
   claim every wording in result.wordings { are_sources(wording.sources, wording.text, readings) }
 
   collated = collation.collate(poem, readings)

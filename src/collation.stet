@@ -1,8 +1,9 @@
 // Sets the readings of one line beside the teaching tree, as evidence to be explained.
 import sql { Row }
-import ./lineage { Lineage }
+import ./lineage { Lineage, is_tree_of }
+import ./meaning { Line, is_heard, line_of }
 import ./parsimony { Evidence }
-import ./tree
+import ./tree { head, marks_are_kept }
 import ./uncertainty { Findings }
 
 // How one reciter has a line. `position` and `text` are none if the curator says that they lack it.
@@ -10,7 +11,40 @@ pub data Reading { line: Int, reciter_id: Int, recording_id: Int, position: Int?
 pub Reading is Row
 
 // `wordings` and `ids` say what the numbers in `findings` stand for.
-pub data Collation { wordings: List<Text?>, ids: List<Int>, findings: Findings }
+pub type Collation {
+  pub readonly line: ProofOnly<Line>,
+  pub readonly wordings: List<Text?>,
+  pub readonly ids: List<Int>,
+  pub readonly findings: Findings,
+}
+  claim @ids == @line.people.map(member => member.id)
+  claim is_tree_of(@findings.solution.evidence.tree.teachers, @line.people)
+  claim are_wordings_of(@wordings, @line.readings)
+  claim is_evidence_of(@findings.solution.evidence, @wordings, @line)
+  claim has_recording_in_each_chain(@findings.solution.evidence)
+
+// Whether the evidence has each person's reading, by its number, and nothing more.
+spec fn is_evidence_of(evidence: Evidence, wordings: [Text?], line: Line) -> Bool {
+  evidence.wording_count == wordings.size
+    and evidence.recorded.size == line.people.size
+    and every person, known in evidence.recorded {
+      (known is not none) == is_heard(line.readings, line.people[person].id)
+        and every reading in line.readings {
+          if reading.reciter_id == line.people[person].id {
+            known is some(number) and wordings[number] == reading.text
+          }
+        }
+    }
+}
+
+spec fn has_recording_in_each_chain(evidence: Evidence) -> Bool {
+  teachers = evidence.tree.teachers
+  every person in 0..teachers.size {
+    any other in 0..teachers.size {
+      evidence.recorded[other] is not none and head(teachers, other) == head(teachers, person)
+    }
+  }
+}
 
 // Whether these are just the wordings that the readings have, each listed once.
 pub spec fn are_wordings_of(wordings: [Text?], readings: [Reading]) -> Bool {
@@ -63,33 +97,26 @@ fn number_wordings(readings: [Reading]) -> (List<Text?>, Map<Int, Int>) {
 // Takes the readings of one line, in the order that their wordings are to be numbered.
 pub fn collate(poem: Lineage, readings: [Reading]) -> Collation {
   require not readings.is_empty()
-  claim are_wordings_of(result.wordings, readings)
+  claim result.line == line_of(poem, readings)
 
   (wordings, recorded) = number_wordings(readings)
-  (heard, ids) = tree.arrange(chains_with_evidence(poem, recorded))
-    else panic("whole chains of a tree are a tree")
+  are_heard = poem.members.map(member => recorded.has(member.id))
+  if are_heard.count(has_reading => has_reading) != readings.size {
+    panic("each reading's reciter is one of the poem's people")
+  }
+
+  prove are_heard == poem.members.map(member => is_heard(readings, member.id))
+
+  // Nothing can be inferred in a chain where nobody has a reading, so it's left out.
+  (chains, places) = poem.tree.marked_chains(are_heard)
+  ids = places.map(place => poem.members[place].id)
   evidence = Evidence {
-    tree: heard,
+    tree: chains,
     wording_count: wordings.size,
     recorded: ids.map(id => recorded.get(id)),
   }
 
-  Collation { wordings, ids, findings: uncertainty.findings(evidence) }
-}
-
-// Nothing can be inferred in a chain where nobody has a reading, so it's left out. Returns the id
-// of everyone else, with their teacher's.
-fn chains_with_evidence(poem: Lineage, recorded: Map<Int, Int>) -> Map<Int, Int?> {
-  heads = poem.tree.heads()
-  var has_evidence = List.filled(heads.size, false)
-  for person, member in poem.members {
-    if recorded.has(member.id) { has_evidence[heads[person]] = true }
-  }
-
-  var teacher_ids = Map<Int, Int?>()
-  for person, member in poem.members {
-    if has_evidence[heads[person]] { teacher_ids[member.id] = member.teacher_id }
-  }
-
-  teacher_ids
+  proof marks_are_kept(evidence.tree.teachers, places, poem.tree.teachers, are_heard)
+  spec line = line_of(poem, readings)
+  Collation { line: proof_only(line), wordings, ids, findings: uncertainty.findings(evidence) }
 }

@@ -1,10 +1,12 @@
 // Sets the readings of one line beside the teaching tree, as evidence to be explained.
+part proofs/collation
+
 import sql { Row }
 import ./lineage { Lineage, is_tree_of }
 import ./meaning { Line, is_heard, line_of }
-import ./parsimony { Evidence }
+import ./parsimony { Evidence, changes, is_explanation, taught_to }
 import ./tree { head, marks_are_kept }
-import ./uncertainty { Findings }
+import ./uncertainty { Findings, finished, varies }
 
 // How one reciter has a line. `position` and `text` are none if the curator says that they lack it.
 pub data Reading { line: Int, reciter_id: Int, recording_id: Int, position: Int?, text: Text? }
@@ -119,4 +121,24 @@ pub fn collate(poem: Lineage, readings: [Reading]) -> Collation {
   proof marks_are_kept(evidence.tree.teachers, places, poem.tree.teachers, are_heard)
   spec line = line_of(poem, readings)
   Collation { line: proof_only(line), wordings, ids, findings: uncertainty.findings(evidence) }
+}
+
+pub fn Collation.fewest_changes(self) -> Int {
+  claim @line.needs(result)
+
+  proof best_in_words(self, finished(@findings.solution, []))
+  @findings.solution.fewest_changes
+}
+
+pub fn Collation.is_uncertain(self) -> Bool {
+  claim result == @line.has_tie()
+
+  proof doubts_agree(self)
+  @findings.is_uncertain()
+}
+
+pub fn Collation.chain_count(self) -> Int {
+  claim result == @line.chain_count()
+
+  @findings.solution.evidence.tree.chain_count()
 }

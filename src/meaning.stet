@@ -17,3 +17,53 @@ pub spec fn line_of(poem: Lineage, readings: [Reading]) -> Line {
     .filter(person => is_in_marked_chain(poem.tree.teachers, are_heard, person))
   Line { people: places.map(person => poem.members[person]), readings }
 }
+
+// Returns the place of this person's teacher among the people.
+pub spec fn Line.teacher(self, person: Int) -> Int? {
+  teacher_id = try (try @people.get(person)).teacher_id
+  @people.find_where(member => member.id == teacher_id)
+}
+
+// An explanation gives each person any wording at all, or none if they leave the line out. It
+// mustn't contradict a reading.
+pub spec fn Line.is_explanation(self, said: [Text?]) -> Bool {
+  said.size == @people.size and every person, member in @people {
+    every reading in @readings {
+      if reading.reciter_id == member.id { said[person] == reading.text }
+    }
+  }
+}
+
+pub spec fn Line.is_change(self, said: [Text?], person: Int) -> Bool {
+  @teacher(person) is some(teacher) and said.get(teacher) != said.get(person)
+}
+
+pub spec fn Line.changes(self, said: [Text?]) -> Int {
+  range_list(0, @people.size).count(person => @is_change(said, person))
+}
+
+pub spec fn Line.is_best(self, said: [Text?]) -> Bool {
+  @is_explanation(said) and every other: List<Text?> {
+    if @is_explanation(other) { @changes(other) >= @changes(said) }
+  }
+}
+
+// Whether some explanation has this many changes, and none has fewer.
+pub spec fn Line.needs(self, changes: Int) -> Bool {
+  any said: List<Text?> { @is_best(said) and @changes(said) == changes }
+}
+
+// Whether two best explanations give this person different wordings.
+pub spec fn Line.varies(self, person: Int) -> Bool {
+  any one: List<Text?> {
+    any other: List<Text?> {
+      @is_best(one) and @is_best(other) and one.get(person) != other.get(person)
+    }
+  }
+}
+
+pub spec fn Line.has_tie(self) -> Bool {
+  any person in 0..@people.size { @varies(person) }
+}
+
+pub spec fn Line.chain_count(self) -> Int { @people.count(member => member.teacher_id is none) }

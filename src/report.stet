@@ -3,6 +3,7 @@
 import json { Json }
 import ./collation { Collation, Reading, are_wordings_of }
 import ./lineage { Lineage }
+import ./meaning { line_of }
 import ./uncertainty { Certainty }
 
 const max_explanations = 10
@@ -99,7 +100,10 @@ spec fn are_sources(sources: [Source], text: Text?, readings: [Reading]) -> Bool
 spec fn texts_of(wordings: [Wording]) -> [Text?] { wordings.map(wording => wording.text) }
 
 pub fn of_line(poem: Lineage, line: Int, readings: [Reading]) -> Report {
-  claim result.line == line
+  spec heard = line_of(poem, readings)
+  claim result.line == line and result.chain_count == heard.chain_count()
+  claim heard.needs(result.fewest_changes)
+  claim result.is_uncertain == heard.has_tie()
 
   // Each recorded wording is listed once, letter for letter, with all of its sources.
   claim are_wordings_of(texts_of(result.wordings), readings)
@@ -115,13 +119,12 @@ pub fn of_line(poem: Lineage, line: Int, readings: [Reading]) -> Report {
   }
 
   collated = collation.collate(poem, readings)
-  solution = collated.findings.solution
-  found = solution.explanations(max_explanations + 1)
+  found = collated.findings.solution.explanations(max_explanations + 1)
   Report {
     line,
-    fewest_changes: solution.fewest_changes,
-    chain_count: solution.evidence.tree.chain_count(),
-    is_uncertain: collated.findings.is_uncertain(),
+    fewest_changes: collated.fewest_changes(),
+    chain_count: collated.chain_count(),
+    is_uncertain: collated.is_uncertain(),
     wordings: wordings(collated, readings),
     people: poem.members.map(member => Person {
       id: member.id,
@@ -221,16 +224,19 @@ pub data Summary {
 pub Summary is Json
 
 pub fn summary(poem: Lineage, line: Int, readings: [Reading]) -> Summary {
-  claim result.line == line
+  spec heard = line_of(poem, readings)
+  claim result.line == line and result.chain_count == heard.chain_count()
+  claim heard.needs(result.fewest_changes)
+  claim result.is_uncertain == heard.has_tie()
   claim are_wordings_of(result.wordings.map(wording => wording.text), readings)
   claim every wording in result.wordings { are_sources(wording.sources, wording.text, readings) }
 
   collated = collation.collate(poem, readings)
   Summary {
     line,
-    fewest_changes: collated.findings.solution.fewest_changes,
-    chain_count: collated.findings.solution.evidence.tree.chain_count(),
-    is_uncertain: collated.findings.is_uncertain(),
+    fewest_changes: collated.fewest_changes(),
+    chain_count: collated.chain_count(),
+    is_uncertain: collated.is_uncertain(),
     wordings: collated.wordings.map(text => Heard { text, sources: sources(readings, text) }),
   }
 }

@@ -3,7 +3,7 @@
 part of uncertainty
 
 // Gives a wording to everyone after the people in `start`.
-spec fn finished(solution: Solution, start: [Int]) -> [Int] {
+pub spec fn finished(solution: Solution, start: [Int]) -> [Int] {
   require solution.is_start(start)
   decreases solution.extra.size - start.size
   claim solution.is_start(result) and result.size == solution.extra.size

@@ -6,7 +6,9 @@ import ./lineage { Lineage, is_tree_of }
 import ./meaning { Line, is_heard, line_of }
 import ./parsimony { Evidence, changes, is_explanation, taught_to }
 import ./tree { head, marks_are_kept }
-import ./uncertainty { Findings, finished, varies }
+import ./uncertainty {
+  Entry, Findings, enters, finished, may_enter, may_have, may_not_enter, varies,
+}
 
 // How one reciter has a line. `position` and `text` are none if the curator says that they lack it.
 pub data Reading { line: Int, reciter_id: Int, recording_id: Int, position: Int?, text: Text? }
@@ -141,4 +143,31 @@ pub fn Collation.chain_count(self) -> Int {
   claim result == @line.chain_count()
 
   @findings.solution.evidence.tree.chain_count()
+}
+
+pub fn Collation.possible_wordings(self, person: Int) -> List<Int> {
+  proved require 0 <= person < @ids.size
+  claim every number in result { 0 <= number < @wordings.size }
+  claim every number, text in @wordings { result.has(number) == @line.may_have(person, text) }
+
+  proof wordings_agree(self, person)
+  @findings.possible_wordings(person)
+}
+
+pub fn Collation.entries(self, person: Int) -> List<Entry> {
+  proved require 0 <= person < @ids.size
+  claim every entry in result {
+    @wordings.get(entry.wording) is some(text)
+      and @line.may_enter(person, text)
+      and (entry.certainty is :certain) == @line.must_enter(person, text)
+  }
+
+  claim every number, text in @wordings {
+    if @line.may_enter(person, text) {
+      any entry in result { entry.wording == number }
+    }
+  }
+
+  proof entries_agree(self, person)
+  @findings.entries(person)
 }

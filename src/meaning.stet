@@ -67,3 +67,22 @@ pub spec fn Line.has_tie(self) -> Bool {
 }
 
 pub spec fn Line.chain_count(self) -> Int { @people.count(member => member.teacher_id is none) }
+
+pub spec fn Line.may_have(self, person: Int, text: Text?) -> Bool {
+  any said: List<Text?> { @is_best(said) and said.get(person) == some(text) }
+}
+
+// A wording enters with someone who has it, and either heads a chain or was taught another.
+pub spec fn Line.enters(self, said: [Text?], person: Int, text: Text?) -> Bool {
+  said.get(person) == some(text) and (@teacher(person) is none or @is_change(said, person))
+}
+
+pub spec fn Line.may_enter(self, person: Int, text: Text?) -> Bool {
+  any said: List<Text?> { @is_best(said) and @enters(said, person, text) }
+}
+
+pub spec fn Line.must_enter(self, person: Int, text: Text?) -> Bool {
+  every said: List<Text?> {
+    if @is_best(said) { @enters(said, person, text) }
+  }
+}

@@ -3,7 +3,7 @@
 import json { Json }
 import ./collation { Collation, Reading, are_wordings_of }
 import ./lineage { Lineage }
-import ./meaning { line_of }
+import ./meaning { Line, line_of }
 import ./uncertainty { Certainty }
 
 const max_explanations = 10
@@ -97,6 +97,46 @@ spec fn are_sources(sources: [Source], text: Text?, readings: [Reading]) -> Bool
     }
 }
 
+// Whether someone with no reading is given just the wordings that a best explanation gives them.
+spec fn is_well_inferred(basis: Basis, person_id: Int, texts: [Text?], line: Line) -> Bool {
+  match basis {
+    :recorded(_) | :left_out(_) => true
+    :unknown => every member in line.people { member.id != person_id }
+    :inferred(guess) => any person, member in line.people {
+      member.id == person_id
+        and (every number in guess.possible_wordings { 1 <= number <= texts.size })
+        and every at, text in texts {
+          guess.possible_wordings.has(at + 1) == line.may_have(person, text)
+        }
+    }
+  }
+}
+
+// Whether the wording may enter there, and that's called certain just if it must.
+spec fn is_entry(entry: Entry, text: Text?, line: Line) -> Bool {
+  opaque
+  any person, member in line.people {
+    entry.person_id == member.id
+      and entry.teacher_id == member.teacher_id
+      and line.may_enter(person, text)
+      and (entry.certainty is :certain) == line.must_enter(person, text)
+  }
+}
+
+spec fn names(entries: [Entry], person_id: Int) -> Bool {
+  any entry in entries { entry.person_id == person_id }
+}
+
+// Whether each of a wording's entries is right, and none is missing for the first `count` people.
+spec fn has_its_entries(wording: Wording, line: Line, count: Int) -> Bool {
+  (every entry in wording.inferred_entries { is_entry(entry, wording.text, line) })
+    and every person, member in line.people {
+      if person < count and line.may_enter(person, wording.text) {
+        names(wording.inferred_entries, member.id)
+      }
+    }
+}
+
 spec fn texts_of(wordings: [Wording]) -> [Text?] { wordings.map(wording => wording.text) }
 
 pub fn of_line(poem: Lineage, line: Int, readings: [Reading]) -> Report {
@@ -111,11 +151,14 @@ pub fn of_line(poem: Lineage, line: Int, readings: [Reading]) -> Report {
     wording.number == at + 1 and are_sources(wording.sources, wording.text, readings)
   }
 
+  claim every wording in result.wordings { has_its_entries(wording, heard, heard.people.size) }
+
   // Each of the poem's people is shown, under their own teacher.
   claim result.people.map(person => (person.id, person.name, person.teacher_id))
     == poem.members.map(member => (member.id, member.name, member.teacher_id))
   claim every person in result.people {
     is_honest(person.line, person.id, texts_of(result.wordings), readings)
+      and is_well_inferred(person.line, person.id, texts_of(result.wordings), heard)
   }
 
   collated = collation.collate(poem, readings)
@@ -153,32 +196,57 @@ fn wordings(collated: Collation, readings: [Reading]) -> List<Wording> {
     wording.number == at + 1 and are_sources(wording.sources, wording.text, readings)
   }
 
-  var all = List<Wording>()
-  for at, text in collated.wordings {
-    all.push(Wording {
-      number: at + 1,
-      text,
-      sources: sources(readings, text),
-      inferred_entries: [],
-    })
-  }
+  claim every wording in result { has_its_entries(wording, collated.line, collated.ids.size) }
 
-  for person, person_id in collated.ids {
-    teacher_id = collated.findings.teacher(person).map(teacher => collated.ids[teacher])
-    for entry in collated.findings.entries(person) {
-      all[entry.wording].inferred_entries.push(Entry {
-        person_id,
-        teacher_id,
-        certainty: entry.certainty,
-      })
-    }
+  var all = List.filled_by(collated.wordings.size, at => {
+    text = collated.wordings[at]
+    Wording { number: at + 1, text, sources: sources(readings, text), inferred_entries: [] }
+  })
+
+  spec blank = all
+  for person in 0..collated.ids.size {
+    invariant differ_only_in_entries(all, blank)
+    invariant every wording in all { has_its_entries(wording, collated.line, person) }
+
+    add_entries(edit all, collated, person)
   }
 
   all
 }
 
+spec fn differ_only_in_entries(one: [Wording], other: [Wording]) -> Bool {
+  one.size == other.size and every at, wording in one {
+    wording.number == other[at].number
+      and wording.text == other[at].text
+      and wording.sources == other[at].sources
+  }
+}
+
+fn add_entries(edit all: List<Wording>, collated: Collation, person: Int) {
+  proved require 0 <= person < collated.ids.size and texts_of(all) == collated.wordings
+  proved require every wording in all { has_its_entries(wording, collated.line, person) }
+  claim differ_only_in_entries(all, old all)
+  claim every wording in all { has_its_entries(wording, collated.line, person + 1) }
+
+  person_id = collated.ids[person]
+  teacher_id = collated.findings.teacher(person).map(teacher => collated.ids[teacher])
+  entries = collated.entries(person)
+  for at, found in entries {
+    invariant differ_only_in_entries(all, old all)
+    invariant every wording in all { has_its_entries(wording, collated.line, person) }
+    invariant every earlier in entries[..at] {
+      names(all[earlier.wording].inferred_entries, person_id)
+    }
+
+    entry = Entry { person_id, teacher_id, certainty: found.certainty }
+    prove is_entry(entry, all[found.wording].text, collated.line)
+    all[found.wording].inferred_entries.push(entry)
+  }
+}
+
 fn basis(person_id: Int, collated: Collation, readings: [Reading]) -> Basis {
   claim is_honest(result, person_id, collated.wordings, readings)
+  claim is_well_inferred(result, person_id, collated.wordings, collated.line)
 
   if readings.first_where(reading => reading.reciter_id == person_id) is some(own) {
     wording = 1 + (collated.wordings.find(own.text) else panic("every reading has a wording"))
@@ -188,9 +256,7 @@ fn basis(person_id: Int, collated: Collation, readings: [Reading]) -> Basis {
   }
 
   person = collated.ids.find(person_id) else return :unknown
-  :inferred(Inferred {
-    possible_wordings: collated.findings.possible_wordings(person).map(at => at + 1),
-  })
+  :inferred(Inferred { possible_wordings: collated.possible_wordings(person).map(at => at + 1) })
 }
 
 fn explanation(collated: Collation, chosen: [Int]) -> Explanation {

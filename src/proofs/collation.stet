@@ -173,3 +173,47 @@ pub proof fn doubts_agree(collated: Collation) {
 
   bests_agree(collated)
 }
+
+pub proof fn wordings_agree(collated: Collation, person: Int) {
+  require 0 <= person < collated.ids.size
+  claim every number, text in collated.wordings {
+    may_have(collated.findings.solution, person, number) == collated.line.may_have(person, text)
+  }
+
+  claim every text: Text? {
+    if collated.line.may_have(person, text) { collated.wordings.has(text) }
+  }
+
+  bests_agree(collated)
+}
+
+proof fn entry_agrees(collated: Collation, chosen: [Int], person: Int, number: Int) {
+  require collated.findings.solution.is_best(chosen)
+  require 0 <= person < collated.ids.size, 0 <= number < collated.wordings.size
+  claim enters(collated.findings.solution, chosen, person, number)
+    == collated.line.enters(collated.in_words(chosen), person, collated.wordings[number])
+
+  teachers_agree(collated)
+}
+
+pub proof fn entries_agree(collated: Collation, person: Int) {
+  require 0 <= person < collated.ids.size
+
+  spec solution = collated.findings.solution
+  claim every number, text in collated.wordings {
+    may_enter(solution, person, number) == collated.line.may_enter(person, text)
+      and may_not_enter(solution, person, number) != collated.line.must_enter(person, text)
+  }
+
+  bests_agree(collated)
+  prove every number, text in collated.wordings {
+    every chosen: List<Int> {
+      if solution.is_best(chosen) {
+        enters(solution, chosen, person, number)
+          == collated.line.enters(collated.in_words(chosen), person, text)
+      }
+    }
+  } by {
+    if solution.is_best(chosen) { entry_agrees(collated, chosen, person, number) }
+  }
+}

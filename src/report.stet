@@ -1,7 +1,12 @@
 // What a listener is told about one line. Words only ever appear beside the recording that they
 // come from. What's inferred refers to a wording by its number, which counts from 1.
+part proofs/report
+
 import json { Json }
-import ./collation { Collation, Reading, are_wordings_of }
+import ./collation {
+  Collation, Reading, are_wordings_of, best_in_words, bests_agree, spreads_from_recordings,
+  teachers_agree,
+}
 import ./lineage { Lineage }
 import ./meaning { Line, line_of }
 import ./uncertainty { Certainty }
@@ -137,6 +142,43 @@ spec fn has_its_entries(wording: Wording, line: Line, count: Int) -> Bool {
     }
 }
 
+// Whether `said` has this change, from the teacher's wording to the learner's.
+spec fn is_change_in(change: Change, said: [Text?], texts: [Text?], line: Line) -> Bool {
+  said.size == line.people.size and any learner, member in line.people {
+    change.learner_id == member.id
+      and change.teacher_id == member.teacher_id
+      and line.is_change(said, learner)
+      and is_number_of(change.to, said[learner], texts)
+      and line.teacher(learner) is some(teacher)
+      and is_number_of(change.from, said[teacher], texts)
+  }
+}
+
+// Whether `listed` has each change that `said` has, once, and no other.
+spec fn describes(listed: Explanation, said: [Text?], texts: [Text?], line: Line) -> Bool {
+  listed.inferred_changes.size == line.changes(said)
+    and (every change in listed.inferred_changes { is_change_in(change, said, texts, line) })
+    and every learner, member in line.people {
+      if line.is_change(said, learner) {
+        any change in listed.inferred_changes { change.learner_id == member.id }
+      }
+    }
+}
+
+spec fn are_best(listed: [Explanation], texts: [Text?], line: Line) -> Bool {
+  listed.all_distinct(one => one) and every one in listed {
+    any said: List<Text?> { line.is_best(said) and describes(one, said, texts, line) }
+  }
+}
+
+spec fn has_every_best(listed: [Explanation], texts: [Text?], line: Line) -> Bool {
+  every said: List<Text?> {
+    if line.is_best(said) {
+      any one in listed { describes(one, said, texts, line) }
+    }
+  }
+}
+
 spec fn texts_of(wordings: [Wording]) -> [Text?] { wordings.map(wording => wording.text) }
 
 pub fn of_line(poem: Lineage, line: Int, readings: [Reading]) -> Report {
@@ -161,8 +203,16 @@ pub fn of_line(poem: Lineage, line: Int, readings: [Reading]) -> Report {
       and is_well_inferred(person.line, person.id, texts_of(result.wordings), heard)
   }
 
+  // The explanations are different best ones. They're all there, unless it says that there are more
+  // and lists ten.
+  claim are_best(result.explanations, texts_of(result.wordings), heard)
+  claim result.has_more_explanations
+    != has_every_best(result.explanations, texts_of(result.wordings), heard)
+  claim result.explanations.size == 10
+    or (result.explanations.size < 10 and not result.has_more_explanations)
+
   collated = collation.collate(poem, readings)
-  found = collated.findings.solution.explanations(max_explanations + 1)
+  (explanations, has_more_explanations) = first_explanations(collated)
   Report {
     line,
     fewest_changes: collated.fewest_changes(),
@@ -175,8 +225,8 @@ pub fn of_line(poem: Lineage, line: Int, readings: [Reading]) -> Report {
       teacher_id: member.teacher_id,
       line: basis(member.id, collated, readings),
     }),
-    explanations: found.first_items(max_explanations).map(chosen => explanation(collated, chosen)),
-    has_more_explanations: found.size > max_explanations,
+    explanations,
+    has_more_explanations,
   }
 }
 
@@ -259,9 +309,42 @@ fn basis(person_id: Int, collated: Collation, readings: [Reading]) -> Basis {
   :inferred(Inferred { possible_wordings: collated.possible_wordings(person).map(at => at + 1) })
 }
 
+// Returns the explanations that there's room for, and whether there are more.
+fn first_explanations(collated: Collation) -> (List<Explanation>, Bool) {
+  claim are_best(result.0, collated.wordings, collated.line)
+  claim result.1 != has_every_best(result.0, collated.wordings, collated.line)
+  claim result.0.size <= max_explanations and if result.1 { result.0.size == max_explanations }
+
+  found = collated.findings.solution.explanations(max_explanations + 1)
+  listed = found.first_items(max_explanations).map(chosen => explanation(collated, chosen))
+  proof bests_agree(collated)
+  prove every at, one in listed { stands_for(one, found[at], collated) }
+  prove every chosen in found {
+    collated.line.is_best(collated.in_words(chosen))
+      and collated.in_numbers(collated.in_words(chosen), 0) == chosen
+  }
+
+  (listed, found.size > max_explanations)
+}
+
 fn explanation(collated: Collation, chosen: [Int]) -> Explanation {
+  proved require collated.findings.solution.is_best(chosen)
+  claim stands_for(result, chosen, collated)
+
+  spec said = collated.in_words(chosen)
+  spec line = collated.line
+  proof teachers_agree(collated)
+
   var changes = List<Change>()
   for learner, wording in chosen {
+    invariant changes.size == range_list(0, learner).count(person => line.is_change(said, person))
+    invariant every change in changes { is_change_in(change, said, collated.wordings, line) }
+    invariant every earlier in 0..learner {
+      if line.is_change(said, earlier) {
+        any change in changes { change.learner_id == line.people[earlier].id }
+      }
+    }
+
     teacher = collated.findings.teacher(learner) else continue
     if chosen[teacher] == wording { continue }
     changes.push(Change {
@@ -272,7 +355,9 @@ fn explanation(collated: Collation, chosen: [Int]) -> Explanation {
     })
   }
 
-  Explanation { inferred_changes: changes }
+  listed = Explanation { inferred_changes: changes }
+  proof stands_for_one(collated, listed, chosen)
+  listed
 }
 
 data Heard { text: Text?, sources: List<Source> }

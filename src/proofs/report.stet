@@ -1,0 +1,51 @@
+// Why a list of changes stands for just one explanation. Two explanations with the same changes
+// agree on a pupil just if they agree on the teacher, and they agree on everyone who was recorded.
+part of report
+
+proof fn describes_one(collated: Collation, listed: Explanation, one: [Text?], other: [Text?]) {
+  require collated.line.is_explanation(one), collated.line.is_explanation(other)
+  require describes(listed, one, collated.wordings, collated.line)
+  require describes(listed, other, collated.wordings, collated.line)
+  claim one == other
+
+  line = collated.line
+  teachers_agree(collated)
+  prove every person in 0..one.size {
+    if line.teacher(person) is some(teacher)
+        and (line.is_change(one, person) or line.is_change(other, person)) {
+      one[person] == other[person] and one[teacher] == other[teacher]
+    }
+  }
+
+  do_agree = range_list(0, one.size).map(person => one[person] == other[person])
+  spreads_from_recordings(collated, do_agree)
+  prove every person in 0..one.size { do_agree[person] and one[person] == other[person] }
+}
+
+// Whether `listed` describes this numbered explanation, and no other.
+spec fn stands_for(listed: Explanation, chosen: [Int], collated: Collation) -> Bool {
+  describes(listed, collated.in_words(chosen), collated.wordings, collated.line)
+    and every said: List<Text?> {
+      if collated.line.is_best(said) and describes(listed, said, collated.wordings, collated.line) {
+        collated.in_numbers(said, 0) == chosen
+      }
+    }
+}
+
+proof fn stands_for_one(collated: Collation, listed: Explanation, chosen: [Int]) {
+  require collated.findings.solution.is_best(chosen)
+  require describes(listed, collated.in_words(chosen), collated.wordings, collated.line)
+  claim stands_for(listed, chosen, collated)
+
+  best_in_words(collated, chosen)
+  prove collated.in_numbers(collated.in_words(chosen), 0) == chosen
+  prove every said: List<Text?> {
+    if collated.line.is_best(said) and describes(listed, said, collated.wordings, collated.line) {
+      said == collated.in_words(chosen)
+    }
+  } by {
+    if collated.line.is_best(said) and describes(listed, said, collated.wordings, collated.line) {
+      describes_one(collated, listed, said, collated.in_words(chosen))
+    }
+  }
+}

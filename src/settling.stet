@@ -12,6 +12,11 @@ pub type Help = nothing | narrows | settles
 
 // Returns what each person's answer could do.
 pub fn help_from_each(found: Findings) -> List<Help> {
+  claim result.size == found.is_possible.size
+  claim every person, help in result {
+    (help != :nothing) == uncertainty.varies(found.solution, person)
+  }
+
   evidence = found.solution.evidence
   (size, wording_count) = (evidence.tree.size(), evidence.wording_count)
   possible = List.filled_by(size, person => found.possible_wordings(person))

@@ -63,17 +63,22 @@ pub fn Findings.possible_wordings(self, person: Int) -> List<Int> {
   }
 
   claim every wording in result { may_have(@solution, person, wording) }
+  claim result.size > 0 and result.all_distinct(wording => wording)
 
   proof covers_all(self)
 
   row = @is_possible[person]
   proof is_real(self, person)
+  prove @solution.is_best(finished(@solution, []))
 
   var wordings = List<Int>()
   for wording, is_possible in row {
     invariant every earlier in 0..wording {
       if @is_possible[person][earlier] { wordings.has(earlier) }
     }
+
+    invariant wordings.all_distinct(listed => listed)
+      and every listed in wordings { listed < wording }
 
     if is_possible { wordings.push(wording) }
   }

@@ -1,0 +1,213 @@
+// Runs random edits on the server and on plain lists, and compares every reply. The expected
+// reports come from the proved functions, so this tests what the proofs leave out: saving and
+// loading rows.
+import json
+import keys
+import random
+import server/scenarios { TestClient }
+import ./advice
+import ./collation { Reading }
+import ./lineage { Lineage, Member }
+import ./people { Status }
+import ./poems { Poem }
+import ./report
+import ./scenes {
+  account, added, line_up, new_person, new_poem, record, teach, test_keys, with_server,
+}
+
+with scenarios
+with Keys, keys.KeyChecks = test_keys()
+
+const person_count = 7
+const line_count = 3
+
+type Caller = ayaan | bile | curator
+type Link { teacher_id: Int, entered_by: Caller }
+
+type Recording {
+  id: Int,
+  reciter_id: Int,
+  lines: List<Text>,
+  entered_by: Caller,
+  is_withdrawn: Bool = false,
+  readings: List<Reading> = [],
+}
+
+// Each of its edits returns the status that the server should give. Links are keyed by the learner.
+type PlainPoem {
+  id: Int,
+  poet_id: Int,
+  links: Map<Int, Link> = Map(),
+  overruled: Set<(Int, Int)> = Set(),
+  recordings: List<Recording> = [],
+}
+
+fn Caller.may_change(self, entered_by: Caller) -> Bool { self == :curator or self == entered_by }
+
+fn PlainPoem.unlink(edit self, by: Caller, learner_id: Int) -> Int {
+  link = @links.get(learner_id) else return 404
+  if not by.may_change(link.entered_by) { return 403 }
+  if by == :curator { @overruled.add((link.teacher_id, learner_id)) }
+  _ = @links.swap_remove(learner_id)
+  204
+}
+
+fn PlainPoem.descends_from(self, id: Int, ancestor_id: Int) -> Bool {
+  id == ancestor_id
+    or (@links.get(id) is some(link) and @descends_from(link.teacher_id, ancestor_id))
+}
+
+fn PlainPoem.link(edit self, by: Caller, teacher_id: Int, learner_id: Int) -> Int {
+  if @links.get(learner_id) is some(known) {
+    if known.teacher_id == teacher_id { return 204 }
+    if not by.may_change(known.entered_by) { return 403 }
+  }
+
+  if by != :curator and @overruled.has((teacher_id, learner_id)) { return 403 }
+  if learner_id == @poet_id or @descends_from(teacher_id, learner_id) { return 409 }
+  _ = @unlink(by, learner_id)
+  @links[learner_id] = Link { teacher_id, entered_by: by }
+  204
+}
+
+fn Recording.withdraw(edit self, by: Caller) -> Int {
+  if not by.may_change(@entered_by) { return 403 }
+  (@is_withdrawn, @readings) = (true, [])
+  204
+}
+
+data Alignment is json.Json { lines: List<Int?>, left_out: List<Int> }
+
+fn PlainPoem.line_up(edit self, at: Int, alignment: Alignment) -> Int {
+  own = @recordings[at]
+  var readings = List<Reading>()
+  for line in 1..=line_count {
+    found = alignment.lines.find(line)
+    if found is none and not alignment.left_out.has(line) { continue }
+    readings.push(Reading {
+      line,
+      reciter_id: own.reciter_id,
+      recording_id: own.id,
+      position: found.map(place => place + 1),
+      text: found.map(place => own.lines[place]),
+    })
+  }
+
+  is_taken = @recordings.any(other => {
+    other.id != own.id
+      and other.reciter_id == own.reciter_id
+      and other.readings.any(taken => readings.any(reading => reading.line == taken.line))
+  })
+
+  if own.is_withdrawn or is_taken { return 409 }
+  @recordings[at].readings = readings
+  204
+}
+
+fn status_of(id: Int) -> Status { Status.all[id % 4 % 3] }
+
+fn PlainPoem.lineage(self) -> Lineage {
+  var members = List<Member>()
+  for id in 1..=person_count {
+    standing = @recordings.filter(one => one.reciter_id == id and not one.is_withdrawn)
+    is_linked = @links.any((learner_id, link) => id == learner_id or id == link.teacher_id)
+    if id != @poet_id and standing.is_empty() and not is_linked { continue }
+    members.push(Member {
+      id,
+      name: "Person {id}",
+      status: status_of(id),
+      teacher_id: @links.get(id)?.teacher_id,
+      recording_ids: standing.map(one => one.id),
+    })
+  }
+
+  poem = Poem { id: @id, title: "Roob", poet_id: @poet_id, poet: "Person {@poet_id}" }
+  lineage.arrange(poem, members) else panic("`link` refuses a circle")
+}
+
+fn PlainPoem.check_replies(self, curator: TestClient) {
+  (path, carriers) = ("/poems/{@id}", @lineage())
+  expect curator.get("{path}/people").json_at("people") == json.encode(carriers.members)
+
+  readings = @recordings.flat_map(one => one.readings).sorted_by(reading => reading.line)
+  var summaries = List<report.Summary>()
+  for line in 1..=line_count {
+    (same, reply) = (readings.filter(one => one.line == line), curator.get("{path}/lines/{line}"))
+    if same.is_empty() {
+      expect reply.status() == 404
+    } else {
+      expect reply.body == json.encode(report.of_line(carriers, line, same))
+      summaries.push(report.summary(carriers, line, same))
+    }
+  }
+
+  expect curator.get("{path}/lines").json_at("items") == json.encode(summaries)
+  expect curator.get("{path}/whom-to-ask").body
+    == json.encode(advice.whom_to_ask(carriers, readings))
+}
+
+fn random_alignment(edit rng: random.Rng) -> Alignment {
+  var order = List.filled_by(line_count, at => at + 1)
+  rng.shuffle(edit order)
+  Alignment {
+    lines: [order[0], if rng.below(4) == 0 { none } else { order[1] }],
+    left_out: if rng.below(2) == 0 { [order[2]] } else { [] },
+  }
+}
+
+fn PlainPoem.edit_at_random(edit self, edit rng: random.Rng, clients: [TestClient]) {
+  by = Caller.all[rng.below(3)]
+  (client, curator) = (clients[Int(by)], clients[Int(Caller.curator)])
+  (id, other_id) = (1 + rng.below(person_count), 1 + rng.below(person_count))
+  kind = rng.below(12)
+  if kind < 6 {
+    // A link often repeats one that was taken away.
+    (teacher_id, learner_id) = if kind == 0 {
+      rng.choice(@overruled.keys()) else (other_id, id)
+    } else {
+      (other_id, id)
+    }
+
+    expect teach(client, @id, teacher_id, learner_id).status() == @link(by, teacher_id, learner_id)
+  } else if kind == 6 {
+    expect client.delete("/poems/{@id}/people/{id}/teacher").status() == @unlink(by, id)
+  } else if kind < 10 or @recordings.is_empty() {
+    wordings: List<Text> = ["kow", "Kow", "kow "]
+    lines: List<Text> = [wordings[rng.below(3)], wordings[rng.below(3)]]
+    recording_id = added(record(client, @id, id, lines))
+    @recordings.push(Recording { id: recording_id, reciter_id: id, lines, entered_by: by })
+    alignment = random_alignment(edit rng)
+    expect line_up(curator, recording_id, json.encode(alignment)).status()
+      == @line_up(@recordings.size - 1, alignment)
+  } else {
+    at = rng.below(@recordings.size)
+    recording_id = @recordings[at].id
+    if kind == 10 {
+      expect client.post("/recordings/{recording_id}/withdraw", "").status()
+        == @recordings[at].withdraw(by)
+    } else {
+      alignment = random_alignment(edit rng)
+      expect line_up(curator, recording_id, json.encode(alignment)).status()
+        == @line_up(at, alignment)
+    }
+  }
+}
+
+test "the server agrees with plain lists, on two poems that share their people" {
+  set_time_limit(120s)
+  var rng = random.new(each(1..=4))
+  with_server(() => {
+    clients =
+      Caller.all.map(by => account(by.name, if by == :curator { "curator" } else { "contributor" }))
+    curator = clients[Int(Caller.curator)]
+    for id in 1..=person_count { _ = new_person(curator, "Person {id}", status_of(id).name) }
+    var both = [1, 2].map(poet_id => PlainPoem { id: new_poem(curator, poet_id), poet_id })
+    for _ in 0..15 {
+      for edit poem in both {
+        for _ in 0..4 { poem.edit_at_random(edit rng, clients) }
+      }
+
+      for poem in both { poem.check_replies(curator) }
+    }
+  })
+}

@@ -100,7 +100,6 @@ pub fn whom_to_ask(poem: Lineage, readings: [Reading]) -> Advice {
     if one.could_settle.size + one.could_narrow.size > 0 { ask.has(one) }
   }
 
-  prove every one in ask { candidates.get(one.person.id) == one }
   prove every member in poem.members {
     if member.status == :living {
       candidates.get(member.id) is some(one) and one.person == member

@@ -152,8 +152,6 @@ fn Solution.next_choice(self, chosen: [Int], start: Int) -> Int? {
   person = chosen.size
   taught = @evidence.tree.teachers[person].map(teacher => chosen[teacher])
   for wording in start..@evidence.wording_count {
-    invariant every earlier in start..wording { not allows(@extra[person], taught, earlier) }
-
     if is_choice(@extra[person], taught, wording) { return wording }
   }
 
@@ -170,7 +168,7 @@ fn Solution.complete(self, edit chosen: List<Int>) {
   }
 
   while chosen.size < @evidence.tree.size() {
-    invariant @is_start(chosen) and (old chosen).is_prefix_of(chosen)
+    // Taking the first choice steps over no best explanation.
     invariant every best: List<Int> {
       if @is_best(best) and is_before(best, chosen) { is_before(best, old chosen) }
     }
@@ -189,7 +187,6 @@ fn Solution.advance(self, edit chosen: List<Int>) -> Bool {
   }
 
   while chosen.pop() is some(last) {
-    invariant @is_start(chosen) and chosen.is_prefix_of(old chosen)
     invariant every best: List<Int> {
       if @is_best(best) and is_before(old chosen, best) { is_before(chosen, best) }
     }

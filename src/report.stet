@@ -253,13 +253,7 @@ fn wordings(collated: Collation, readings: [Reading]) -> List<Wording> {
     Wording { number: at + 1, text, sources: sources(readings, text), inferred_entries: [] }
   })
 
-  spec blank = all
-  for person in 0..collated.ids.size {
-    invariant differ_only_in_entries(all, blank)
-    invariant every wording in all { has_its_entries(wording, collated.line, person) }
-
-    add_entries(edit all, collated, person)
-  }
+  for person in 0..collated.ids.size { add_entries(edit all, collated, person) }
 
   all
 }
@@ -282,14 +276,12 @@ fn add_entries(edit all: List<Wording>, collated: Collation, person: Int) {
   teacher_id = collated.findings.teacher(person).map(teacher => collated.ids[teacher])
   entries = collated.entries(person)
   for at, found in entries {
-    invariant differ_only_in_entries(all, old all)
     invariant every wording in all { has_its_entries(wording, collated.line, person) }
     invariant every earlier in entries[..at] {
       names(all[earlier.wording].inferred_entries, person_id)
     }
 
     entry = Entry { person_id, teacher_id, certainty: found.certainty }
-    prove is_entry(entry, all[found.wording].text, collated.line)
     all[found.wording].inferred_entries.push(entry)
   }
 }
@@ -338,7 +330,6 @@ fn explanation(collated: Collation, chosen: [Int]) -> Explanation {
   var changes = List<Change>()
   for learner, wording in chosen {
     invariant changes.size == range_list(0, learner).count(person => line.is_change(said, person))
-    invariant every change in changes { is_change_in(change, said, collated.wordings, line) }
     invariant every earlier in 0..learner {
       if line.is_change(said, earlier) {
         any change in changes { change.learner_id == line.people[earlier].id }

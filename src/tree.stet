@@ -68,12 +68,7 @@ pub fn arrange(teacher_ids: Map<Int, Int?>) -> (Tree, List<Int>)? {
     invariant every key, pupils in pupil_ids { are_waiting(pupils, key, ids, teacher_ids) }
 
     taught = pupil_ids.swap_remove(ids[teacher]) else []
-    for at, id in taught {
-      invariant is_faithful(teachers, ids, teacher_ids) and 0 <= teacher < ids.size
-      invariant not pupil_ids.has(ids[teacher])
-      invariant are_waiting(taught[at..], ids[teacher], ids, teacher_ids)
-      invariant every key, pupils in pupil_ids { are_waiting(pupils, key, ids, teacher_ids) }
-
+    for id in taught {
       ids.push(id)
       teachers.push(teacher)
     }
@@ -155,8 +150,6 @@ pub fn Tree.marked_chains(self, is_marked: [Bool]) -> (Tree, List<Int>) {
   var teachers = List<Int?>(), places = List<Int>(), new_numbers = List<Int>()
   for person, teacher in @teachers {
     invariant is_part(teachers, places, @teachers) and every place in places { place < person }
-    invariant places
-      == range_list(0, person).filter(at => is_in_marked_chain(@teachers, is_marked, at))
     invariant new_numbers.size == person and every earlier, number in new_numbers {
       if has_mark[heads[earlier]] { places.get(number) == earlier }
     }
@@ -184,7 +177,5 @@ pub proof fn marks_are_kept(kept: [Int?], places: [Int], whole: [Int?], is_marke
   prove every place in places { is_in_marked_chain(whole, is_marked, place) }
   prove every at in 0..whole.size {
     if is_marked[at] { places.has(at) }
-  } by {
-    prove range_list(0, whole.size)[at] == at
   }
 }

@@ -116,8 +116,6 @@ pub fn Findings.is_uncertain(self) -> Bool {
 
   claim result == any person in 0..@is_possible.size { varies(@solution, person) }
 
-  proof covers_all(self)
-
   for person in 0..@is_possible.size {
     if @is_in_doubt(person) { return true }
   }

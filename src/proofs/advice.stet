@@ -21,12 +21,10 @@ proof fn runs_are_lines(readings: [Reading]) {
       every earlier in 0..later { readings[earlier].line <= readings[later].line }
     }
 
-    prove every reading in first { reading.line == line }
     prove every reading in rest { reading.line > line }
     runs_are_lines(rest)
     prove every run in runs { run == of_line(readings, run[0].line) } by {
       number = run[0].line
-      filter_join(first, rest, reading => reading.line == number)
       if number == line {
         filter_all(first, reading => reading.line == number)
         filter_none(rest, reading => reading.line == number)

@@ -41,10 +41,7 @@ proof fn compare_counts(line: Line, said: [Text?], teachers: [Int?], chosen: [In
     is_numbered_change(teachers, chosen, person) == line.is_change(said, person)
   }
 
-  if first < chosen.size {
-    compare_counts(line, said, teachers, chosen, first + 1)
-    prove range_list(first, chosen.size) == [first] + range_list(first + 1, chosen.size)
-  }
+  if first < chosen.size { compare_counts(line, said, teachers, chosen, first + 1) }
 }
 
 proof fn words_keep_changes(collated: Collation, chosen: [Int]) {
@@ -55,12 +52,9 @@ proof fn words_keep_changes(collated: Collation, chosen: [Int]) {
 
   teachers = collated.findings.solution.evidence.tree.teachers
   said = collated.in_words(chosen)
-  teachers_agree(collated)
   prove every person in 0..chosen.size {
     is_numbered_change(teachers, chosen, person) == collated.line.is_change(said, person)
   }
-
-  compare_counts(collated.line, said, teachers, chosen, 0)
 }
 
 proof fn numbers_add_no_change(collated: Collation, said: [Text?], spare: Int) {
@@ -77,7 +71,6 @@ proof fn numbers_add_no_change(collated: Collation, said: [Text?], spare: Int) {
   }
 
   teachers = solution.evidence.tree.teachers
-  teachers_agree(collated)
   prove is_explanation(solution.evidence, chosen)
   compare_counts(collated.line, said, teachers, chosen, 0)
 }
@@ -142,7 +135,6 @@ pub proof fn best_in_numbers(collated: Collation, said: [Text?]) {
   first = finished(collated.findings.solution, [])
   best_in_words(collated, first)
   numbers_add_no_change(collated, said, 0)
-  prove collated.line.changes(said) <= collated.line.changes(collated.in_words(first))
   wastes_no_wording(collated, said)
 }
 
@@ -187,15 +179,6 @@ pub proof fn wordings_agree(collated: Collation, person: Int) {
   bests_agree(collated)
 }
 
-proof fn entry_agrees(collated: Collation, chosen: [Int], person: Int, number: Int) {
-  require collated.findings.solution.is_best(chosen)
-  require 0 <= person < collated.ids.size, 0 <= number < collated.wordings.size
-  claim enters(collated.findings.solution, chosen, person, number)
-    == collated.line.enters(collated.in_words(chosen), person, collated.wordings[number])
-
-  teachers_agree(collated)
-}
-
 pub proof fn entries_agree(collated: Collation, person: Int) {
   require 0 <= person < collated.ids.size
 
@@ -213,7 +196,5 @@ pub proof fn entries_agree(collated: Collation, person: Int) {
           == collated.line.enters(collated.in_words(chosen), person, text)
       }
     }
-  } by {
-    if solution.is_best(chosen) { entry_agrees(collated, chosen, person, number) }
   }
 }

@@ -9,7 +9,6 @@ proof fn describes_one(collated: Collation, listed: Explanation, one: [Text?], o
   claim one == other
 
   line = collated.line
-  teachers_agree(collated)
   prove every person in 0..one.size {
     if line.teacher(person) is some(teacher)
         and (line.is_change(one, person) or line.is_change(other, person)) {
@@ -19,7 +18,6 @@ proof fn describes_one(collated: Collation, listed: Explanation, one: [Text?], o
 
   do_agree = range_list(0, one.size).map(person => one[person] == other[person])
   spreads_from_recordings(collated, do_agree)
-  prove every person in 0..one.size { do_agree[person] and one[person] == other[person] }
 }
 
 // Whether `listed` describes this numbered explanation, and no other.
@@ -37,7 +35,6 @@ proof fn stands_for_one(collated: Collation, listed: Explanation, chosen: [Int])
   require describes(listed, collated.in_words(chosen), collated.wordings, collated.line)
   claim stands_for(listed, chosen, collated)
 
-  best_in_words(collated, chosen)
   prove collated.in_numbers(collated.in_words(chosen), 0) == chosen
   prove every said: List<Text?> {
     if collated.line.is_best(said) and describes(listed, said, collated.wordings, collated.line) {

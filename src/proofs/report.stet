@@ -46,3 +46,12 @@ proof fn stands_for_one(collated: Collation, listed: Explanation, chosen: [Int])
     }
   }
 }
+
+// What `add_entries` leaves alone.
+spec fn differ_only_in_entries(one: [Wording], other: [Wording]) -> Bool {
+  one.size == other.size and every at, wording in one {
+    wording.number == other[at].number
+      and wording.text == other[at].text
+      and wording.sources == other[at].sources
+  }
+}

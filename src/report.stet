@@ -4,8 +4,8 @@ part report_terms, proofs/report
 
 import json { Json }
 import ./collation {
-  Collation, Reading, are_wordings_of, best_in_words, bests_agree, spreads_from_recordings,
-  teachers_agree,
+  Collation, Reading, are_wordings_of, best_in_words, bests_agree, only_recorded_wordings_are_best,
+  spreads_from_recordings, teachers_agree,
 }
 import ./lineage { Lineage }
 import ./meaning { Line, line_of }
@@ -65,6 +65,13 @@ pub fn of_line(poem: Lineage, line: Int, readings: [Reading]) -> Report {
     wording.number == at + 1 and are_sources(wording.sources, wording.text, readings)
   }
 
+  // No best explanation has any other wording, so what's said of those covers them all.
+  claim every said: List<Text?> {
+    every text in said {
+      if heard.is_best(said) { texts_of(result.wordings).has(text) }
+    }
+  }
+
   claim every wording in result.wordings { has_its_entries(wording, heard, heard.people.size) }
 
   // Each of the poem's people is shown, under their own teacher.
@@ -84,6 +91,7 @@ pub fn of_line(poem: Lineage, line: Int, readings: [Reading]) -> Report {
     or (result.explanations.size < 10 and not result.has_more_explanations)
 
   collated = collation.collate(poem, readings)
+  proof only_recorded_wordings_are_best(collated)
   (explanations, has_more_explanations) = first_explanations(collated)
   Report {
     line,

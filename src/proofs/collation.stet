@@ -158,6 +158,16 @@ pub proof fn bests_agree(collated: Collation) {
   }
 }
 
+pub proof fn only_recorded_wordings_are_best(collated: Collation) {
+  claim every said: List<Text?> {
+    every text in said {
+      if collated.line.is_best(said) { collated.wordings.has(text) }
+    }
+  }
+
+  bests_agree(collated)
+}
+
 pub proof fn doubts_agree(collated: Collation) {
   claim every person in 0..collated.ids.size {
     varies(collated.findings.solution, person) == collated.line.varies(person)

@@ -7,6 +7,8 @@
   head a chain of their own, and a difference between two chains is shown but not counted as a change.
 - **Are two spellings one wording?** Not here: wordings are the same only if every byte is, so a
   transcriber's `'` for `’` counts as a change.
+- **How far does a curator's removal of a teacher link reach?** It bars just that link, for every
+  contributor and for good. A curator can't yet say that a reciter has no known teacher at all.
 - **Who may listen?** The data names living people, so even reading takes an account.
 
 ## What must always hold
@@ -25,7 +27,8 @@
   gets 403 for it, even as part of a recording, but may name another teacher if the reciter has none.
 - A poem's poet can't have a teacher for that poem.
 - A line that Postgres can't keep exactly, such as one with a NUL, is refused and never mended.
-- A withdrawn recording stays readable, and can't be reinstated.
+- A withdrawn recording stays readable, and can't be reinstated. The same lines may be sent as a new
+  recording, which isn't evidence until a curator lines it up.
 - A reciter may have several recordings, but the curator lets only one of them speak for each line.
 - Leaving a line out counts as a wording of its own. Saying lines in another order isn't a change.
 - A recording is only evidence for the lines that a curator has lined up. Until then its reciter's

@@ -31,7 +31,8 @@ api GET /poems/1/whom-to-ask    # Cali could settle line 1
 
 ## Routes
 Each takes a bearer token. The roles are `listener`, `contributor`, `curator` and `admin`, and each
-may do all that those before it may. A contributor can only change or withdraw their own entries.
+may do all that those before it may. A contributor can only change or withdraw their own entries,
+and can't put back a teacher link that a curator took away.
 
 | Route | Least role | Body, or what it does |
 |-|-|-|
@@ -71,25 +72,45 @@ line 30, and that this version lacks line 20. It says nothing of other lines, so
 the uncertainty that the person is part of. `could_narrow` lists those where it could only rule some out.
 
 ## What's proved, and what isn't
-Proved, for any teaching tree and any readings of a line, whenever an answer is given:
-- No explanation of the line needs fewer changes than the number found, and each explanation that's
-  listed needs just that many and contradicts no reading.
-- If two explanations tie, the line is found uncertain. No wording that one of them gives a person
-  is left out, nor anyone with whom it enters. An entry that's called certain is in all of them.
-- A report only quotes a person from a reading of their own, letter for letter, and never infers a
-  wording for someone who has one.
-- Only people who are marked as living are suggested to the curator.
+**Proved,** for any people, teachers and readings, whenever an answer is given. An explanation gives
+any wording at all to each person in a chain that has a reading, and contradicts no reading. A best
+one has the fewest changes. src/meaning.stet defines those words, and the claims are on
+`report.of_line`, `report.summary`, `advice.whom_to_ask` and `lineage.arrange`.
+- `fewest_changes` is the number of changes in a best explanation, `chain_count` is the number of
+  chains that have a reading, and `is_uncertain` is true just if two best explanations differ.
+- Each recorded wording is listed once, letter for letter, with all of its sources and no others.
+  No best explanation has any other wording.
+- Each of the poem's people is shown once, under their own teacher. A person is only quoted, or said
+  to leave the line out, from a reading of their own, with its recording and its wording's number.
+  Nothing is inferred for someone who has a reading.
+- A person's possible wordings are just those that a best explanation gives them. They're `unknown`
+  just if their chain has no reading.
+- A wording's entries are just the people with whom it enters in a best explanation. An entry is
+  `certain` just if it's in all of them.
+- Each listed explanation has exactly the changes of a best one, and no two are the same. They're all
+  there just if `has_more_explanations` is false, and otherwise ten are.
+- The curator is sent to someone about a line just if they're marked as living, and two of its best
+  explanations give them different wordings. `nobody_to_ask` has just the uncertain lines that have
+  no such person.
 
-The first two are about numbered people and wordings. Building the tree from the stored rows, loading
-and numbering the readings, and turning the numbers back into a reply are only tested. So is that a
-wording which nobody recorded needn't be considered.
+The proofs start from the rows that were loaded, and stop at the record that's sent as JSON. They
+don't show that an answer is always given, or cover the order of a list, or rule out a repeated
+entry, possible wording or suggestion.
 
-Tested against a model that tries every explanation: that nothing is called possible or uncertain
-unless it is, and whose answer would settle or narrow a tie.
+**Checked on every call,** which fails with 500 otherwise: everyone who was loaded is in the tree;
+each reading is by one of them, who has no other of that line; and the readings for whom to ask are
+in order of line.
 
-Checked by the database on every write, and tested: nobody is among their own teachers, even if links
-are sent at once; a recorded line is never edited or deleted; a reading points to that reciter's own
-recording; and a poem's limits.
+**Checked by the database on every write,** and tested: nobody is among their own teachers; a poet has
+no teacher; a recorded line is never edited or deleted; a reading points to that reciter's own
+recording, which isn't withdrawn; a link that's on record as taken away by a curator is only put back
+by one; and a poem's limits. Writes that race to close a circle, give the poet a teacher or line up a
+withdrawn recording are tried in every order of their statements and commits, and test/races.py
+races the routes on two real servers.
 
-Only tested: that odd characters come back unchanged, who may use each route, retries, and the largest
-poem, which test/largest.py runs through the built server.
+**Only tested:**
+- Whether an answer could settle a tie or only narrow it, against a model that tries every explanation.
+- Saving and loading the rows, and passing them to the proved functions, against plain lists.
+- The JSON, the order of lists, and that odd characters come back unchanged.
+- Who may use each route and change each entry, putting a curator's removals on record, and retries.
+- The largest poem, which test/largest.py runs through the built server.

@@ -16,3 +16,11 @@ test "only the admin hands out tokens, and a new token ends the last one" {
     expect hodan.post("/people", body).status() == 401
   })
 }
+
+test "the first admin's token is a setting, so the route doesn't pretend to replace it" {
+  with_server(() => {
+    refusal = admin().post("/accounts/1/token", "")
+    expect refusal.status() == 409 and refusal.text_at("code") == "token_is_a_setting"
+    expect admin().get("/poems").status() == 200
+  })
+}

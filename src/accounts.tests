@@ -1,6 +1,7 @@
 import keys
-import server/scenarios { anonymous }
-import ./scenes { account, admin, test_keys, with_server }
+import random
+import server/scenarios { TestClient, anonymous }
+import ./scenes { account, admin, test_keys, with_server, with_token }
 
 with scenarios
 with Keys, keys.KeyChecks = test_keys()
@@ -22,5 +23,37 @@ test "the first admin's token is a setting, so the route doesn't pretend to repl
     refusal = admin().post("/accounts/1/token", "")
     expect refusal.status() == 409 and refusal.text_at("code") == "token_is_a_setting"
     expect admin().get("/poems").status() == 200
+  })
+}
+
+test "of all the tokens that an account has had, just the newest works" {
+  set_time_limit(120s)
+  var rng = random.new(each(1..=2))
+  with_server(() => {
+    // Each account's tokens, oldest first. The first admin is account 1.
+    var held: List<List<TestClient>> = [[admin()]]
+    for role in Role.all { held.push([account(role.name, role.name)]) }
+
+    for step in 0..20 {
+      name = "the token of step {step}"
+      if rng.below(4) == 0 {
+        Keys.put("ADMIN_TOKEN", name.bytes)
+        scenarios.start([])
+        held[0].push(with_token(name, name))
+      } else {
+        at = rng.below(held.size)
+        reply = held[0][held[0].size - 1].post("/accounts/{at + 1}/token", "")
+        if reply.status() == 201 {
+          held[at].push(with_token(name, reply.text_at("token")))
+        } else {
+          expect at == 0 and reply.status() == 409
+        }
+      }
+
+      for tokens in held {
+        statuses = tokens.map(client => client.get("/poems").status())
+        expect statuses == List.filled(tokens.size - 1, 401) + [200]
+      }
+    }
   })
 }

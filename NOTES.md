@@ -20,6 +20,7 @@
 5. Nobody can appear among their own teachers for a poem.
 6. The curator is only sent to a living reciter whose answer could tell the explanations apart.
 7. Only a curator lines up versions, and only a curator changes what someone else entered.
+8. Of all the tokens that an account has had, just the newest works.
 
 ## Other rules
 - An entry that a curator has corrected counts as the curator's, so its contributor can't undo that.

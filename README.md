@@ -10,6 +10,7 @@ Postgres 14 or later has to be installed.
     stet run        # serves http://127.0.0.1:8080, on a development database
     stet release    # writes a release to out/, which uses the Postgres that DATABASE_URL names
 
+`ADMIN_TOKEN` is the only token of account 1, the first admin. To replace it, change it and restart.
 `HOST` and `PORT` say where it listens, and `HOSTS` lists the names that it answers to.
 
 ## An example
@@ -37,7 +38,7 @@ and can't put back a teacher link that a curator took away.
 | Route | Least role | Body, or what it does |
 |-|-|-|
 | `POST /accounts` | admin | `name`, `role` |
-| `POST /accounts/:id/token` | admin | Gives a new token, and ends the last |
+| `POST /accounts/:id/token` | admin | Gives a new token, and ends the last. Account 1 gets 409 |
 | `POST /people`, `PATCH /people/:id` | contributor | `name`, `status` (`living`, `deceased` or `unknown`) |
 | `POST /poems`, `PATCH /poems/:id` | contributor | `title`, optional `poet_id` |
 | `PUT`, `DELETE /poems/:id/people/:id/teacher` | contributor | `teacher_id` |
@@ -101,16 +102,17 @@ entry, possible wording or suggestion.
 each reading is by one of them, who has no other of that line; and the readings for whom to ask are
 in order of line.
 
-**Checked by the database on every write,** and tested: nobody is among their own teachers; a poet has
-no teacher; a recorded line is never edited or deleted; a reading points to that reciter's own
-recording, which isn't withdrawn; a link that's on record as taken away by a curator is only put back
-by one; and a poem's limits. Writes that race to close a circle, give the poet a teacher or line up a
-withdrawn recording are tried in every order of their statements and commits, and test/races.py
-races the routes on two real servers.
+**Checked by the database on every write,** and tested: nobody is among their own teachers; a poet
+has no teacher; a recorded line is never edited or deleted; a reading points to that reciter's own
+recording, which isn't withdrawn; a link that's on record as taken away by a curator is only put
+back by one; account 1 has no stored token; and a poem's limits. Writes that race to close a circle,
+give the poet a teacher or line up a withdrawn recording are tried in every order of their
+statements and commits, and test/races.py races the routes on two real servers.
 
 **Only tested:**
 - Whether an answer could settle a tie or only narrow it, against a model that tries every explanation.
 - Saving and loading the rows, and passing them to the proved functions, against plain lists.
 - The JSON, the order of lists, and that odd characters come back unchanged.
 - Who may use each route and change each entry, putting a curator's removals on record, and retries.
+- That just an account's newest token works.
 - The largest poem, which test/largest.py runs through the built server.

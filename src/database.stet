@@ -181,5 +181,14 @@ pub Migrations is db.Schema {
             where account.id = new.entered_by and account.role in ('curator', 'admin'))
         """,
     ),
+    // The first admin's token is a setting, and a stored one would outlast a change of that.
+    db.step(
+      "first_admin_has_no_stored_token",
+      """
+        update account set token_hash = null where id = 1;
+        alter table account add constraint first_admin_has_no_stored_token
+          check (id <> 1 or token_hash is null)
+        """,
+    ),
   ]
 }

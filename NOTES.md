@@ -9,6 +9,10 @@
   transcriber's `'` for `’` counts as a change.
 - **How far does a curator's removal of a teacher link reach?** It bars just that link, for every
   contributor and for good. A curator can't yet say that a reciter has no known teacher at all.
+- **Should the curator be sent to someone whose answer only helps if it's a surprise?** Not here: only
+  a wording that a best explanation gives them counts. So a line can have `nobody_to_ask`, or someone
+  who `could_narrow` it, though an unexpected answer would end the tie. Counting those would send the
+  curator to more people, for answers that the evidence speaks against.
 - **Who may listen?** The data names living people, so even reading takes an account.
 
 ## What must always hold

@@ -69,8 +69,10 @@ line 30, and that this version lacks line 20. It says nothing of other lines, so
 - `chain_count` is over 1 if no known teacher joins the recordings, and `fewest_changes` and
   `is_uncertain` then only speak of each chain by itself.
 
-**Whom to ask.** `could_settle` lists the lines where some answer would leave just one explanation of
-the uncertainty that the person is part of. `could_narrow` lists those where it could only rule some out.
+**Whom to ask.** `could_settle` lists the lines where one of the person's possible wordings would leave
+just one explanation of the uncertainty that they're part of. `could_narrow` lists those where each
+would only rule some out. An answer that isn't one of their possible wordings isn't considered, though
+it might end a tie too, even on a line in `nobody_to_ask`.
 
 ## What's proved, and what isn't
 **Proved,** for any people, teachers and readings, whenever an answer is given. An explanation gives

@@ -10,7 +10,7 @@ import ./settling
 // If they have recordings, one that isn't lined up yet may already have the answer.
 data Candidate { person: Member, could_settle: List<Int> = [], could_narrow: List<Int> = [] }
 
-// `nobody_to_ask` has the uncertain lines that no living reciter could help with.
+// `nobody_to_ask` has the uncertain lines on which no living person's wording is in doubt.
 pub data Advice { ask: List<Candidate>, nobody_to_ask: List<Int> }
 pub Advice is Json
 

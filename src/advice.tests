@@ -1,6 +1,6 @@
 import keys
 import server/scenarios
-import ./scenes { account, family, hear, new_person, teach, test_keys, with_server }
+import ./scenes { account, family, hear, new_person, new_poem, teach, test_keys, with_server }
 
 with scenarios
 with Keys, keys.KeyChecks = test_keys()
@@ -51,5 +51,50 @@ test "those who could settle most come first, and those who could only narrow co
     hear(hodan, last, ["hal", "laba", "seddex"], `{"lines":[1,2,3]}`)
     expect asked(hodan)
       == [("Near", [1, 3], []), ("Far", [1, 3], []), ("Guuleed", [2], []), ("Middle", [], [1, 3])]
+  })
+}
+
+// NOTES.md asks the owner whether the answers in these two tests should count.
+//
+//     Poet, "kow" ── Cali, living ─┬─ Asli, "kow"
+//                                  └─ Bile ── Deeqa, "hal"
+test "nobody is asked if it takes an unexpected answer to end a tie" {
+  with_server(() => {
+    hodan = account("hodan", "curator")
+    (poet, cali) = (new_person(hodan, "Poet"), new_person(hodan, "Cali", "living"))
+    (asli, bile) = (new_person(hodan, "Asli"), new_person(hodan, "Bile"))
+    deeqa = new_person(hodan, "Deeqa")
+    _ = new_poem(hodan, poet)
+    for (teacher, learner) in [(poet, cali), (cali, asli), (cali, bile), (bile, deeqa)] {
+      _ = teach(hodan, 1, teacher, learner)
+    }
+
+    for (reciter, text) in [(poet, "kow"), (asli, "kow"), (deeqa, "hal")] {
+      hear(hodan, reciter, [text], `{"lines":[1]}`)
+    }
+
+    expect hodan.get(path).body == `{"ask":[],"nobody_to_ask":[1]}`
+
+    hear(hodan, cali, ["hal"], `{"lines":[1]}`)
+    expect hodan.get("/poems/1/lines/1").json_at("is_uncertain") == "false"
+  })
+}
+
+test "someone is only said to narrow a tie if it takes an unexpected answer to settle it" {
+  with_server(() => {
+    hodan = account("hodan", "curator")
+    (poet, pupil) = (new_person(hodan, "Poet", "living"), new_person(hodan, "Pupil"))
+    _ = teach(hodan, new_poem(hodan, poet), poet, pupil)
+    heard = [(poet, "A"), (poet, "A"), (poet, "B"), (poet, "B"), (pupil, "Y"), (pupil, "Z")]
+    for (teacher, text) in heard {
+      reciter = new_person(hodan, "Reciter")
+      _ = teach(hodan, 1, teacher, reciter)
+      hear(hodan, reciter, [text], `{"lines":[1]}`)
+    }
+
+    expect asked(hodan) == [("Poet", [], [1])]
+
+    hear(hodan, poet, ["Z"], `{"lines":[1]}`)
+    expect hodan.get("/poems/1/lines/1").json_at("is_uncertain") == "false"
   })
 }

@@ -6,8 +6,8 @@
 import ./parsimony { ruled_out }
 import ./uncertainty { Findings }
 
-// `settles` means that some answer would leave one explanation of the person's whole doubt.
-// `narrows` means that any of their possible wordings would rule some out, but leave several.
+// `settles` means that one of the person's possible wordings would leave one explanation of their
+// whole doubt. `narrows` means that any of those would rule some out, but leave several.
 pub type Help = nothing | narrows | settles
 
 // Returns what each person's answer could do.

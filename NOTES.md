@@ -3,17 +3,31 @@
 ## Open questions about the spec
 - **Can a reciter have two teachers for one poem?** The spec speaks of a tree, so each has at most
   one. A wording borrowed from a second teacher shows up as a change that happened twice.
+- **Should a recording that names another teacher replace the link?** It does, with no warning, if its
+  sender may change that link, and if they're a curator the old one is barred too. Anyone else's
+  whole recording gets 403. It could get 409 instead, so that only `PUT` replaces a teacher.
+- **May a contributor rename a person once others have built on them?** They may, until a curator
+  edits that person. So a curator's recording of Asli can come to be shown as Bile's words, and the
+  old name isn't kept. A person could instead be a curator's once someone else refers to them.
+- **Does a curator who repeats a link make it theirs?** Not here: it changes nothing, so its
+  contributor can still replace or delete it. To hold it, the curator deletes it and puts it back.
+- **May a contributor withdraw a recording that's been lined up?** They may, and the curator's
+  alignment of it is lost for good. That could take a curator instead.
 - **What of a reciter whose teacher isn't known?** No link is invented, not even to the poet. They
   head a chain of their own, and a difference between two chains is shown but not counted as a change.
+  Nor does it make the line uncertain, or send the curator to anyone.
 - **Are two spellings one wording?** Not here: wordings are the same only if every byte is, so a
   transcriber's `'` for `’` counts as a change.
 - **How far does a curator's removal of a teacher link reach?** It bars just that link, for every
-  contributor and for good. A curator can't yet say that a reciter has no known teacher at all.
+  contributor and for good. A curator can't yet say that a reciter has no known teacher at all, so a
+  contributor can get round it by adding a second person with the teacher's name.
 - **Should the curator be sent to someone whose answer only helps if it's a surprise?** Not here: only
   a wording that a best explanation gives them counts. So a line can have `nobody_to_ask`, or someone
   who `could_narrow` it, though an unexpected answer would end the tie. Counting those would send the
   curator to more people, for answers that the evidence speaks against.
 - **Who may listen?** The data names living people, so even reading takes an account.
+- **How far are accounts trusted?** Only the admin makes them, so they have no quota or rate limit. A
+  contributor can fill the disk, or a poem's 200 recordings. Accounts can't be listed or demoted.
 
 ## What must always hold
 1. A recorded wording is kept letter for letter.
@@ -28,6 +42,7 @@
 
 ## Other rules
 - An entry that a curator has corrected counts as the curator's, so its contributor can't undo that.
+  Any `PATCH` of a person or a poem counts, even an empty one.
 - A teacher link that a curator deleted or replaced can only be put back by a curator. A contributor
   gets 403 for it, even as part of a recording, but may name another teacher if the reciter has none.
 - A poem's poet can't have a teacher for that poem.

@@ -82,3 +82,17 @@ pub fn family() -> TestClient {
 pub fn hear(curator: TestClient, reciter_id: Int, lines: List<Text>, alignment: Str) {
   expect line_up(curator, added(record(curator, 1, reciter_id, lines)), alignment).status() == 204
 }
+
+// Adds people 1 to 4, who are Warsame, Asli, Bile and Cali, and poem 1, by Warsame. Only he has
+// died. Returns the contributor who entered them, a second contributor and a curator.
+pub fn roob() -> (TestClient, TestClient, TestClient) {
+  ayaan = account("ayaan", "contributor")
+  _ = new_person(ayaan, "Warsame")
+  for name in ["Asli", "Bile", "Cali"] { _ = new_person(ayaan, name, "living") }
+  _ = new_poem(ayaan, 1)
+  (ayaan, account("idil", "contributor"), account("hodan", "curator"))
+}
+
+pub fn refusal_of(reply: Reply) -> (Int, Text)? {
+  if reply.status() < 400 { none } else { (reply.status(), reply.text_at("code")) }
+}

@@ -190,5 +190,58 @@ pub Migrations is db.Schema {
           check (id <> 1 or token_hash is null)
         """,
     ),
+    // These find what names a person.
+    db.step(
+      "index_by_person",
+      """
+        create index recording_by_reciter on recording (reciter_id);
+        create index teaching_by_learner on teaching (learner_id);
+        create index teaching_by_teacher on teaching (teacher_id);
+        create index poem_by_poet on poem (poet_id)
+        """,
+    ),
+    // A correction sets `entered_by` to whoever made it. in_use.stet gives the routes' refusals.
+    db_rules.on_update(
+      "person_in_use_keeps_their_name",
+      "person",
+      """
+        new.name = old.name
+          or exists (
+            select 1 from account
+            where account.id = new.entered_by and account.role in ('curator', 'admin'))
+          or not (
+            exists (
+              select 1 from recording
+              where reciter_id = old.id and (entered_by <> old.entered_by
+                or exists (select 1 from reading where recording_id = recording.id)))
+            or exists (
+              select 1 from teaching where learner_id = old.id and entered_by <> old.entered_by)
+            or exists (
+              select 1 from teaching where teacher_id = old.id and entered_by <> old.entered_by)
+            or exists (
+              select 1 from poem
+              where poet_id = old.id and (entered_by <> old.entered_by
+                or exists (
+                  select 1 from recording where poem_id = poem.id and entered_by <> old.entered_by)
+                or exists (
+                  select 1 from teaching where poem_id = poem.id and entered_by <> old.entered_by)
+                or exists (select 1 from reading where poem_id = poem.id))))
+        """,
+    ),
+    db_rules.on_update(
+      "poem_in_use_keeps_title_and_poet",
+      "poem",
+      """
+        (new.title, new.poet_id) is not distinct from (old.title, old.poet_id)
+          or exists (
+            select 1 from account
+            where account.id = new.entered_by and account.role in ('curator', 'admin'))
+          or not (
+            exists (select 1 from recording where poem_id = old.id and entered_by <> old.entered_by)
+            or exists (
+              select 1 from teaching where poem_id = old.id and entered_by <> old.entered_by)
+            or exists (select 1 from reading where poem_id = old.id))
+        """,
+    ),
   ]
 }

@@ -1,11 +1,16 @@
+import json
 import keys
-import server/scenarios
-import ./scenes { added, line_up, record, refusal_of, roob, teach, test_keys, with_server }
+import random
+import server/scenarios { Reply, TestClient }
+import ./scenes {
+  account, added, line_up, new_person, new_poem, record, refusal_of, roob, teach, test_keys,
+  with_server,
+}
 
 with scenarios
 with Keys, keys.KeyChecks = test_keys()
 
-fn is_in_use(reply: scenarios.Reply) -> Bool { refusal_of(reply) is some((403, "in_use")) }
+fn is_in_use(reply: Reply) -> Bool { refusal_of(reply) is some((403, "in_use")) }
 
 test "a curator's recording stays under its names, even once it's withdrawn" {
   with_server(() => {
@@ -49,5 +54,146 @@ test "someone else's link holds both of its people and its poem, for as long as 
     expect ayaan.patch("/people/2", `{"name":"Asli Nuur"}`).status() == 204
     expect idil.delete("/poems/1/people/3/teacher").status() == 204
     expect ayaan.patch("/people/4", `{"name":"Xasan"}`).status() == 204
+  })
+}
+
+// ## Random requests
+// This model has no notion of being in use. It works out the names that each piece of work is shown
+// under, and refuses a contributor's correction just if that changes them for someone else's.
+
+type Caller = ayaan | idil | curator
+type Person { by: Caller, name: Text }
+type Poem { by: Caller, title: Text, poet_id: Int? }
+type Recording { by: Caller, poem_id: Int, reciter_id: Int, is_lined_up: Bool = false }
+type Link { by: Caller, teacher_id: Int }
+
+// Links are keyed by their poem and learner, and the rest by id.
+type Archive {
+  people: Map<Int, Person> = Map(),
+  poems: Map<Int, Poem> = Map(),
+  recordings: Map<Int, Recording> = Map(),
+  links: Map<(Int, Int), Link> = Map(),
+}
+
+fn Archive.label(self, poem_id: Int, person_ids: [Int]) -> Text {
+  poem = @poems[poem_id]
+  poet = if poem.poet_id is some(id) { "{id}, {@people[id].name}" } else { "nobody" }
+  "{poem.title} by {poet}: {person_ids.map(id => @people[id].name)}"
+}
+
+fn Archive.labels_on_others_work(self, by: Caller) -> List<Text> {
+  var labels = List<Text>()
+  for id, poem in @poems {
+    if poem.by != by { labels.push(@label(id, [])) }
+  }
+
+  for _, one in @recordings {
+    if one.by != by or one.is_lined_up { labels.push(@label(one.poem_id, [one.reciter_id])) }
+  }
+
+  for (poem_id, learner_id), link in @links {
+    if link.by != by { labels.push(@label(poem_id, [learner_id, link.teacher_id])) }
+  }
+
+  labels
+}
+
+// Checks the reply to a correction of `owner`'s entry, and adopts `after` if that's allowed.
+fn Archive.correct(edit self, by: Caller, owner: Caller, take after: Archive, reply: Reply) {
+  if by != :curator and by != owner {
+    expect refusal_of(reply) is some((403, "not_yours"))
+  } else if by != :curator and after.labels_on_others_work(by) != @labels_on_others_work(by) {
+    expect is_in_use(reply)
+  } else {
+    expect reply.status() == 204
+    self = after
+  }
+}
+
+// A third of the time, a name or a title is sent as it already stands.
+fn Archive.correct_at_random(edit self, edit rng: random.Rng, by: Caller, client: TestClient) {
+  var after = copy self
+  (id, poem_id) = (1 + rng.below(@people.size), 1 + rng.below(@poems.size))
+  (kind, name) = (rng.below(5), "Name {rng.below(3)}")
+  if kind < 3 {
+    after.people[id] = Person { by, name }
+    reply = client.patch("/people/{id}", json.object().put("name", name).finish())
+    @correct(by, @people[id].by, after, reply)
+    expect client.get("/people/{id}").text_at("name") == @people[id].name
+  } else {
+    var poem = Poem { ..@poems[poem_id], by }
+    if kind == 3 {
+      poem.title = name
+    } else {
+      poem.poet_id = if id == 1 { none } else { id }
+    }
+
+    after.poems[poem_id] = poem
+    body = json.object().put("title", poem.title).put("poet_id", poem.poet_id).finish()
+    @correct(by, @poems[poem_id].by, after, client.patch("/poems/{poem_id}", body))
+    shown = client.get("/poems/{poem_id}")
+    expect shown.text_at("title") == @poems[poem_id].title
+    expect shown.json_at("poet_id") == json.encode(@poems[poem_id].poet_id)
+  }
+}
+
+// Adds some work or takes some away. main.tests checks which of these requests are refused.
+fn Archive.work_at_random(edit self, edit rng: random.Rng, clients: [TestClient]) {
+  (id, other_id) = (1 + rng.below(@people.size), 1 + rng.below(@people.size))
+  poem_id = 1 + rng.below(@poems.size)
+  by = if rng.below(2) == 0 { @poems[poem_id].by } else { Caller.all[rng.below(3)] }
+  (client, curator) = (clients[Int(by)], clients[Int(Caller.curator)])
+  match rng.below(7) {
+    0 | 1 => {
+      recording_id = added(record(client, poem_id, id, ["a"]))
+      @recordings[recording_id] = Recording { by, poem_id, reciter_id: id }
+    }
+    2 | 3 => {
+      recording_id = rng.choice(@recordings.keys()) else return
+      alignment = if id % 2 == 0 { `{"lines":[1]}` } else { `{"lines":[null],"left_out":[1]}` }
+      if line_up(curator, recording_id, alignment).status() == 204 {
+        @recordings[recording_id].is_lined_up = true
+      }
+    }
+    4 => {
+      recording_id = rng.choice(@recordings.keys()) else return
+      expect curator.post("/recordings/{recording_id}/withdraw", "").status() == 204
+      @recordings[recording_id].is_lined_up = false
+    }
+    5 => if not @links.has((poem_id, id)) and teach(client, poem_id, other_id, id).status() == 204 {
+      @links[(poem_id, id)] = Link { by, teacher_id: other_id }
+    }
+    else => {
+      key = rng.choice(@links.keys()) else return
+      expect curator.delete("/poems/{key.0}/people/{key.1}/teacher").status() == 204
+      _ = @links.swap_remove(key)
+    }
+  }
+}
+
+test "a contributor's correction is refused just if it would relabel someone else's work" {
+  set_time_limit(120s)
+  var rng = random.new(each(1..=6))
+  with_server(() => {
+    clients =
+      Caller.all.map(by => account(by.name, if by == :curator { "curator" } else { "contributor" }))
+    var archive = Archive {}
+    for at in 0..6 {
+      by = Caller.all[at % 2]
+      archive.people[new_person(clients[Int(by)], "Name 0")] = Person { by, name: "Name 0" }
+    }
+
+    for (by, poet_id) in [(Caller.ayaan, 1), (Caller.idil, 2), (Caller.ayaan, 4)] {
+      archive.poems[new_poem(clients[Int(by)], poet_id)] = Poem { by, title: "Roob", poet_id }
+    }
+
+    for _ in 0..16 {
+      archive.work_at_random(edit rng, clients)
+      for _ in 0..12 {
+        // A curator's correction takes an entry over for good, so those are rare.
+        by = if rng.below(80) == 0 { Caller.curator } else { Caller.all[rng.below(2)] }
+        archive.correct_at_random(edit rng, by, clients[Int(by)])
+      }
+    }
   })
 }

@@ -109,3 +109,41 @@ test "in every order, a person is either made the poet or given a teacher" {
     }
   })
 }
+
+test "in every order, a contributor's correction is refused if someone else's work is saved first" {
+  set_time_limit(120s)
+  test_db.connect(each_level(), connection => with db.Pool = db.new_pool(), db.Db = connection {
+    _ = db.execute("insert into account (name, role) values ('ayaan', 'contributor')")
+    var id = 0
+    for work in 0..4 {
+      for correction in 0..4 {
+        for order in orders(2) {
+          // Ayaan, who is account 2, enters a reciter, a poet, a third person, a poem and a
+          // recording.
+          id += 3
+          _ = db.execute("""
+            insert into person select {id} + n, 'Asli', 'living', 2 from generate_series(0, 2) n
+            """)
+          _ = db.execute("insert into poem values ({id}, 'Roob', {id + 1}, 2)")
+          _ = db.execute("insert into recording values ({id}, {id}, {id}, '', 0, 2)")
+          works: List<sql.Statement> = [
+            "insert into recording values ({id + 1}, {id}, {id}, '', 0, 1)",
+            "insert into teaching values ({id}, {id}, {id + 2}, 1)",
+            "insert into teaching values ({id}, {id + 2}, {id}, 1)",
+            "insert into reading values ({id}, 1, {id}, {id}, null)",
+          ]
+
+          corrections: List<sql.Statement> = [
+            "update person set name = 'Bile' where id = {id}",
+            "update person set name = 'Bile' where id = {id + 1}",
+            "update poem set title = 'Geel' where id = {id}",
+            "update poem set poet_id = null where id = {id}",
+          ]
+
+          expect refusals(order, [works[work], corrections[correction]])
+            == if order.last() == 1 { 1 } else { 0 }
+        }
+      }
+    }
+  })
+}

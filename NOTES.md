@@ -1,14 +1,14 @@
 # Notes
 
 ## Open questions about the spec
+- **Is a poet in use when their poem is?** Here they are, even if one contributor entered both. The
+  ticket's list of uses leaves that out, but renaming the poet would put a different poet on someone
+  else's work, which it forbids. The cost is that a curator has to mend a slip in that name.
 - **Can a reciter have two teachers for one poem?** The spec speaks of a tree, so each has at most
   one. A wording borrowed from a second teacher shows up as a change that happened twice.
 - **Should a recording that names another teacher replace the link?** It does, with no warning, if its
   sender may change that link, and if they're a curator the old one is barred too. Anyone else's
   whole recording gets 403. It could get 409 instead, so that only `PUT` replaces a teacher.
-- **May a contributor rename a person once others have built on them?** They may, until a curator
-  edits that person. So a curator's recording of Asli can come to be shown as Bile's words, and the
-  old name isn't kept. A person could instead be a curator's once someone else refers to them.
 - **Does a curator who repeats a link make it theirs?** Not here: it changes nothing, so its
   contributor can still replace or delete it. To hold it, the curator deletes it and puts it back.
 - **May a contributor withdraw a recording that's been lined up?** They may, and the curator's
@@ -39,6 +39,9 @@
 6. The curator is only sent to a living reciter whose answer could tell the explanations apart.
 7. Only a curator lines up versions, and only a curator changes what someone else entered.
 8. Of all the tokens that an account has had, just the newest works.
+9. A contributor can't put a different name, title or poet on work that someone else entered or lined
+   up, even by requests sent at the same moment.
+10. A refused request saves nothing.
 
 ## Other rules
 - An entry that a curator has corrected counts as the curator's, so its contributor can't undo that.

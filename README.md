@@ -55,6 +55,12 @@ Lists of `items` take `limit`, and `after` set to the last page's `next`. A writ
 an `Idempotency-Key` header. `/healthz` needs no token. A poem can have 500 lines, 500 people with a
 teacher and 200 recordings that aren't withdrawn, and a recorded line can have 1,000 bytes.
 
+**In use.** Only a curator changes the name, title or poet of what's in use. Its contributor gets 403
+`in_use`, but may still change a person's `status`, or send a value as it stands. A poem is in use
+while it has another account's recording (withdrawn or not) or teacher link, or any reading lined up.
+A person is in use while another account's recording, link or poem names them, while a recording of
+them has a reading lined up, or while they're the poet of a poem that's in use.
+
 **Lining up.** The curator numbers the poem's lines, with gaps if they like. `{"lines": [10, null, 30],
 "left_out": [20]}` says that a recording's first line is line 10, its second isn't placed, its third is
 line 30, and that this version lacks line 20. It says nothing of other lines, so a fragment is fine.

@@ -104,6 +104,8 @@ fn Archive.correct(edit self, by: Caller, owner: Caller, take after: Archive, re
     expect refusal_of(reply) is some((403, "not_yours"))
   } else if by != :curator and after.labels_on_others_work(by) != @labels_on_others_work(by) {
     expect is_in_use(reply)
+  } else if after.poems.any((id, poem) => poem.poet_id is some(poet) and @links.has((id, poet))) {
+    expect reply.status() == 409 and reply.contains("A poet can't have a teacher")
   } else {
     expect reply.status() == 204
     self = after

@@ -7,6 +7,7 @@ import server/http { Created }
 import server/row
 import server/verbs { Verbs }
 import ./access { Contributor, Listener }
+import ./in_use
 import ./wire { Added, Name, Paging }
 
 pub fn add_routes(edit router: http.Router<Text>) {
@@ -55,6 +56,7 @@ fn correct_person(by: Contributor, edit tx: Tx, id: Int, patch: http.Patch<Detai
   own = access.people_to_write(by)
   before = tx.find<Editable>(own, id) else fail access.not_yours()
   details = patch.applied_to(before.details)
+  if details.name != before.details.name { in_use.check_person(by, edit tx, id) }
   tx.save(own, before, Editable { id, details, entered_by: access.account_id(by) })
 }
 

@@ -7,6 +7,7 @@ import server/http { Created }
 import server/row
 import server/verbs { Verbs }
 import ./access { Contributor, Listener }
+import ./in_use
 import ./people
 import ./wire { Added, Name, Paging }
 
@@ -55,5 +56,6 @@ fn correct_poem(by: Contributor, edit tx: Tx, id: Int, patch: http.Patch<Details
   before = tx.find<Editable>(own, id) else fail access.not_yours()
   details = patch.applied_to(before.details)
   if details.poet_id is some(poet_id) { people.check_named(by.caller, edit tx, "poet_id", poet_id) }
+  if details != before.details { in_use.check_poem(by, edit tx, id) }
   tx.save(own, before, Editable { id, details, entered_by: access.account_id(by) })
 }

@@ -78,6 +78,30 @@ def repeat_a_link_while_it_is_deleted(poem, people, contributor):
     assert statuses in ([204, 204], [204, 403]) and link_count(poem) == 0, statuses
 
 
+def correct_while_lining_up(_poem, _people, contributor):
+    reciter = add("/people", {"name": "Asli"}, contributor)
+    poem = "/poems/%d" % add("/poems", {"title": "Roob"}, contributor)
+    recording = add(f"{poem}/recordings", {"reciter_id": reciter, "lines": ["kow"]}, contributor)
+
+    def names():
+        shown = call("GET", f"{poem}/people")[1]
+        return shown["people"][0]["name"], shown["poem"]["title"]
+
+    def line_up():
+        time.sleep(random.uniform(0, 0.004))
+        assert call("PUT", f"/recordings/{recording}/alignment", {"lines": [1]})[0] == 204
+        return names()
+
+    # Whichever names the curator sees once it's lined up are there to stay.
+    seen = pool.submit(line_up)
+    renamed, retitled = race(
+        ("PATCH", f"/people/{reciter}", {"name": "Bile"}, contributor),
+        ("PATCH", poem, {"title": "Geel"}, contributor),
+    )
+    expected = {204: "Bile", 403: "Asli"}[renamed], {204: "Geel", 403: "Roob"}[retitled]
+    assert seen.result() == names() == expected, (seen.result(), expected)
+
+
 def wait_for_server(port):
     for _ in range(300):
         try:
@@ -99,7 +123,12 @@ def main():
     account = add("/accounts", {"name": "Ayaan", "role": "contributor"})
     contributor = call("POST", f"/accounts/{account}/token")[1]["token"]
     people = [add("/people", {"name": name}) for name in ("Asli", "Bile", "Cali")]
-    for scene in close_a_circle, withdraw_while_lining_up, repeat_a_link_while_it_is_deleted:
+    for scene in (
+        close_a_circle,
+        withdraw_while_lining_up,
+        repeat_a_link_while_it_is_deleted,
+        correct_while_lining_up,
+    ):
         for _ in range(ROUNDS):
             scene("/poems/%d" % add("/poems", {"title": "Roob"}), people, contributor)
 

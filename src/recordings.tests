@@ -3,7 +3,10 @@ import keys
 import server/db
 import server/scenarios
 import server/test_db
-import ./scenes { account, added, new_person, new_poem, record, test_keys, with_server }
+import ./scenes {
+  account, added, new_person, new_poem, record, record_with_teacher, refusal_of, roob, teach,
+  test_keys, with_server,
+}
 
 with scenarios
 with Keys, keys.KeyChecks = test_keys()
@@ -101,5 +104,38 @@ test "a retry doesn't add a recording twice, even if a reply is lost" {
     _ = simulate(only: [:lost_reply], () => record(ayaan, 1, 1, ["kow", "laba"]))
     expect lines_of(ayaan, added(record(ayaan, 1, 1, ["kow", "laba"]))) == ["kow", "laba"]
     expect ayaan.get("/poems/1/recordings").int_at("items.size") == 1
+  })
+}
+
+test "a recording that names another teacher is refused, whoever sends it" {
+  with_server(() => {
+    (ayaan, idil, hodan) = roob()
+    _ = added(record_with_teacher(ayaan, 1, 3, 1, ["a"]))
+    for by in [ayaan, idil, hodan] {
+      reply = record_with_teacher(by, 1, 3, 4, ["a"])
+      expect refusal_of(reply) is some((409, "other_teacher"))
+      expect reply.text_at("error").contains("Warsame")
+    }
+
+    expect ayaan.get("/poems/1/recordings").int_at("items.size") == 1
+    expect test_db.rows("select learner_id, teacher_id from teaching") == [["3", "1"]]
+    expect test_db.rows("select * from overruled_teaching").is_empty()
+    expect record_with_teacher(ayaan, 1, 3, 1, ["a"]).status() == 201
+    expect record(ayaan, 1, 3, ["a"]).status() == 201
+  })
+}
+
+test "the refusal names the present teacher letter for letter, even if the other link is barred" {
+  with_server(() => {
+    (ayaan, _, hodan) = roob()
+    expect teach(ayaan, 1, 4, 3).status() == 204 and teach(hodan, 1, 1, 3).status() == 204
+    names: List<Text> = [`Sa'iid "Dheere" \ {teacher}`, " روب\n\u{200f}", "𐒈".repeat(200)]
+    for name in names {
+      expect hodan.patch("/people/1", json.object().put("name", name).finish()).status() == 204
+      reply =
+        record_with_teacher(ayaan.with_header("idempotency-key", "{name.size}"), 1, 3, 4, ["a"])
+      expect refusal_of(reply) is some((409, "other_teacher"))
+      expect reply.text_at("error").contains(name)
+    }
   })
 }

@@ -51,6 +51,17 @@ pub fn record(by: TestClient, poem_id: Int, reciter_id: Int, lines: List<Text>) 
   by.post("/poems/{poem_id}/recordings", body)
 }
 
+pub fn record_with_teacher(
+  by: TestClient,
+  poem_id: Int,
+  reciter_id: Int,
+  teacher_id: Int?,
+  lines: List<Text>,
+) -> Reply {
+  body = json.object().put("reciter_id", reciter_id).put("teacher_id", teacher_id)
+  by.post("/poems/{poem_id}/recordings", body.put("lines", lines).finish())
+}
+
 pub fn line_up(by: TestClient, recording_id: Int, alignment: Str) -> Reply {
   by.put("/recordings/{recording_id}/alignment", alignment)
 }

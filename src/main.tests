@@ -5,6 +5,7 @@ import json
 import keys
 import random
 import server/scenarios { TestClient }
+import server/test_db
 import ./advice
 import ./collation { Reading }
 import ./lineage { Lineage, Member }
@@ -12,7 +13,7 @@ import ./people { Status }
 import ./poems { Poem }
 import ./report
 import ./scenes {
-  account, added, line_up, new_person, new_poem, record, teach, test_keys, with_server,
+  account, added, line_up, new_person, new_poem, record_with_teacher, teach, test_keys, with_server,
 }
 
 with scenarios
@@ -68,6 +69,17 @@ fn PlainPoem.link(edit self, by: Caller, teacher_id: Int, learner_id: Int) -> In
   _ = @unlink(by, learner_id)
   @links[learner_id] = Link { teacher_id, entered_by: by }
   204
+}
+
+// A recording may supply a teacher who wasn't known, and does nothing else to the links.
+fn PlainPoem.link_by_recording(edit self, by: Caller, teacher_id: Int?, reciter_id: Int) -> Int {
+  named = teacher_id else return 201
+  if @links.get(reciter_id) is some(known) {
+    return if known.teacher_id == named { 201 } else { 409 }
+  }
+
+  status = @link(by, named, reciter_id)
+  if status == 204 { 201 } else { status }
 }
 
 fn Recording.withdraw(edit self, by: Caller) -> Int {
@@ -146,6 +158,16 @@ fn PlainPoem.check_replies(self, curator: TestClient) {
     == json.encode(advice.whom_to_ask(carriers, readings))
 }
 
+// No reply says whose a link is.
+fn PlainPoem.check_links(self) {
+  saved = test_db.rows("""
+    select poem_id, concat_ws(' ', learner_id, teacher_id, name)
+    from teaching join account on id = entered_by order by learner_id
+    """)
+  expected = @links.map((id, link) => "{id} {link.teacher_id} {link.entered_by.name}")
+  expect saved.filter(row => row[0] == "{@id}").filter_map(row => row[1]) == expected.sorted()
+}
+
 fn random_alignment(edit rng: random.Rng) -> Alignment {
   var order = List.filled_by(line_count, at => at + 1)
   rng.shuffle(edit order)
@@ -174,7 +196,16 @@ fn PlainPoem.edit_at_random(edit self, edit rng: random.Rng, clients: [TestClien
   } else if kind < 10 or @recordings.is_empty() {
     wordings: List<Text> = ["kow", "Kow", "kow "]
     lines: List<Text> = [wordings[rng.below(3)], wordings[rng.below(3)]]
-    recording_id = added(record(client, @id, id, lines))
+    teacher_id: Int? = match kind {
+      7 => other_id
+      8 => @links.get(id)?.teacher_id
+      else => none
+    }
+
+    reply = record_with_teacher(client, @id, id, teacher_id, lines)
+    expect reply.status() == @link_by_recording(by, teacher_id, id)
+    if reply.status() != 201 { return }
+    recording_id = added(reply)
     @recordings.push(Recording { id: recording_id, reciter_id: id, lines, entered_by: by })
     alignment = random_alignment(edit rng)
     expect line_up(curator, recording_id, json.encode(alignment)).status()
@@ -207,7 +238,10 @@ test "the server agrees with plain lists, on two poems that share their people" 
         for _ in 0..4 { poem.edit_at_random(edit rng, clients) }
       }
 
-      for poem in both { poem.check_replies(curator) }
+      for poem in both {
+        poem.check_links()
+        poem.check_replies(curator)
+      }
     }
   })
 }

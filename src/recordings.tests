@@ -1,5 +1,6 @@
 import json
 import keys
+import tasks
 import server/db
 import server/scenarios
 import server/test_db
@@ -137,5 +138,20 @@ test "the refusal names the present teacher letter for letter, even if the other
       expect refusal_of(reply) is some((409, "other_teacher"))
       expect reply.text_at("error").contains(name)
     }
+  })
+}
+
+test "of recordings that are sent at once with different teachers, just one is saved" {
+  with_server(() => {
+    (ayaan, _, _) = roob()
+    teacher_ids = [1, 2, 4]
+    refusals = simulate(only: [], () => {
+      tasks.map_index(3, at => refusal_of(record_with_teacher(ayaan, 1, 3, teacher_ids[at], ["a"])))
+    })
+
+    expect refusals.count(refusal => refusal is some((409, "other_teacher"))) == 2
+    saved = refusals.find_where(refusal => refusal is none) else panic("all were refused")
+    expect test_db.rows("select teacher_id from teaching") == [["{teacher_ids[saved]}"]]
+    expect ayaan.get("/poems/1/recordings").int_at("items.size") == 1
   })
 }

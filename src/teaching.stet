@@ -53,7 +53,7 @@ pub fn set_teacher(by: Contributor, edit tx: Tx, poem_id: Int, learner_id: Int, 
     """)
 }
 
-fn remove_teacher(by: Contributor, edit tx: Tx, poem_id: Int, learner_id: Int) {
+pub fn remove_teacher(by: Contributor, edit tx: Tx, poem_id: Int, learner_id: Int) {
   _ = error.found(teacher_of(by.caller, edit tx, poem_id, learner_id))
   teacher_id = tx.execute_one<Int>("""
     delete from {access.teachings_to_write(by)}

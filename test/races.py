@@ -78,6 +78,14 @@ def repeat_a_link_while_it_is_deleted(poem, people, contributor):
     assert statuses in ([204, 204], [204, 403]) and link_count(poem) == 0, statuses
 
 
+def record_with_two_teachers(poem, people, contributor):
+    bodies = [{"reciter_id": people[2], "teacher_id": one, "lines": ["kow"]} for one in people[:2]]
+    statuses = race(*(("POST", f"{poem}/recordings", body, contributor) for body in bodies))
+    assert sorted(statuses) == [201, 409], statuses
+    teacher, reciter = call("GET", f"{poem}/people")[1]["people"]
+    assert teacher["id"] == people[statuses.index(201)] and len(reciter["recording_ids"]) == 1
+
+
 def correct_while_lining_up(_poem, _people, contributor):
     reciter = add("/people", {"name": "Asli"}, contributor)
     poem = "/poems/%d" % add("/poems", {"title": "Roob"}, contributor)
@@ -127,6 +135,7 @@ def main():
         close_a_circle,
         withdraw_while_lining_up,
         repeat_a_link_while_it_is_deleted,
+        record_with_two_teachers,
         correct_while_lining_up,
     ):
         for _ in range(ROUNDS):

@@ -6,9 +6,6 @@
   else's work, which it forbids. The cost is that a curator has to mend a slip in that name.
 - **Can a reciter have two teachers for one poem?** The spec speaks of a tree, so each has at most
   one. A wording borrowed from a second teacher shows up as a change that happened twice.
-- **Should a recording that names another teacher replace the link?** It does, with no warning, if its
-  sender may change that link, and if they're a curator the old one is barred too. Anyone else's
-  whole recording gets 403. It could get 409 instead, so that only `PUT` replaces a teacher.
 - **Does a curator who repeats a link make it theirs?** Not here: it changes nothing, so its
   contributor can still replace or delete it. To hold it, the curator deletes it and puts it back.
 - **May a contributor withdraw a recording that's been lined up?** They may, and the curator's
@@ -42,12 +39,14 @@
 9. A contributor can't put a different name, title or poet on work that someone else entered or lined
    up, even by requests sent at the same moment.
 10. A refused request saves nothing.
+11. Adding a recording never changes or removes an existing teacher link.
 
 ## Other rules
 - An entry that a curator has corrected counts as the curator's, so its contributor can't undo that.
   Any `PATCH` of a person or a poem counts, even an empty one.
 - A teacher link that a curator deleted or replaced can only be put back by a curator. A contributor
-  gets 403 for it, even as part of a recording, but may name another teacher if the reciter has none.
+  gets 403 for it, but may name another teacher if the reciter has none. A recording that names it
+  gets that 403 too, or 409 `other_teacher` if the reciter now has another teacher.
 - A poem's poet can't have a teacher for that poem.
 - A line that Postgres can't keep exactly, such as one with a NUL, is refused and never mended.
 - A withdrawn recording stays readable, and can't be reinstated. The same lines may be sent as a new

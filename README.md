@@ -55,6 +55,9 @@ Lists of `items` take `limit`, and `after` set to the last page's `next`. A writ
 an `Idempotency-Key` header. `/healthz` needs no token. A poem can have 500 lines, 500 people with a
 teacher and 200 recordings that aren't withdrawn, and a recorded line can have 1,000 bytes.
 
+**Teachers.** Only `PUT` replaces a teacher. A recording that names a different one from its reciter's
+gets 409 `other_teacher`, with the present teacher's name, whoever sends it.
+
 **In use.** Only a curator changes the name, title or poet of what's in use. Its contributor gets 403
 `in_use`, but may still change a person's `status`, or send a value as it stands. A poem is in use
 while it has another account's recording (withdrawn or not) or teacher link, or any reading lined up.

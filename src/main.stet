@@ -19,6 +19,7 @@ import ./alignment
 import ./recordings
 import ./teaching
 import ./poems
+import ./wire
 
 fn add_routes(edit router: http.Router<Text>) {
   accounts.add_routes(edit router)
@@ -61,7 +62,7 @@ pub fn main() {
         port,
         http_config,
         request => access.sign_in(request, admin_token),
-        http.json_errors,
+        wire.error_reply,
         add_routes,
       )
     }

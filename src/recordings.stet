@@ -47,7 +47,7 @@ fn add_recording(by: Contributor, edit tx: Tx, poem_id: Int, new: NewRecording) 
   _ = poems.find(by.caller, edit tx, poem_id)
   people.check_named(by.caller, edit tx, "reciter_id", new.reciter_id)
   if new.teacher_id is some(teacher_id) {
-    teaching.set_teacher(by, edit tx, poem_id, new.reciter_id, teacher_id)
+    teaching.add_if_missing(by, edit tx, poem_id, new.reciter_id, teacher_id)
   }
 
   added = row.required(tx.execute_one<Added>("""

@@ -7,6 +7,7 @@ import server/verbs { Verbs }
 import ./access { Contributor, Listener }
 import ./people
 import ./poems
+import ./wire
 
 pub fn add_routes(edit router: http.Router<Text>) {
   router.change("PUT /poems/:poem_id/people/:learner_id/teacher", put_teacher)
@@ -25,17 +26,36 @@ data NewTeacher is Json { teacher_id: Int }
 fn put_teacher(by: Contributor, edit tx: Tx, poem_id: Int, learner_id: Int, new: NewTeacher) {
   _ = poems.find(by.caller, edit tx, poem_id)
   _ = people.find(by.caller, edit tx, learner_id)
-  set_teacher(by, edit tx, poem_id, learner_id, new.teacher_id)
-}
-
-// Anyone may repeat what's already known, which changes nothing.
-pub fn set_teacher(by: Contributor, edit tx: Tx, poem_id: Int, learner_id: Int, teacher_id: Int) {
-  people.check_named(by.caller, edit tx, "teacher_id", teacher_id)
+  people.check_named(by.caller, edit tx, "teacher_id", new.teacher_id)
   if teacher_of(by.caller, edit tx, poem_id, learner_id) is some(known) {
-    if known == teacher_id { return }
+    if known == new.teacher_id { return }
     remove_teacher(by, edit tx, poem_id, learner_id)
   }
 
+  add_link(by, edit tx, poem_id, learner_id, new.teacher_id)
+}
+
+// Adds the link if they have no teacher, and fails if they have another.
+pub fn add_if_missing(
+  by: Contributor,
+  edit tx: Tx,
+  poem_id: Int,
+  learner_id: Int,
+  teacher_id: Int,
+) {
+  people.check_named(by.caller, edit tx, "teacher_id", teacher_id)
+  known = teacher_of(by.caller, edit tx, poem_id, learner_id)
+    else return add_link(by, edit tx, poem_id, learner_id, teacher_id)
+  if known != teacher_id {
+    fail wire.naming(
+      error.conflict("That reciter has another teacher.", code: "other_teacher"),
+      `That reciter's teacher for this poem is already {name}, and a recording can't change that.`,
+      people.find(by.caller, edit tx, known).name,
+    )
+  }
+}
+
+fn add_link(by: Contributor, edit tx: Tx, poem_id: Int, learner_id: Int, teacher_id: Int) {
   barred = tx.one<Int>("""
     select teacher_id from {access.barred_teachings(by)}
     where poem_id = {poem_id} and learner_id = {learner_id} and teacher_id = {teacher_id}

@@ -1,6 +1,8 @@
 // Types that several routes read or send.
+import error
 import json { Json }
 import sql { Row }
+import server/http
 import server/owned
 
 pub type Name = Text where 1 <= it.char_count() <= 200
@@ -12,3 +14,15 @@ pub Added is Row
 
 // Reads a list's `after` and `limit` from the query string.
 pub type Paging = owned.Wanted<100>
+
+// Has the caller told `sentence`, with a person's name in place of `{name}`. An error's own message
+// can't have one, since that's logged.
+pub fn naming(take refusal: error.Error, sentence: Literal, name: Str) -> error.Error {
+  error.with_sentence(refusal, sentence, [("name", name)])
+}
+
+pub fn error_reply(request: http.Request, e: error.Error) -> http.Response {
+  some((sentence, [("name", name)])) = e.sentence() else return http.json_errors(request, e)
+  message = sentence.replace(`{name}`, name)
+  http.json(e.status, json.object().put("error", message).put("code", e.client_code()).finish())
+}

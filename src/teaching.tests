@@ -3,7 +3,9 @@ import tasks
 import server/db
 import server/scenarios
 import server/test_db
-import ./scenes { account, new_person, new_poem, teach, test_keys, with_server }
+import ./scenes {
+  account, new_person, new_poem, record_with_teacher, roob, teach, test_keys, with_server,
+}
 
 with scenarios
 with Keys, keys.KeyChecks = test_keys()
@@ -134,5 +136,22 @@ test "the database itself refuses to edit a link, or to let a contributor put on
       _ = db.execute("insert into teaching values (1, 2, 1, 3)")
       expect db.execute("update teaching set teacher_id = 2") fails _
     }
+  })
+}
+
+test "a curator's PUT makes a link theirs, and their recording doesn't" {
+  with_server(() => {
+    (ayaan, _, hodan) = roob()
+    for learner in [2, 3] { expect teach(ayaan, 1, 1, learner).status() == 204 }
+    expect teach(hodan, 1, 1, 2).status() == 204
+    expect record_with_teacher(hodan, 1, 3, 1, ["a"]).status() == 201
+    expect test_db.rows("select * from overruled_teaching").is_empty()
+
+    // Repeating it doesn't win it back.
+    expect teach(ayaan, 1, 1, 2).status() == 204
+    expect record_with_teacher(ayaan, 1, 2, 1, ["a"]).status() == 201
+    expect ayaan.delete("/poems/1/people/2/teacher").status() == 403
+    expect teach(ayaan, 1, 4, 2).status() == 403
+    expect ayaan.delete("/poems/1/people/3/teacher").status() == 204
   })
 }

@@ -60,7 +60,11 @@ fn PlainPoem.descends_from(self, id: Int, ancestor_id: Int) -> Bool {
 
 fn PlainPoem.link(edit self, by: Caller, teacher_id: Int, learner_id: Int) -> Int {
   if @links.get(learner_id) is some(known) {
-    if known.teacher_id == teacher_id { return 204 }
+    if known.teacher_id == teacher_id {
+      if by == :curator { @links[learner_id].entered_by = by }
+      return 204
+    }
+
     if not by.may_change(known.entered_by) { return 403 }
   }
 
@@ -183,9 +187,11 @@ fn PlainPoem.edit_at_random(edit self, edit rng: random.Rng, clients: [TestClien
   (id, other_id) = (1 + rng.below(person_count), 1 + rng.below(person_count))
   kind = rng.below(12)
   if kind < 6 {
-    // A link often repeats one that was taken away.
+    // A link often repeats one that was taken away, or one that stands.
     (teacher_id, learner_id) = if kind == 0 {
       rng.choice(@overruled.keys()) else (other_id, id)
+    } else if kind == 1 {
+      rng.choice(@links.map((pupil_id, link) => (link.teacher_id, pupil_id))) else (other_id, id)
     } else {
       (other_id, id)
     }

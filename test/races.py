@@ -78,6 +78,15 @@ def repeat_a_link_while_it_is_deleted(poem, people, contributor):
     assert statuses in ([204, 204], [204, 403]) and link_count(poem) == 0, statuses
 
 
+def delete_a_link_while_it_is_confirmed(poem, people, contributor):
+    link = teach(poem, people[0], people[1], contributor)
+    assert call(*link)[0] == 204
+    delete = "DELETE", link[1], None, contributor
+    statuses = race(teach(poem, people[0], people[1]), delete)
+    assert statuses in ([204, 204], [204, 403]), statuses
+    assert call(*delete)[0] == 403 and link_count(poem) == 1
+
+
 def record_with_two_teachers(poem, people, contributor):
     bodies = [{"reciter_id": people[2], "teacher_id": one, "lines": ["kow"]} for one in people[:2]]
     statuses = race(*(("POST", f"{poem}/recordings", body, contributor) for body in bodies))
@@ -135,6 +144,7 @@ def main():
         close_a_circle,
         withdraw_while_lining_up,
         repeat_a_link_while_it_is_deleted,
+        delete_a_link_while_it_is_confirmed,
         record_with_two_teachers,
         correct_while_lining_up,
     ):

@@ -6,8 +6,6 @@
   else's work, which it forbids. The cost is that a curator has to mend a slip in that name.
 - **Can a reciter have two teachers for one poem?** The spec speaks of a tree, so each has at most
   one. A wording borrowed from a second teacher shows up as a change that happened twice.
-- **Does a curator who repeats a link make it theirs?** Not here: it changes nothing, so its
-  contributor can still replace or delete it. To hold it, the curator deletes it and puts it back.
 - **May a contributor withdraw a recording that's been lined up?** They may, and the curator's
   alignment of it is lost for good. That could take a curator instead.
 - **What of a reciter whose teacher isn't known?** No link is invented, not even to the poet. They

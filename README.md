@@ -56,7 +56,8 @@ an `Idempotency-Key` header. `/healthz` needs no token. A poem can have 500 line
 teacher and 200 recordings that aren't withdrawn, and a recorded line can have 1,000 bytes.
 
 **Teachers.** Only `PUT` replaces a teacher. A recording that names a different one from its reciter's
-gets 409 `other_teacher`, with the present teacher's name, whoever sends it.
+gets 409 `other_teacher`, with the present teacher's name, whoever sends it. A curator who `PUT`s a
+link again makes it theirs. A recording or a contributor's `PUT` that repeats a link changes nothing.
 
 **In use.** Only a curator changes the name, title or poet of what's in use. Its contributor gets 403
 `in_use`, but may still change a person's `status`, or send a value as it stands. A poem is in use

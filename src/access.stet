@@ -31,6 +31,8 @@ fn is_curator(by: Contributor) -> Bool { by.caller.role >= Int(Role.curator) }
 
 pub fn may_change_what_is_in_use(by: Contributor) -> Bool { is_curator(by) }
 
+pub fn may_confirm_links(by: Contributor) -> Bool { is_curator(by) }
+
 pub fn not_yours() -> error.Error {
   error.forbidden("Only a curator can change what someone else entered.", code: "not_yours")
 }

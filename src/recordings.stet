@@ -42,7 +42,7 @@ data RecordedLine is Row { recording_id: Int, position: Int, text: Text }
 
 fn add_recording(by: Contributor, edit tx: Tx, poem_id: Int, new: NewRecording) -> Created<Added> {
   // The database lets no link be edited, so it would take this call to change one.
-  claim teaching.remove_teacher never called
+  claim teaching.delete_link never called
 
   _ = poems.find(by.caller, edit tx, poem_id)
   people.check_named(by.caller, edit tx, "reciter_id", new.reciter_id)

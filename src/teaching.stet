@@ -28,8 +28,14 @@ fn put_teacher(by: Contributor, edit tx: Tx, poem_id: Int, learner_id: Int, new:
   _ = people.find(by.caller, edit tx, learner_id)
   people.check_named(by.caller, edit tx, "teacher_id", new.teacher_id)
   if teacher_of(by.caller, edit tx, poem_id, learner_id) is some(known) {
-    if known == new.teacher_id { return }
-    remove_teacher(by, edit tx, poem_id, learner_id)
+    if known != new.teacher_id {
+      remove_teacher(by, edit tx, poem_id, learner_id)
+    } else if access.may_confirm_links(by) {
+      // A link can't be edited, so it's entered afresh as theirs.
+      _ = delete_link(by, edit tx, poem_id, learner_id)
+    } else {
+      return
+    }
   }
 
   add_link(by, edit tx, poem_id, learner_id, new.teacher_id)
@@ -73,12 +79,18 @@ fn add_link(by: Contributor, edit tx: Tx, poem_id: Int, learner_id: Int, teacher
     """)
 }
 
-pub fn remove_teacher(by: Contributor, edit tx: Tx, poem_id: Int, learner_id: Int) {
+fn remove_teacher(by: Contributor, edit tx: Tx, poem_id: Int, learner_id: Int) {
   _ = error.found(teacher_of(by.caller, edit tx, poem_id, learner_id))
-  teacher_id = tx.execute_one<Int>("""
+  teacher_id = delete_link(by, edit tx, poem_id, learner_id)
+  access.overrule_if_curator(by, edit tx, poem_id, learner_id, teacher_id)
+}
+
+// Returns the teacher that they had. `add_recording`'s claim relies on nothing else deleting a
+// link.
+pub fn delete_link(by: Contributor, edit tx: Tx, poem_id: Int, learner_id: Int) -> Int {
+  tx.execute_one<Int>("""
     delete from {access.teachings_to_write(by)}
     where poem_id = {poem_id} and learner_id = {learner_id} returning teacher_id
     """)
     else fail access.not_yours()
-  access.overrule_if_curator(by, edit tx, poem_id, learner_id, teacher_id)
 }

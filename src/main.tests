@@ -141,6 +141,30 @@ fn PlainPoem.lineage(self) -> Lineage {
   lineage.arrange(poem, members) else panic("`link` refuses a circle")
 }
 
+fn PlainPoem.head_of(self, id: Int) -> Int {
+  if @links.get(id) is some(link) { @head_of(link.teacher_id) } else { id }
+}
+
+data Untaught is json.Json { person: Member, lines: List<Int> }
+
+// Tries each person against each line.
+fn PlainPoem.missing_teachers(self) -> List<Untaught> {
+  var found = List<Untaught>()
+  for person in @lineage().members {
+    var lines = List<Int>()
+    for line in 1..=line_count {
+      same = @recordings.flat_map(one => one.readings).filter(one => one.line == line)
+      heads = Set.of(same.map(one => @head_of(one.reciter_id)))
+      wordings = Set.of(same.map(one => one.text))
+      if heads.size >= 2 and wordings.size >= 2 and heads.has(person.id) { lines.push(line) }
+    }
+
+    if person.id != @poet_id and not lines.is_empty() { found.push(Untaught { person, lines }) }
+  }
+
+  found.sorted_by(one => (-one.lines.size, one.person.id))
+}
+
 fn PlainPoem.check_replies(self, curator: TestClient) {
   (path, carriers) = ("/poems/{@id}", @lineage())
   expect curator.get("{path}/people").json_at("people") == json.encode(carriers.members)
@@ -158,8 +182,9 @@ fn PlainPoem.check_replies(self, curator: TestClient) {
   }
 
   expect curator.get("{path}/lines").json_at("items") == json.encode(summaries)
-  expect curator.get("{path}/whom-to-ask").body
-    == json.encode(advice.whom_to_ask(carriers, readings))
+  asked = curator.get("{path}/whom-to-ask")
+  expect asked.body == json.encode(advice.whom_to_ask(carriers, readings))
+  expect asked.json_at("missing_teachers") == json.encode(@missing_teachers())
 }
 
 // No reply says whose a link is.

@@ -8,9 +8,6 @@
   one. A wording borrowed from a second teacher shows up as a change that happened twice.
 - **May a contributor withdraw a recording that's been lined up?** They may, and the curator's
   alignment of it is lost for good. That could take a curator instead.
-- **What of a reciter whose teacher isn't known?** No link is invented, not even to the poet. They
-  head a chain of their own, and a difference between two chains is shown but not counted as a change.
-  Nor does it make the line uncertain, or send the curator to anyone.
 - **Are two spellings one wording?** Not here: wordings are the same only if every byte is, so a
   transcriber's `'` for `’` counts as a change.
 - **How far does a curator's removal of a teacher link reach?** It bars just that link, for every
@@ -54,4 +51,7 @@
 - A recording is only evidence for the lines that a curator has lined up. Until then its reciter's
   wording is inferred like anyone's, and they may be suggested as someone to ask.
 - Withdrawing a recording clears its alignment, and leaves its reciter's teacher as it was.
+- No link is invented, not even to the poet. A reciter whose teacher isn't known heads a chain of
+  their own. A difference between two chains isn't counted as a change and doesn't make the line
+  uncertain, but whom-to-ask lists their heads in `missing_teachers`.
 - Nothing is inferred for a chain in which nobody has a reading of the line.

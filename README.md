@@ -45,7 +45,7 @@ and can't put back a teacher link that a curator took away.
 | `POST /poems/:id/recordings` | contributor | `reciter_id`, `lines`, optional `teacher_id` and `note` |
 | `POST /recordings/:id/withdraw` | contributor | Takes it out of the evidence |
 | `PUT /recordings/:id/alignment` | curator | `lines`, optional `left_out` (below) |
-| `GET /poems/:id/whom-to-ask` | curator | Living reciters who could help, the most useful first |
+| `GET /poems/:id/whom-to-ask` | curator | Living reciters who could help, the most useful first, and missing teachers |
 | `GET /people?name=`, `/people/:id`, `/poems`, `/poems/:id` | listener | People and poems |
 | `GET /poems/:id/recordings`, `/recordings/:id`, `/recordings/:id/alignment` | listener | Recordings |
 | `GET /poems/:id/people` | listener | The teaching tree, teachers first |
@@ -83,6 +83,11 @@ line 30, and that this version lacks line 20. It says nothing of other lines, so
 just one explanation of the uncertainty that they're part of. `could_narrow` lists those where each
 would only rule some out. An answer that isn't one of their possible wordings isn't considered, though
 it might end a tie too, even on a line in `nobody_to_ask`.
+
+`missing_teachers` has the people, living or not, whose teacher should be found. A line is split if it
+has readings in two or more chains, and two or more wordings, counting an omission. The head of each
+chain that has a reading of a split line is listed as a `person`, unless they're the poet, with those
+`lines` in ascending order. Most lines come first, and then the lowest id.
 
 ## What's proved, and what isn't
 **Proved,** for any people, teachers and readings, whenever an answer is given. An explanation gives

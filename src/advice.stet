@@ -1,17 +1,23 @@
-// Tells the curator which living reciters to ask, and about which lines.
+// Tells the curator which living reciters to ask about which lines, and whose teacher to look for.
 part proofs/advice
 
 import json { Json }
 import ./collation { Collation, Reading, doubts_agree }
 import ./lineage { Lineage, Member }
 import ./meaning { line_of }
+import ./missing_teachers { MissingTeacher }
 import ./settling
 
 // If they have recordings, one that isn't lined up yet may already have the answer.
 data Candidate { person: Member, could_settle: List<Int> = [], could_narrow: List<Int> = [] }
 
 // `nobody_to_ask` has the uncertain lines on which no living person's wording is in doubt.
-pub data Advice { ask: List<Candidate>, nobody_to_ask: List<Int> }
+pub data Advice {
+  ask: List<Candidate>,
+  nobody_to_ask: List<Int>,
+  missing_teachers: List<MissingTeacher>,
+}
+
 pub Advice is Json
 
 spec fn of_line(readings: [Reading], line: Int) -> [Reading] {
@@ -114,7 +120,7 @@ pub fn whom_to_ask(poem: Lineage, readings: [Reading]) -> Advice {
     }
   }
 
-  Advice { ask, nobody_to_ask }
+  Advice { ask, nobody_to_ask, missing_teachers: missing_teachers.find(poem, readings) }
 }
 
 // Adds the line for each candidate who could help with it. Returns whether there was one.

@@ -20,7 +20,7 @@ test "the curator is sent to the reciter whose answer settles the line" {
     expect account("ayaan", "contributor").get(path).status() == 403
 
     hear(hodan, 7, ["laba"], `{"lines":[2]}`)
-    expect hodan.get(path).body == `{"ask":[],"nobody_to_ask":[]}`
+    expect hodan.get(path).body == `{"ask":[],"nobody_to_ask":[],"missing_teachers":[]}`
     line = hodan.get("/poems/1/lines/2")
     expect line.json_at("is_uncertain") == "false"
     expect line.json_at("wordings.0.inferred_entries")
@@ -33,7 +33,7 @@ test "the curator is never sent to someone who isn't known to be living" {
     hodan = family()
     for status in [`{"status":"deceased"}`, `{"status":"unknown"}`] {
       expect hodan.patch("/people/7", status).status() == 204
-      expect hodan.get(path).body == `{"ask":[],"nobody_to_ask":[2]}`
+      expect hodan.get(path).body == `{"ask":[],"nobody_to_ask":[2],"missing_teachers":[]}`
     }
   })
 }
@@ -73,7 +73,7 @@ test "nobody is asked if it takes an unexpected answer to end a tie" {
       hear(hodan, reciter, [text], `{"lines":[1]}`)
     }
 
-    expect hodan.get(path).body == `{"ask":[],"nobody_to_ask":[1]}`
+    expect hodan.get(path).body == `{"ask":[],"nobody_to_ask":[1],"missing_teachers":[]}`
 
     hear(hodan, cali, ["hal"], `{"lines":[1]}`)
     expect hodan.get("/poems/1/lines/1").json_at("is_uncertain") == "false"

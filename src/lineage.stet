@@ -51,6 +51,13 @@ pub fn arrange(poem: Poem, members: [Member]) -> Lineage? {
   Lineage { poem, tree: arranged, members: ids.map(id => by_id[id]) }
 }
 
+// Returns the id of the head of each member's chain, by the member's id.
+pub fn Lineage.head_ids(self) -> Map<Int, Int> {
+  var head_ids = Map<Int, Int>()
+  for person, at in @tree.heads() { head_ids[@members[person].id] = @members[at].id }
+  head_ids
+}
+
 pub fn load(by: Listener, edit tx: Tx, poem_id: Int) -> Lineage {
   poem = poems.find(by, edit tx, poem_id)
   links = access.teachings(by).where("poem_id = {poem_id}")

@@ -92,7 +92,7 @@ pub spec fn head(teachers: [Int?], person: Int) -> Int {
 }
 
 // Returns the head of each person's chain.
-fn Tree.heads(self) -> List<Int> {
+pub fn Tree.heads(self) -> List<Int> {
   claim result.size == @teachers.size
   claim every person, at in result { at == head(@teachers, person) and 0 <= at <= person }
 

@@ -87,6 +87,15 @@ def read_poem(poem):
     assert all(len(candidate["could_settle"]) == LINES for candidate in ask)
 
 
+def split_poem(poem):
+    for person in call("GET", f"{poem}/people")["people"]:
+        if person["recording_ids"]:
+            call("DELETE", f"{poem}/people/{person['id']}/teacher", status=204)
+    missing = call("GET", f"{poem}/whom-to-ask")["missing_teachers"]
+    assert len(missing) == RECORDINGS
+    assert all(head["lines"] == list(range(1, LINES + 1)) for head in missing)
+
+
 def check_longest_chain():
     poem = "/poems/%d" % call("POST", "/poems", {"title": "Geel"}, 201)["id"]
     chain = [add_person(f"Link {number}") for number in range(PUPILS)]
@@ -109,7 +118,9 @@ with open("server.log", "w") as log:
     server = subprocess.Popen([os.environ["PROGRAM"]], env=settings, stderr=log)
 try:
     wait_for_server()
-    read_poem(fill_poem())
+    largest = fill_poem()
+    read_poem(largest)
+    split_poem(largest)
     check_longest_chain()
 except BaseException:
     print(open("server.log").read()[-2000:])

@@ -1,6 +1,10 @@
 import keys
+import random
 import server/scenarios
-import ./scenes { added, roob, test_keys, with_server }
+import server/test_db
+import ./database { Migrations }
+import ./main
+import ./scenes { added, admin, roob, test_keys, with_server }
 
 with scenarios
 with Keys, keys.KeyChecks = test_keys()
@@ -17,5 +21,80 @@ test "a name of only white space is refused, and no other is trimmed" {
 
     // A search isn't a name, so it may be blank.
     expect ayaan.get("/people?name=%20").int_at("items.size") == 1
+  })
+}
+
+// All of Unicode's White_Space characters.
+const white_space: Text =
+  " \t\n\u{b}\u{c}\r\u{85}\u{a0}\u{1680}\u{2028}\u{2029}\u{202f}\u{205f}\u{3000}"
+    + "\u{2000}\u{2001}\u{2002}\u{2003}\u{2004}\u{2005}\u{2006}\u{2007}\u{2008}\u{2009}\u{200a}"
+
+test "each route that takes a name refuses any white space alone, and keeps it around other text" {
+  set_time_limit(120s)
+  var rng = random.new(1)
+  spaces = "{white_space}\u{200b}\u{feff}".char_list()
+  with_server(() => {
+    _ = roob()
+    for space in spaces {
+      blank = "{space}" + "{spaces[rng.below(spaces.size)]}".repeat(rng.below(3))
+      for (path, field) in [
+        ("/accounts", "name"),
+        ("/people", "name"),
+        ("/people/1", "name"),
+        ("/poems", "title"),
+        ("/poems/1", "title"),
+      ] {
+        before = stored_names()
+        refusal = send_name(path, field, blank)
+        expect refusal.status() == 400 and refusal.text_at("field") == field
+        expect stored_names() == before
+
+        name = "{blank}{path}{blank}"
+        _ = send_name(path, field, name)
+        expect stored_names().has([name])
+      }
+    }
+  })
+}
+
+fn send_name(path: Str, field: Str, name: Str) -> scenarios.Reply {
+  body = json.object().put(field, name)
+  match path {
+    "/accounts" => admin().post(path, body.put("role", "listener").finish())
+    "/people" | "/poems" => admin().post(path, body.finish())
+    else => admin().patch(path, body.finish())
+  }
+}
+
+fn stored_names() -> List<List<Text?>> {
+  test_db.rows("""
+    select name from account union all select name from person union all select title from poem
+    order by 1
+    """)
+}
+
+test "a blank name that's already stored still opens, and can be kept or corrected" {
+  inserts: List<Sql> = [
+    "insert into account (name, role, token_hash) values (' ', 'contributor', sha256('for ayaan'))",
+    "insert into person (name, status, entered_by) values (' ', 'living', 2)",
+    "insert into poem (title, entered_by) values (' ', 2)",
+  ]
+
+  // These are the migrations of the last release that took a blank name.
+  test_db.run(main.main, Migrations.steps[..22], inserts: inserts, () => {
+    ayaan = scenes.with_token("ayaan", "for ayaan")
+    expect ayaan.patch("/people/1", `{"status":"deceased"}`).status() == 204
+    expect ayaan.patch("/poems/1", `{"poet_id":1}`).status() == 204
+    expect ayaan.get("/people/1").body == `{"id":1,"name":" ","status":"deceased"}`
+    expect ayaan.get("/poems/1/people").json_at("poem")
+      == `{"id":1,"title":" ","poet_id":1,"poet":" "}`
+
+    for (path, field) in [("/people/1", "name"), ("/poems/1", "title")] {
+      for (name, status) in [(" ", 204), ("  ", 400), ("Asli", 204), (" ", 400)] {
+        expect ayaan.patch(path, json.object().put(field, name).finish()).status() == status
+      }
+
+      expect ayaan.get(path).text_at(field) == "Asli"
+    }
   })
 }

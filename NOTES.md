@@ -42,6 +42,8 @@
 - A teacher link that a curator deleted or replaced can only be put back by a curator. A contributor
   gets 403 for it, but may name another teacher if the reciter has none. A recording that names it
   gets that 403 too, or 409 `other_teacher` if the reciter now has another teacher.
+- A new name or title that's only white space, counting zero-width characters, gets 400 naming the
+  field. Other names aren't trimmed. A blank one that's already stored can be kept or corrected.
 - A poem's poet can't have a teacher for that poem.
 - A line that Postgres can't keep exactly, such as one with a NUL, is refused and never mended.
 - A withdrawn recording stays readable, and can't be reinstated. The same lines may be sent as a new

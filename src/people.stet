@@ -8,7 +8,7 @@ import server/row
 import server/verbs { Verbs }
 import ./access { Contributor, Listener }
 import ./in_use
-import ./wire { Added, Name, Paging }
+import ./wire { Added, Name, NewName, Paging }
 
 pub fn add_routes(edit router: http.Router<Text>) {
   router.change("POST /people", add_person)
@@ -25,9 +25,9 @@ pub data Person { id: Int, name: Text, status: Status }
 pub Person is Json
 pub Person is Row
 
-data Details is Json, Row { name: Name, status: Status = :unknown }
+data NewPerson is Json { name: NewName, status: Status = :unknown }
 
-fn add_person(by: Contributor, edit tx: Tx, new: Details) -> Created<Added> {
+fn add_person(by: Contributor, edit tx: Tx, new: NewPerson) -> Created<Added> {
   Created(row.required(tx.execute_one<Added>("""
     insert into {access.people_to_write(by)} (name, status, entered_by)
     values ({new.name}, {new.status}, {access.account_id(by)}) returning id
@@ -49,6 +49,7 @@ pub fn find(by: Listener, edit tx: Tx, id: Int) -> Person {
   error.found(tx.find<Person>(access.people(by), id))
 }
 
+data Details is Json, Row { name: Name, status: Status = :unknown }
 data Editable is Row { id: Int, details: Details, entered_by: Int }
 
 fn correct_person(by: Contributor, edit tx: Tx, id: Int, patch: http.Patch<Details>) {
@@ -56,7 +57,11 @@ fn correct_person(by: Contributor, edit tx: Tx, id: Int, patch: http.Patch<Detai
   own = access.people_to_write(by)
   before = tx.find<Editable>(own, id) else fail access.not_yours()
   details = patch.applied_to(before.details)
-  if details.name != before.details.name { in_use.check_person(by, edit tx, id) }
+  if details.name != before.details.name {
+    wire.check_new_name("name", details.name)
+    in_use.check_person(by, edit tx, id)
+  }
+
   tx.save(own, before, Editable { id, details, entered_by: access.account_id(by) })
 }
 

@@ -9,7 +9,7 @@ import server/verbs { Verbs }
 import ./access { Contributor, Listener }
 import ./in_use
 import ./people
-import ./wire { Added, Name, Paging }
+import ./wire { Added, Name, NewName, Paging }
 
 pub fn add_routes(edit router: http.Router<Text>) {
   router.change("POST /poems", add_poem)
@@ -19,9 +19,9 @@ pub fn add_routes(edit router: http.Router<Text>) {
 }
 
 // The poet may not be known.
-data Details is Json, Row { title: Name, poet_id: Int? = none }
+data NewPoem is Json { title: NewName, poet_id: Int? = none }
 
-fn add_poem(by: Contributor, edit tx: Tx, new: Details) -> Created<Added> {
+fn add_poem(by: Contributor, edit tx: Tx, new: NewPoem) -> Created<Added> {
   if new.poet_id is some(poet_id) { people.check_named(by.caller, edit tx, "poet_id", poet_id) }
   Created(row.required(tx.execute_one<Added>("""
     insert into {access.poems_to_write(by)} (title, poet_id, entered_by)
@@ -48,6 +48,7 @@ pub fn find(by: Listener, edit tx: Tx, id: Int) -> Poem {
   error.found(tx.find<Poem>(with_poets(by), id))
 }
 
+data Details is Json, Row { title: Name, poet_id: Int? = none }
 data Editable is Row { id: Int, details: Details, entered_by: Int }
 
 fn correct_poem(by: Contributor, edit tx: Tx, id: Int, patch: http.Patch<Details>) {
@@ -55,6 +56,7 @@ fn correct_poem(by: Contributor, edit tx: Tx, id: Int, patch: http.Patch<Details
   own = access.poems_to_write(by)
   before = tx.find<Editable>(own, id) else fail access.not_yours()
   details = patch.applied_to(before.details)
+  if details.title != before.details.title { wire.check_new_name("title", details.title) }
   if details.poet_id is some(poet_id) { people.check_named(by.caller, edit tx, "poet_id", poet_id) }
   if details != before.details { in_use.check_poem(by, edit tx, id) }
   tx.save(own, before, Editable { id, details, entered_by: access.account_id(by) })

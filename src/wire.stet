@@ -5,7 +5,15 @@ import sql { Row }
 import server/http
 import server/owned
 
+// A stored name may be blank, and so may the part of one that's searched for.
 pub type Name = Text where 1 <= it.char_count() <= 200
+
+pub type NewName = Name where not it.is_blank(), "can't be blank"
+
+// Fails with 400 if a correction's field can't be a new name.
+pub fn check_new_name(field: Str, name: Name) {
+  _ = error.check_field(field, NewName.of(name), "can't be blank")
+}
 
 // The reply to a request that adds a row.
 pub data Added { id: Int }

@@ -20,7 +20,7 @@ pub data Advice {
 
 pub Advice is Json
 
-spec fn of_line(readings: [Reading], line: Int) -> [Reading] {
+pub spec fn of_line(readings: [Reading], line: Int) -> [Reading] {
   readings.filter(reading => reading.line == line)
 }
 
@@ -41,7 +41,7 @@ spec fn is_asked_about(one: Candidate, line: Int) -> Bool {
   one.could_settle.has(line) or one.could_narrow.has(line)
 }
 
-spec fn are_in_order(readings: [Reading]) -> Bool {
+pub spec fn are_in_order(readings: [Reading]) -> Bool {
   every at in 1..readings.size { readings[at - 1].line <= readings[at].line }
 }
 
@@ -72,6 +72,8 @@ pub fn whom_to_ask(poem: Lineage, readings: [Reading]) -> Advice {
     result.nobody_to_ask.has(line)
       == (readings.any(reading => reading.line == line) and has_nobody_to_ask(poem, readings, line))
   }
+
+  claim missing_teachers.are_listed(result.missing_teachers, poem, readings)
 
   living = poem.members.filter(member => member.status == :living)
   var candidates = Map.of(living, member => (member.id, Candidate { person: member }))

@@ -51,10 +51,22 @@ pub fn arrange(poem: Poem, members: [Member]) -> Lineage? {
   Lineage { poem, tree: arranged, members: ids.map(id => by_id[id]) }
 }
 
+pub spec fn Lineage.head_id(self, id: Int) -> Int? {
+  person = try @members.find_where(member => member.id == id)
+  @members.get(tree.head(@tree.teachers, person))?.id
+}
+
 // Returns the id of the head of each member's chain, by the member's id.
 pub fn Lineage.head_ids(self) -> Map<Int, Int> {
+  claim every id, head_id in result { @head_id(id) == head_id }
+
   var head_ids = Map<Int, Int>()
-  for person, at in @tree.heads() { head_ids[@members[person].id] = @members[at].id }
+  for person, at in @tree.heads() {
+    invariant every id, head_id in head_ids { @head_id(id) == head_id }
+
+    head_ids[@members[person].id] = @members[at].id
+  }
+
   head_ids
 }
 

@@ -2,7 +2,7 @@
 part of advice
 
 // In readings that are in order of line, each run is all of one line's readings.
-proof fn runs_are_lines(readings: [Reading]) {
+pub proof fn runs_are_lines(readings: [Reading]) {
   require are_in_order(readings)
   decreases readings.size
 

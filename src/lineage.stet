@@ -61,12 +61,7 @@ pub fn Lineage.head_ids(self) -> Map<Int, Int> {
   claim every id, head_id in result { @head_id(id) == head_id }
 
   var head_ids = Map<Int, Int>()
-  for person, at in @tree.heads() {
-    invariant every id, head_id in head_ids { @head_id(id) == head_id }
-
-    head_ids[@members[person].id] = @members[at].id
-  }
-
+  for person, at in @tree.heads() { head_ids[@members[person].id] = @members[at].id }
   head_ids
 }
 

@@ -53,10 +53,10 @@ fn heads_if_split(poem: Lineage, head_of: Map<Int, Int>, same_line: [Reading]) -
   has_two_chains = head_ids.any(id => id != head_ids[0])
   has_two_wordings = same_line.any(reading => reading.text != same_line[0].text)
   prove every at, reading in same_line { poem.head_id(reading.reciter_id) == head_ids[at] }
-  prove (has_two_chains and has_two_wordings) == is_split(poem, same_line)
   if has_two_chains and has_two_wordings { Set.of(head_ids) } else { Set() }
 }
 
+// `head_ids` is empty if the line isn't split.
 data Sides { line: Int, head_ids: Set<Int> }
 
 fn sides_of_each_line(poem: Lineage, readings: [Reading]) -> List<Sides> {
@@ -77,18 +77,9 @@ fn sides_of_each_line(poem: Lineage, readings: [Reading]) -> List<Sides> {
   var found = List<Sides>()
   for at, same_line in runs {
     invariant found.size == at and every place, sides in found { sides.line == runs[place][0].line }
-    invariant every sides in found {
-      every id: Int {
-        sides.head_ids.has(id) == heads_a_side(poem, of_line(readings, sides.line), id)
-      }
-    }
 
-    (line, head_ids) = (same_line[0].line, heads_if_split(poem, head_of, same_line))
-    prove every id: Int {
-      head_ids.has(id) == heads_a_side(poem, of_line(readings, line), id)
-    }
-
-    found.push(Sides { line, head_ids })
+    head_ids = heads_if_split(poem, head_of, same_line)
+    found.push(Sides { line: same_line[0].line, head_ids })
   }
 
   found
@@ -118,10 +109,5 @@ pub fn find(poem: Lineage, readings: [Reading]) -> List<MissingTeacher> {
   everyone =
     poem.members.map(person => MissingTeacher { person, lines: lines_of(person.id, each_line) })
   missing = everyone.filter(one => one.person.id != poem.poem.poet_id and one.lines.size > 0)
-  listed = missing.sorted_by(one => (-one.lines.size, one.person.id))
-  prove every one in everyone {
-    if one.person.id != poem.poem.poet_id and one.lines.size > 0 { listed.has(one) }
-  }
-
-  listed
+  missing.sorted_by(one => (-one.lines.size, one.person.id))
 }

@@ -110,10 +110,15 @@ one has the fewest changes. src/meaning.stet defines those words, and the claims
 - The curator is sent to someone about a line just if they're marked as living, and two of its best
   explanations give them different wordings. `nobody_to_ask` has just the uncertain lines that have
   no such person.
+- `missing_teachers` has just the heads of the chains that have a reading of a split line, other than
+  the poet, and each has just those lines. src/missing_teachers.stet defines those words.
 
 The proofs start from the rows that were loaded, and stop at the record that's sent as JSON. They
 don't show that an answer is always given, or cover the order of a list, or rule out a repeated
-entry, possible wording or suggestion.
+entry, possible wording, suggestion, missing teacher or line.
+
+It's also proved that adding a recording never calls the function that deletes a teacher link. That
+no other statement deletes one is only tested.
 
 **Checked on every call,** which fails with 500 otherwise: everyone who was loaded is in the tree;
 each reading is by one of them, who has no other of that line; and the readings for whom to ask are
@@ -122,14 +127,19 @@ in order of line.
 **Checked by the database on every write,** and tested: nobody is among their own teachers; a poet
 has no teacher; a recorded line is never edited or deleted; a reading points to that reciter's own
 recording, which isn't withdrawn; a link that's on record as taken away by a curator is only put
-back by one; account 1 has no stored token; and a poem's limits. Writes that race to close a circle,
-give the poet a teacher or line up a withdrawn recording are tried in every order of their
-statements and commits, and test/races.py races the routes on two real servers.
+back by one; a link is never edited; the name, title or poet of what's in use only changes in a row
+that's saved as a curator's; account 1 has no stored token; and a poem's limits. Writes that race to
+close a circle, give the poet a teacher, line up a withdrawn recording or rename what's coming into
+use are tried in every order of their statements and commits, and test/races.py races the routes on
+two real servers.
 
 **Only tested:**
 - Whether an answer could settle a tie or only narrow it, against a model that tries every explanation.
 - Saving and loading the rows, and passing them to the proved functions, against plain lists.
 - The JSON, the order of lists, and that odd characters come back unchanged.
 - Who may use each route and change each entry, putting a curator's removals on record, and retries.
+- That a contributor's correction is refused just if it would relabel someone else's work, against a
+  model of the names that each piece of work is shown under.
+- Refusing another teacher or a blank name, confirming a link, and that a refused request saves nothing.
 - That just an account's newest token works.
 - The largest poem, which test/largest.py runs through the built server.

@@ -54,7 +54,7 @@ test "those who could settle most come first, and those who could only narrow co
   })
 }
 
-// NOTES.md asks the owner whether the answers in these two tests should count.
+// Unexpected answers, such as those in these two tests, don't count.
 //
 //     Poet, "kow" ── Cali, living ─┬─ Asli, "kow"
 //                                  └─ Bile ── Deeqa, "hal"

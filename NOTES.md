@@ -1,9 +1,7 @@
 # Notes
 
 ## Open questions about the spec
-- **Is a poet in use when their poem is?** Here they are, even if one contributor entered both. The
-  ticket's list of uses leaves that out, but renaming the poet would put a different poet on someone
-  else's work, which it forbids. The cost is that a curator has to mend a slip in that name.
+None.
 
 ## What must always hold
 1. A recorded wording is kept letter for letter.
@@ -19,6 +17,12 @@
    up, even by requests sent at the same moment.
 10. A refused request saves nothing.
 11. Adding a recording never changes or removes an existing teacher link.
+12. Nobody is ever quoted in a spelling that isn't their own, and every text in a line's reply is
+    letter for letter that of a present reading of it.
+13. A difference that the curator has called spelling is never counted as a change, and every other
+    difference still is.
+14. The answers depend only on the present settings and evidence, so undoing a setting gives back
+    exactly the earlier answers.
 
 ## Other rules
 - An entry that a curator has corrected counts as the curator's, so its contributor can't undo that.
@@ -31,12 +35,21 @@
   a change that happened twice.
 - A new name or title that's only white space, counting zero-width characters, gets 400 naming the
   field. Other names aren't trimmed. A blank one that's already stored can be kept or corrected.
+- A poet is in use while their poem is, even if one contributor entered both.
 - A poem's poet can't have a teacher for that poem.
 - A line that Postgres can't keep exactly, such as one with a NUL, is refused and never mended.
 - A withdrawn recording stays readable, and can't be reinstated. The same lines may be sent as a new
   recording, which isn't evidence until a curator lines it up.
 - A reciter may have several recordings, but the curator lets only one of them speak for each line.
-- Wordings are compared byte for byte, so a transcriber's `'` for `’` counts as a change.
+- Two texts of a line are one wording if they match under the poem's `ignore`, share a group, or are
+  joined by a series of such steps, even through a grouped text that no reading has now. Nothing else
+  is evened out, so `é` and `e` with a combining accent differ.
+- An omission is never one wording with a text, even a text that's all skipped.
+- A group's texts are checked letter for letter, whatever the poem ignores. So "a" and "A" may both
+  be listed, and one that could never be recorded, such as an empty one, gets 409 `not_recorded`.
+- A grouped text stays readable in its line's `spellings` after its recording is withdrawn. Once a
+  `PUT` drops it, it can't be put back until a reading has it again.
+- Groups belong to a line's number, so they don't follow readings that are lined up under another.
 - Leaving a line out counts as a wording of its own. Saying lines in another order isn't a change.
 - A recording is only evidence for the lines that a curator has lined up. Until then its reciter's
   wording is inferred like anyone's, and they may be suggested as someone to ask.

@@ -11,7 +11,8 @@ test "a tie is shown as two explanations, and neither is called certain" {
     line = account("liban", "listener").get("/poems/1/lines/2")
     expect line.int_at("fewest_changes") == 1 and line.json_at("is_uncertain") == "true"
     expect line.text_at("wordings.1.text") == "laba"
-    expect line.json_at("wordings.1.sources") == `[{"reciter_id":5,"recording_id":3,"position":2}]`
+    expect line.json_at("wordings.1.sources")
+      == `[{"reciter_id":5,"recording_id":3,"position":2,"text":"laba"}]`
     expect line.json_at("wordings.1.inferred_entries")
       == `[{"person_id":1,"teacher_id":null,"certainty":"possible"},`
         + `{"person_id":5,"teacher_id":1,"certainty":"possible"}]`
@@ -115,9 +116,11 @@ test "a poem's lines are listed in order, a page at a time" {
 
     expect hodan.get("/poems/1/lines?after={first.text_at("next")}").json_at("items")
       == `[{"line":3,"fewest_changes":1,"chain_count":1,"is_uncertain":false,"wordings":[`
-        + `{"text":"saddex","sources":[{"reciter_id":3,"recording_id":1,"position":3},`
-        + `{"reciter_id":5,"recording_id":3,"position":3}]},`
-        + `{"text":null,"sources":[{"reciter_id":4,"recording_id":2,"position":null}]}]}]`
+        + `{"text":"saddex","sources":[`
+        + `{"reciter_id":3,"recording_id":1,"position":3,"text":"saddex"},`
+        + `{"reciter_id":5,"recording_id":3,"position":3,"text":"saddex"}]},`
+        + `{"text":null,"sources":[`
+        + `{"reciter_id":4,"recording_id":2,"position":null,"text":null}]}]}]`
     expect hodan.get("/poems/{scenes.new_poem(hodan, 1)}/lines").json_at("items") == "[]"
     expect hodan.get("/poems/9/lines").status() == 404
   })

@@ -13,7 +13,8 @@ import ./uncertainty { Certainty }
 
 const max_explanations = 10
 
-data Source { reciter_id: Int, recording_id: Int, position: Int? }
+// `text` is the reciter's own spelling, or none if they lack the line.
+data Source { reciter_id: Int, recording_id: Int, position: Int?, text: Text? }
 Source is Json { writes_null = true }
 
 // `teacher_id` is none if the wording is already there at the head of a chain.
@@ -117,6 +118,7 @@ fn sources(readings: [Reading], text: Text?) -> List<Source> {
     reciter_id: reading.reciter_id,
     recording_id: reading.recording_id,
     position: reading.position,
+    text: reading.text,
   })
 }
 

@@ -39,7 +39,8 @@ spec fn is_honest(basis: Basis, person_id: Int, texts: [Text?], readings: [Readi
 spec fn are_sources(sources: [Source], text: Text?, readings: [Reading]) -> Bool {
   sources.size == readings.count(reading => reading.text == text)
     and (every source in sources {
-      has_reading(readings, source.reciter_id, source.recording_id, source.position, text)
+      source.text == text
+        and has_reading(readings, source.reciter_id, source.recording_id, source.position, text)
     })
     and every reading in readings {
       reading.text != text or any source in sources {

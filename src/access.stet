@@ -159,3 +159,10 @@ pub fn drop_readings_if_withdrawn(edit tx: Tx, recording_id: Int) {
       where recording.id = {recording_id} and recording.is_withdrawn)
     """)
 }
+
+pub type Spellings {}
+Spellings is tables.Shared { name = "spelling" }
+
+pub fn spellings(_: Listener) -> sql.Rows<Spellings> { Spellings.rows().read_only() }
+
+pub fn spellings_to_write(_: Curator) -> sql.Writable<Spellings, sql.Everyone> { Spellings.rows() }

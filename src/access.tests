@@ -23,6 +23,7 @@ fn set_up_team(name: Str) -> Customer {
   _ = teach(curator, poem, poet, reciter)
   recording = added(record(curator, poem, reciter, ["{name} kow", "{name} laba"]))
   _ = line_up(curator, recording, `{"lines":[1,2],"left_out":[3,4]}`)
+  _ = curator.put("/poems/{poem}/spelling", `{"ignore":["case","spaces"]}`)
   next = curator.get("/poems/{poem}/lines?limit=1").text_at("next")
   _ = curator.get("/poems/{poem}/lines?after={next}")
   _ = curator.get("/poems/{poem}/lines/1")
@@ -34,6 +35,7 @@ fn set_up_team(name: Str) -> Customer {
     refused: [
       (listener, "POST PUT PATCH DELETE /*"),
       (contributor, "PUT /recordings/:id/alignment"),
+      (contributor, "PUT /poems/:poem_id/spelling"),
       (contributor, "GET /poems/:poem_id/whom-to-ask"),
     ],
     never_changes: [
@@ -55,6 +57,7 @@ fn set_up_team(name: Str) -> Customer {
       ),
       ([contributor], "select * from reading"),
       ([contributor], "select * from overruled_teaching"),
+      ([contributor], "select * from spelling"),
     ],
   }
 }

@@ -243,5 +243,15 @@ pub Migrations is db.Schema {
             or exists (select 1 from reading where poem_id = old.id))
         """,
     ),
+    // A poem that has no row here ignores nothing.
+    db.step(
+      "create_spelling",
+      """
+        create table spelling (
+          poem_id bigint primary key references poem,
+          ignored text[] not null
+            check (ignored <@ array['case', 'apostrophes', 'punctuation', 'spaces']))
+        """,
+    ),
   ]
 }

@@ -17,6 +17,7 @@ import ./lines
 import ./lineage
 import ./alignment
 import ./recordings
+import ./spelling
 import ./teaching
 import ./poems
 import ./wire
@@ -28,6 +29,7 @@ fn add_routes(edit router: http.Router<Text>) {
   teaching.add_routes(edit router)
   recordings.add_routes(edit router)
   alignment.add_routes(edit router)
+  spelling.add_routes(edit router)
   lineage.add_routes(edit router)
   lines.add_routes(edit router)
   router.health("/healthz", () => true)

@@ -94,6 +94,12 @@ pub fn hear(curator: TestClient, reciter_id: Int, lines: List<Text>, alignment: 
   expect line_up(curator, added(record(curator, 1, reciter_id, lines)), alignment).status() == 204
 }
 
+// Sets what poem 1 ignores.
+pub fn ignore(curator: TestClient, habits: List<Text>) {
+  body = json.object().put("ignore", habits).finish()
+  expect curator.put("/poems/1/spelling", body).status() == 204
+}
+
 // Adds people 1 to 4, who are Warsame, Asli, Bile and Cali, and poem 1, by Warsame. Only he has
 // died. Returns the contributor who entered them, a second contributor and a curator.
 pub fn roob() -> (TestClient, TestClient, TestClient) {

@@ -2,8 +2,9 @@
 part proofs/advice
 
 import json { Json }
-import ./collation { Collation, Reading, doubts_agree }
+import ./collation { Collation, doubts_agree }
 import ./lineage { Lineage, Member }
+import ./matching { Reading }
 import ./meaning { line_of }
 import ./missing_teachers { MissingTeacher }
 import ./settling

@@ -1,8 +1,8 @@
 // Sets the readings of one line beside the teaching tree, as evidence to be explained.
 part proofs/collation
 
-import sql { Row }
 import ./lineage { Lineage, is_tree_of }
+import ./matching { Reading, WordingId }
 import ./meaning { Line, is_heard, line_of }
 import ./parsimony { Evidence, changes, is_explanation, taught_to }
 import ./tree { head, marks_are_kept }
@@ -10,14 +10,10 @@ import ./uncertainty {
   Entry, Findings, enters, finished, may_enter, may_have, may_not_enter, varies,
 }
 
-// How one reciter has a line. `position` and `text` are none if the curator says that they lack it.
-pub data Reading { line: Int, reciter_id: Int, recording_id: Int, position: Int?, text: Text? }
-pub Reading is Row
-
 // `wordings` and `ids` say what the numbers in `findings` stand for.
 pub type Collation {
   pub readonly line: ProofOnly<Line>,
-  pub readonly wordings: List<Text?>,
+  pub readonly wordings: List<WordingId>,
   pub readonly ids: List<Int>,
   pub readonly findings: Findings,
 }
@@ -28,14 +24,14 @@ pub type Collation {
   claim has_recording_in_each_chain(@findings.solution.evidence)
 
 // Whether the evidence has each person's reading, by its number, and nothing more.
-spec fn is_evidence_of(evidence: Evidence, wordings: [Text?], line: Line) -> Bool {
+spec fn is_evidence_of(evidence: Evidence, wordings: [WordingId], line: Line) -> Bool {
   evidence.wording_count == wordings.size
     and evidence.recorded.size == line.people.size
     and every person, known in evidence.recorded {
       (known is not none) == is_heard(line.readings, line.people[person].id)
         and every reading in line.readings {
           if reading.reciter_id == line.people[person].id {
-            known is some(number) and wordings[number] == reading.text
+            known is some(number) and wordings[number] == reading.wording
           }
         }
     }
@@ -51,18 +47,26 @@ spec fn has_recording_in_each_chain(evidence: Evidence) -> Bool {
 }
 
 // Whether these are just the wordings that the readings have, each listed once.
-pub spec fn are_wordings_of(wordings: [Text?], readings: [Reading]) -> Bool {
-  wordings.all_distinct(text => text)
-    and (every reading in readings { wordings.has(reading.text) })
-    and every text in wordings {
-      any reading in readings { reading.text == text }
+pub spec fn are_wordings_of(wordings: [WordingId], readings: [Reading]) -> Bool {
+  wordings.all_distinct(wording => wording)
+    and (every reading in readings { wordings.has(reading.wording) })
+    and every wording in wordings {
+      any reading in readings { reading.wording == wording }
     }
 }
 
+// The readings' wordings, in the order that they first appear.
+pub spec fn wordings_of(readings: [Reading]) -> [WordingId] {
+  last = readings.last() else return []
+  earlier = wordings_of(readings[..readings.size - 1])
+  if earlier.has(last.wording) { earlier } else { earlier + [last.wording] }
+}
+
 // Whether `recorded` has the number of each reciter's wording, and nothing for anyone else.
-spec fn are_numbered(recorded: Map<Int, Int>, wordings: [Text?], readings: [Reading]) -> Bool {
+spec fn are_numbered(recorded: Map<Int, Int>, wordings: [WordingId], readings: [Reading]) -> Bool {
   (every reading in readings {
-    recorded.get(reading.reciter_id) is some(number) and wordings.get(number) == some(reading.text)
+    recorded.get(reading.reciter_id) is some(number)
+      and wordings.get(number) == some(reading.wording)
   })
     and every id, _ in recorded {
       any reading in readings { reading.reciter_id == id }
@@ -70,18 +74,21 @@ spec fn are_numbered(recorded: Map<Int, Int>, wordings: [Text?], readings: [Read
 }
 
 // Returns the wordings in the order that they first appear, and the number of each reciter's.
-fn number_wordings(readings: [Reading]) -> (List<Text?>, Map<Int, Int>) {
+fn number_wordings(readings: [Reading]) -> (List<WordingId>, Map<Int, Int>) {
   claim are_wordings_of(result.0, readings) and are_numbered(result.1, result.0, readings)
+  claim result.0 == wordings_of(readings)
 
-  var numbers = Map<Text?, Int>(), recorded = Map<Int, Int>()
+  var numbers = Map<WordingId, Int>(), recorded = Map<Int, Int>()
   for at, reading in readings {
+    invariant numbers.keys() == wordings_of(readings[..at])
     invariant every place, entry in numbers.entry_list() { entry.value == place }
-    invariant every text, _ in numbers {
-      any earlier in readings { earlier.text == text }
+    invariant every wording, _ in numbers {
+      any earlier in readings { earlier.wording == wording }
     }
 
     invariant every earlier in readings[..at] {
-      numbers.has(earlier.text) and recorded.get(earlier.reciter_id) == numbers.get(earlier.text)
+      numbers.has(earlier.wording)
+        and recorded.get(earlier.reciter_id) == numbers.get(earlier.wording)
     }
 
     invariant every id, _ in recorded {
@@ -89,7 +96,7 @@ fn number_wordings(readings: [Reading]) -> (List<Text?>, Map<Int, Int>) {
     }
 
     next = numbers.size
-    replaced = recorded.put(reading.reciter_id, numbers.get_or_insert(reading.text, next))
+    replaced = recorded.put(reading.reciter_id, numbers.get_or_insert(reading.wording, next))
     if replaced is not none {
       panic("the database keeps one reading of a line for each reciter")
     }
@@ -101,7 +108,7 @@ fn number_wordings(readings: [Reading]) -> (List<Text?>, Map<Int, Int>) {
 // Takes the readings of one line, in the order that their wordings are to be numbered.
 pub fn collate(poem: Lineage, readings: [Reading]) -> Collation {
   require not readings.is_empty()
-  claim result.line == line_of(poem, readings)
+  claim result.line == line_of(poem, readings) and result.wordings == wordings_of(readings)
 
   (wordings, recorded) = number_wordings(readings)
   are_heard = poem.members.map(member => recorded.has(member.id))
@@ -148,7 +155,7 @@ pub fn Collation.chain_count(self) -> Int {
 pub fn Collation.possible_wordings(self, person: Int) -> List<Int> {
   proved require 0 <= person < @ids.size
   claim every number in result { 0 <= number < @wordings.size }
-  claim every number, text in @wordings { result.has(number) == @line.may_have(person, text) }
+  claim every number, wording in @wordings { result.has(number) == @line.may_have(person, wording) }
 
   proof wordings_agree(self, person)
   @findings.possible_wordings(person)
@@ -157,13 +164,13 @@ pub fn Collation.possible_wordings(self, person: Int) -> List<Int> {
 pub fn Collation.entries(self, person: Int) -> List<Entry> {
   proved require 0 <= person < @ids.size
   claim every entry in result {
-    @wordings.get(entry.wording) is some(text)
-      and @line.may_enter(person, text)
-      and (entry.certainty is :certain) == @line.must_enter(person, text)
+    @wordings.get(entry.wording) is some(wording)
+      and @line.may_enter(person, wording)
+      and (entry.certainty is :certain) == @line.must_enter(person, wording)
   }
 
-  claim every number, text in @wordings {
-    if @line.may_enter(person, text) {
+  claim every number, wording in @wordings {
+    if @line.may_enter(person, wording) {
       any entry in result { entry.wording == number }
     }
   }

@@ -9,9 +9,10 @@ import server/verbs { Verbs }
 import ./access { Curator, Listener }
 import ./advice { Advice }
 import ./alignment { LineNumber }
-import ./collation { Reading }
 import ./lineage
+import ./matching { Spelled, Transcript }
 import ./report { Report, Summary }
+import ./spelling
 
 pub fn add_routes(edit router: http.Router<Text>) {
   router.read("GET /poems/:poem_id/lines", list_lines)
@@ -19,14 +20,14 @@ pub fn add_routes(edit router: http.Router<Text>) {
   router.read("GET /poems/:poem_id/whom-to-ask", whom_to_ask)
 }
 
-// Returns the readings of these lines, in order of line and then of recording.
-fn load_readings(by: Listener, edit tx: Tx, poem_id: Int, lines: [Int]) -> List<Reading> {
-  tx.all<Reading>("""
+fn load_lines(by: Listener, edit tx: Tx, poem_id: Int, lines: [Int]) -> Transcript {
+  spelled = tx.all<Spelled>("""
     select reading.line, reading.reciter_id, recording_id, position, recorded_line.text
     from {access.readings(by)} left join {access.recorded_lines(by)} using (recording_id, position)
     where reading.poem_id = {poem_id} and reading.line = any({lines})
     order by reading.line, recording_id
     """)
+  Transcript { spelled, ignore: spelling.load_ignored(by, edit tx, poem_id) }
 }
 
 data Numbered is Row { line: Int }
@@ -41,14 +42,14 @@ fn list_lines(
   poem_id: Int,
   paging: owned.Wanted<50>,
 ) -> Page<Summary> {
-  (poem, readings, next) = db.snapshot(tx => {
+  (poem, transcript, next) = db.snapshot(tx => {
     page = tx.page<Numbered>(numbered_lines(by, poem_id), "line", paging.page())
     lines = page.items.map(item => item.line)
-    (lineage.load(by, edit tx, poem_id), load_readings(by, edit tx, poem_id, lines), page.next)
+    (lineage.load(by, edit tx, poem_id), load_lines(by, edit tx, poem_id, lines), page.next)
   })
 
   items = request.compute(() => {
-    readings
+    transcript.readings()
       .chunks_by(reading => reading.line)
       .map(same => report.summary(poem, same[0].line, same))
   })
@@ -57,19 +58,19 @@ fn list_lines(
 }
 
 fn show_line(by: Listener, request: http.Request, poem_id: Int, line: LineNumber) -> Report {
-  (poem, readings) = db.snapshot(tx => {
-    (lineage.load(by, edit tx, poem_id), load_readings(by, edit tx, poem_id, [line]))
+  (poem, transcript) = db.snapshot(tx => {
+    (lineage.load(by, edit tx, poem_id), load_lines(by, edit tx, poem_id, [line]))
   })
 
-  if readings.is_empty() { fail error.not_found() }
-  request.compute(() => report.of_line(poem, line, readings))
+  if transcript.spelled.is_empty() { fail error.not_found() }
+  request.compute(() => report.of_line(poem, line, transcript.readings()))
 }
 
 fn whom_to_ask(by: Curator, request: http.Request, poem_id: Int) -> Advice {
-  (poem, readings) = db.snapshot(tx => {
+  (poem, transcript) = db.snapshot(tx => {
     lines = tx.all<Int>("select line from {numbered_lines(by.caller, poem_id)} as numbered")
-    (lineage.load(by.caller, edit tx, poem_id), load_readings(by.caller, edit tx, poem_id, lines))
+    (lineage.load(by.caller, edit tx, poem_id), load_lines(by.caller, edit tx, poem_id, lines))
   })
 
-  request.compute(() => advice.whom_to_ask(poem, readings))
+  request.compute(() => advice.whom_to_ask(poem, transcript.readings()))
 }

@@ -7,8 +7,8 @@ import random
 import server/scenarios { TestClient }
 import server/test_db
 import ./advice
-import ./collation { Reading }
 import ./lineage { Lineage, Member }
+import ./matching { Spelled, Transcript }
 import ./people { Status }
 import ./poems { Poem }
 import ./report
@@ -31,7 +31,7 @@ type Recording {
   lines: List<Text>,
   entered_by: Caller,
   is_withdrawn: Bool = false,
-  readings: List<Reading> = [],
+  readings: List<Spelled> = [],
 }
 
 // Each of its edits returns the status that the server should give. Links are keyed by the learner.
@@ -96,11 +96,11 @@ data Alignment is json.Json { lines: List<Int?>, left_out: List<Int> }
 
 fn PlainPoem.line_up(edit self, at: Int, alignment: Alignment) -> Int {
   own = @recordings[at]
-  var readings = List<Reading>()
+  var readings = List<Spelled>()
   for line in 1..=line_count {
     found = alignment.lines.find(line)
     if found is none and not alignment.left_out.has(line) { continue }
-    readings.push(Reading {
+    readings.push(Spelled {
       line,
       reciter_id: own.reciter_id,
       recording_id: own.id,
@@ -169,7 +169,9 @@ fn PlainPoem.check_replies(self, curator: TestClient) {
   (path, carriers) = ("/poems/{@id}", @lineage())
   expect curator.get("{path}/people").json_at("people") == json.encode(carriers.members)
 
-  readings = @recordings.flat_map(one => one.readings).sorted_by(reading => reading.line)
+  spelled = @recordings.flat_map(one => one.readings).sorted_by(reading => reading.line)
+  transcript = Transcript { spelled, ignore: [] }
+  readings = transcript.readings()
   var summaries = List<report.Summary>()
   for line in 1..=line_count {
     (same, reply) = (readings.filter(one => one.line == line), curator.get("{path}/lines/{line}"))

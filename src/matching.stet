@@ -6,3 +6,64 @@ import sql { Row }
 pub type Habit = case | apostrophes | punctuation | spaces
 pub Habit is Json
 pub Habit is Row
+
+// Returns what a character is compared as, or none if it's skipped.
+fn compared_as(c: Char, ignore: [Habit]) -> Char? {
+  match c {
+    'A'..='Z' if ignore.has(:case) => c.lower_ascii()
+    '\u{2018}' | '\u{2019}' | '\u{2bc}' | '`' if ignore.has(:apostrophes) => '\''
+    '.' | ',' | ';' | ':' | '!' | '?' | '-' | '"' | '\u{201c}' | '\u{201d}'
+      if ignore.has(:punctuation) => none
+    ' ' | '\t' | '\u{a0}' if ignore.has(:spaces) => none
+    else => c
+  }
+}
+
+// Two texts match if they have the same key. Nobody said a key, so it's never shown.
+fn key_of(text: Str, ignore: [Habit]) -> Text {
+  if ignore.is_empty() { return text }
+
+  var key = ""
+  for c in text.chars {
+    if compared_as(c, ignore) is some(kept) { key.push_char(kept) }
+  }
+
+  key
+}
+
+// How one reciter has a line. `position` and `text` are none if the curator says that they lack it.
+pub data Spelled { line: Int, reciter_id: Int, recording_id: Int, position: Int?, text: Text? }
+pub Spelled is Row
+
+// Tells one line's wordings apart, and means nothing else. It's none for an omission.
+pub type WordingId = Int?
+
+// The same, and which wording that is. The text is borrowed, since a poem can have 100 MB of them.
+pub data Reading {
+  line: Int,
+  reciter_id: Int,
+  recording_id: Int,
+  position: Int?,
+  text: Str?,
+  wording: WordingId,
+}
+
+fn compare_line(same_line: [Spelled], ignore: [Habit]) -> List<Reading> {
+  var ids = Map<Text, Int>()
+  same_line.map(one => Reading {
+    line: one.line,
+    reciter_id: one.reciter_id,
+    recording_id: one.recording_id,
+    position: one.position,
+    text: one.text,
+    wording: one.text.map(text => ids.get_or_insert(key_of(text, ignore), ids.size)),
+  })
+}
+
+// Some of a poem's lines as they were typed, in order of line and then of recording, and what the
+// curator has called spelling.
+pub data Transcript { spelled: List<Spelled>, ignore: List<Habit> }
+
+pub fn Transcript.readings(self) -> List<Reading> {
+  @spelled.chunks_by(one => one.line).flat_map(same_line => compare_line(same_line, @ignore))
+}

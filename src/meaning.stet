@@ -1,7 +1,7 @@
 // What it means to explain a line, in terms of a poem's own people and readings. The claims about
 // replies are made in these words. None of this runs.
-import ./collation { Reading }
 import ./lineage { Lineage, Member }
+import ./matching { Reading, WordingId }
 import ./tree { is_in_marked_chain }
 
 // One line's readings, and everyone in a chain that has one of them.
@@ -26,37 +26,37 @@ pub spec fn Line.teacher(self, person: Int) -> Int? {
 
 // An explanation gives each person any wording at all, or none if they leave the line out. It
 // mustn't contradict a reading.
-pub spec fn Line.is_explanation(self, said: [Text?]) -> Bool {
+pub spec fn Line.is_explanation(self, said: [WordingId]) -> Bool {
   said.size == @people.size and every person, member in @people {
     every reading in @readings {
-      if reading.reciter_id == member.id { said[person] == reading.text }
+      if reading.reciter_id == member.id { said[person] == reading.wording }
     }
   }
 }
 
-pub spec fn Line.is_change(self, said: [Text?], person: Int) -> Bool {
+pub spec fn Line.is_change(self, said: [WordingId], person: Int) -> Bool {
   @teacher(person) is some(teacher) and said.get(teacher) != said.get(person)
 }
 
-pub spec fn Line.changes(self, said: [Text?]) -> Int {
+pub spec fn Line.changes(self, said: [WordingId]) -> Int {
   range_list(0, @people.size).count(person => @is_change(said, person))
 }
 
-pub spec fn Line.is_best(self, said: [Text?]) -> Bool {
-  @is_explanation(said) and every other: List<Text?> {
+pub spec fn Line.is_best(self, said: [WordingId]) -> Bool {
+  @is_explanation(said) and every other: List<WordingId> {
     if @is_explanation(other) { @changes(other) >= @changes(said) }
   }
 }
 
 // Whether some explanation has this many changes, and none has fewer.
 pub spec fn Line.needs(self, changes: Int) -> Bool {
-  any said: List<Text?> { @is_best(said) and @changes(said) == changes }
+  any said: List<WordingId> { @is_best(said) and @changes(said) == changes }
 }
 
 // Whether two best explanations give this person different wordings.
 pub spec fn Line.varies(self, person: Int) -> Bool {
-  any one: List<Text?> {
-    any other: List<Text?> {
+  any one: List<WordingId> {
+    any other: List<WordingId> {
       @is_best(one) and @is_best(other) and one.get(person) != other.get(person)
     }
   }
@@ -68,21 +68,21 @@ pub spec fn Line.has_tie(self) -> Bool {
 
 pub spec fn Line.chain_count(self) -> Int { @people.count(member => member.teacher_id is none) }
 
-pub spec fn Line.may_have(self, person: Int, text: Text?) -> Bool {
-  any said: List<Text?> { @is_best(said) and said.get(person) == some(text) }
+pub spec fn Line.may_have(self, person: Int, wording: WordingId) -> Bool {
+  any said: List<WordingId> { @is_best(said) and said.get(person) == some(wording) }
 }
 
 // A wording enters with someone who has it, and either heads a chain or was taught another.
-pub spec fn Line.enters(self, said: [Text?], person: Int, text: Text?) -> Bool {
-  said.get(person) == some(text) and (@teacher(person) is none or @is_change(said, person))
+pub spec fn Line.enters(self, said: [WordingId], person: Int, wording: WordingId) -> Bool {
+  said.get(person) == some(wording) and (@teacher(person) is none or @is_change(said, person))
 }
 
-pub spec fn Line.may_enter(self, person: Int, text: Text?) -> Bool {
-  any said: List<Text?> { @is_best(said) and @enters(said, person, text) }
+pub spec fn Line.may_enter(self, person: Int, wording: WordingId) -> Bool {
+  any said: List<WordingId> { @is_best(said) and @enters(said, person, wording) }
 }
 
-pub spec fn Line.must_enter(self, person: Int, text: Text?) -> Bool {
-  every said: List<Text?> {
-    if @is_best(said) { @enters(said, person, text) }
+pub spec fn Line.must_enter(self, person: Int, wording: WordingId) -> Bool {
+  every said: List<WordingId> {
+    if @is_best(said) { @enters(said, person, wording) }
   }
 }

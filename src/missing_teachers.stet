@@ -1,8 +1,8 @@
 // Finds the people whose teacher should be looked for. No link is invented, so nothing explains a
 // difference between two chains until one joins them.
 import ./advice { are_in_order, of_line, runs_are_lines }
-import ./collation { Reading }
 import ./lineage { Lineage, Member }
+import ./matching { Reading }
 
 // The head of a chain, and the split lines that their chain has a reading of.
 pub data MissingTeacher { person: Member, lines: List<Int> }
@@ -15,7 +15,7 @@ spec fn is_split(poem: Lineage, same_line: [Reading]) -> Bool {
     }
   })
     and any one in same_line {
-      any other in same_line { one.text != other.text }
+      any other in same_line { one.wording != other.wording }
     }
 }
 
@@ -51,7 +51,7 @@ fn heads_if_split(poem: Lineage, head_of: Map<Int, Int>, same_line: [Reading]) -
 
   head_ids = same_line.map(reading => head_of[reading.reciter_id])
   has_two_chains = head_ids.any(id => id != head_ids[0])
-  has_two_wordings = same_line.any(reading => reading.text != same_line[0].text)
+  has_two_wordings = same_line.any(reading => reading.wording != same_line[0].wording)
   prove every at, reading in same_line { poem.head_id(reading.reciter_id) == head_ids[at] }
   if has_two_chains and has_two_wordings { Set.of(head_ids) } else { Set() }
 }

@@ -4,10 +4,11 @@ part report_terms, proofs/report
 
 import json { Json }
 import ./collation {
-  Collation, Reading, are_wordings_of, best_in_words, bests_agree, only_recorded_wordings_are_best,
-  spreads_from_recordings, teachers_agree,
+  Collation, are_wordings_of, best_in_words, bests_agree, only_recorded_wordings_are_best,
+  spreads_from_recordings, teachers_agree, wordings_of,
 }
 import ./lineage { Lineage }
+import ./matching { Reading, WordingId }
 import ./meaning { Line, line_of }
 import ./uncertainty { Certainty }
 
@@ -21,7 +22,7 @@ Source is Json { writes_null = true }
 data Entry { person_id: Int, teacher_id: Int?, certainty: Certainty }
 Entry is Json { writes_null = true }
 
-// `text` is none for the versions that lack the line.
+// `text` is the commonest of its spellings, or none for the versions that lack the line.
 data Wording { number: Int, text: Text?, sources: List<Source>, inferred_entries: List<Entry> }
 Wording is Json { writes_null = true }
 
@@ -56,38 +57,35 @@ pub Report is Json
 
 pub fn of_line(poem: Lineage, line: Int, readings: [Reading]) -> Report {
   spec heard = line_of(poem, readings)
+  spec ids = wordings_of(readings)
   claim result.line == line and result.chain_count == heard.chain_count()
   claim heard.needs(result.fewest_changes)
   claim result.is_uncertain == heard.has_tie()
 
-  // Each recorded wording is listed once, letter for letter, with all of its sources.
-  claim are_wordings_of(texts_of(result.wordings), readings)
-  claim every at, wording in result.wordings {
-    wording.number == at + 1 and are_sources(wording.sources, wording.text, readings)
-  }
+  // Each recorded wording is listed once, with all of its sources, and as most of them spell it.
+  claim are_wordings_of(ids, readings) and are_listed(result.wordings, ids, readings)
 
   // No best explanation has any other wording, so what's said of those covers them all.
-  claim every said: List<Text?> {
-    every text in said {
-      if heard.is_best(said) { texts_of(result.wordings).has(text) }
+  claim every said: List<WordingId> {
+    every id in said {
+      if heard.is_best(said) { ids.has(id) }
     }
   }
 
-  claim every wording in result.wordings { has_its_entries(wording, heard, heard.people.size) }
+  claim have_their_entries(result.wordings, ids, heard, heard.people.size)
 
   // Each of the poem's people is shown, under their own teacher.
   claim result.people.map(person => (person.id, person.name, person.teacher_id))
     == poem.members.map(member => (member.id, member.name, member.teacher_id))
   claim every person in result.people {
-    is_honest(person.line, person.id, texts_of(result.wordings), readings)
-      and is_well_inferred(person.line, person.id, texts_of(result.wordings), heard)
+    is_honest(person.line, person.id, ids, readings)
+      and is_well_inferred(person.line, person.id, ids, heard)
   }
 
   // The explanations are different best ones. They're all there, unless it says that there are more
   // and lists ten.
-  claim are_best(result.explanations, texts_of(result.wordings), heard)
-  claim result.has_more_explanations
-    != has_every_best(result.explanations, texts_of(result.wordings), heard)
+  claim are_best(result.explanations, ids, heard)
+  claim result.has_more_explanations != has_every_best(result.explanations, ids, heard)
   claim result.explanations.size == 10
     or (result.explanations.size < 10 and not result.has_more_explanations)
 
@@ -111,10 +109,10 @@ pub fn of_line(poem: Lineage, line: Int, readings: [Reading]) -> Report {
   }
 }
 
-fn sources(readings: [Reading], text: Text?) -> List<Source> {
-  claim are_sources(result, text, readings)
+fn sources_of(id: WordingId, readings: [Reading]) -> List<Source> {
+  claim are_sources(result, id, readings)
 
-  readings.filter(reading => reading.text == text).map(reading => Source {
+  readings.filter(reading => reading.wording == id).map(reading => Source {
     reciter_id: reading.reciter_id,
     recording_id: reading.recording_id,
     position: reading.position,
@@ -122,17 +120,24 @@ fn sources(readings: [Reading], text: Text?) -> List<Source> {
   })
 }
 
-fn wordings(collated: Collation, readings: [Reading]) -> List<Wording> {
-  claim texts_of(result) == collated.wordings
-  claim every at, wording in result {
-    wording.number == at + 1 and are_sources(wording.sources, wording.text, readings)
-  }
+fn commonest_text(sources: [Source]) -> Text? {
+  claim is_commonest(result, sources)
 
-  claim every wording in result { has_its_entries(wording, collated.line, collated.ids.size) }
+  var counts = Map<Text?, Int>()
+  for source in sources { counts.increment(source.text) }
+
+  chosen = sources.min_by(source => (-counts[source.text], source.recording_id))
+    else panic("every wording has a reading")
+  chosen.text
+}
+
+fn wordings(collated: Collation, readings: [Reading]) -> List<Wording> {
+  claim are_listed(result, collated.wordings, readings)
+  claim have_their_entries(result, collated.wordings, collated.line, collated.ids.size)
 
   var all = List.filled_by(collated.wordings.size, at => {
-    text = collated.wordings[at]
-    Wording { number: at + 1, text, sources: sources(readings, text), inferred_entries: [] }
+    sources = sources_of(collated.wordings[at], readings)
+    Wording { number: at + 1, text: commonest_text(sources), sources, inferred_entries: [] }
   })
 
   for person in 0..collated.ids.size { add_entries(edit all, collated, person) }
@@ -141,16 +146,16 @@ fn wordings(collated: Collation, readings: [Reading]) -> List<Wording> {
 }
 
 fn add_entries(edit all: List<Wording>, collated: Collation, person: Int) {
-  proved require 0 <= person < collated.ids.size and texts_of(all) == collated.wordings
-  proved require every wording in all { has_its_entries(wording, collated.line, person) }
+  proved require 0 <= person < collated.ids.size
+  proved require have_their_entries(all, collated.wordings, collated.line, person)
   claim differ_only_in_entries(all, old all)
-  claim every wording in all { has_its_entries(wording, collated.line, person + 1) }
+  claim have_their_entries(all, collated.wordings, collated.line, person + 1)
 
   person_id = collated.ids[person]
   teacher_id = collated.findings.teacher(person).map(teacher => collated.ids[teacher])
   entries = collated.entries(person)
   for at, found in entries {
-    invariant every wording in all { has_its_entries(wording, collated.line, person) }
+    invariant have_their_entries(all, collated.wordings, collated.line, person)
     invariant every earlier in entries[..at] {
       names(all[earlier.wording].inferred_entries, person_id)
     }
@@ -165,7 +170,7 @@ fn basis(person_id: Int, collated: Collation, readings: [Reading]) -> Basis {
   claim is_well_inferred(result, person_id, collated.wordings, collated.line)
 
   if readings.first_where(reading => reading.reciter_id == person_id) is some(own) {
-    wording = 1 + (collated.wordings.find(own.text) else panic("every reading has a wording"))
+    wording = 1 + (collated.wordings.find(own.wording) else panic("every reading has a wording"))
     text = own.text else return :left_out(LeftOut { wording, recording_id: own.recording_id })
     position = own.position else panic("a text comes from a recorded line")
     return :recorded(Recorded { wording, text, recording_id: own.recording_id, position })
@@ -241,11 +246,14 @@ pub Summary is Json
 
 pub fn summary(poem: Lineage, line: Int, readings: [Reading]) -> Summary {
   spec heard = line_of(poem, readings)
+  spec ids = wordings_of(readings)
   claim result.line == line and result.chain_count == heard.chain_count()
   claim heard.needs(result.fewest_changes)
   claim result.is_uncertain == heard.has_tie()
-  claim are_wordings_of(result.wordings.map(wording => wording.text), readings)
-  claim every wording in result.wordings { are_sources(wording.sources, wording.text, readings) }
+  claim are_wordings_of(ids, readings) and result.wordings.size == ids.size
+  claim every at, wording in result.wordings {
+    are_sources(wording.sources, ids[at], readings) and is_commonest(wording.text, wording.sources)
+  }
 
   collated = collation.collate(poem, readings)
   Summary {
@@ -253,6 +261,9 @@ pub fn summary(poem: Lineage, line: Int, readings: [Reading]) -> Summary {
     fewest_changes: collated.fewest_changes(),
     chain_count: collated.chain_count(),
     is_uncertain: collated.is_uncertain(),
-    wordings: collated.wordings.map(text => Heard { text, sources: sources(readings, text) }),
+    wordings: collated.wordings.map(id => {
+      sources = sources_of(id, readings)
+      Heard { text: commonest_text(sources), sources }
+    }),
   }
 }

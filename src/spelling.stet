@@ -25,8 +25,9 @@ fn put_ignored(by: Curator, edit tx: Tx, poem_id: Int, ignored: Ignored) {
     """)
 }
 
-fn load_ignored(by: Listener, edit tx: Tx, poem_id: Int) -> Habits {
-  tx.one<Habits>("select ignored from {access.spellings(by)} where poem_id = {poem_id}") else []
+pub fn load_ignored(by: Listener, edit tx: Tx, poem_id: Int) -> List<Habit> {
+  tx.one<List<Habit>>("select ignored from {access.spellings(by)} where poem_id = {poem_id}")
+    else []
 }
 
 fn show_ignored(by: Listener, edit tx: Tx, poem_id: Int) -> Ignored {

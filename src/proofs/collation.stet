@@ -3,17 +3,17 @@
 // meets one that somebody did, so no best explanation has such a wording.
 part of collation
 
-pub spec fn Collation.in_words(self, chosen: [Int]) -> [Text?] {
+pub spec fn Collation.in_words(self, chosen: [Int]) -> [WordingId] {
   claim result.size == chosen.size
 
   chosen.map(number => @wordings.get(number) else none)
 }
 
 // Any wording that nobody recorded gets the number `spare`.
-pub spec fn Collation.in_numbers(self, said: [Text?], spare: Int) -> [Int] {
+pub spec fn Collation.in_numbers(self, said: [WordingId], spare: Int) -> [Int] {
   claim result.size == said.size
 
-  said.map(text => @wordings.find(text) else spare)
+  said.map(wording => @wordings.find(wording) else spare)
 }
 
 pub proof fn teachers_agree(collated: Collation) {
@@ -27,7 +27,13 @@ spec fn is_numbered_change(teachers: [Int?], chosen: [Int], person: Int) -> Bool
 }
 
 // Compares the two counts of the changes from `first` on.
-proof fn compare_counts(line: Line, said: [Text?], teachers: [Int?], chosen: [Int], first: Int) {
+proof fn compare_counts(
+  line: Line,
+  said: [WordingId],
+  teachers: [Int?],
+  chosen: [Int],
+  first: Int,
+) {
   require 0 <= first <= chosen.size
   require every person in 0..chosen.size {
     if is_numbered_change(teachers, chosen, person) { line.is_change(said, person) }
@@ -57,7 +63,7 @@ proof fn words_keep_changes(collated: Collation, chosen: [Int]) {
   }
 }
 
-proof fn numbers_add_no_change(collated: Collation, said: [Text?], spare: Int) {
+proof fn numbers_add_no_change(collated: Collation, said: [WordingId], spare: Int) {
   require collated.line.is_explanation(said), 0 <= spare < collated.wordings.size
 
   spec solution = collated.findings.solution
@@ -93,12 +99,12 @@ pub proof fn spreads_from_recordings(collated: Collation, is_so: [Bool]) {
   }
 }
 
-proof fn wastes_no_wording(collated: Collation, said: [Text?]) {
+proof fn wastes_no_wording(collated: Collation, said: [WordingId]) {
   require collated.line.is_explanation(said)
   require collated.line.changes(said) == collated.findings.solution.fewest_changes
-  claim every text in said { collated.wordings.has(text) }
+  claim every wording in said { collated.wordings.has(wording) }
 
-  is_recorded = said.map(text => collated.wordings.has(text))
+  is_recorded = said.map(wording => collated.wordings.has(wording))
   prove every person, teacher in collated.findings.solution.evidence.tree.teachers {
     if teacher is some(at) { is_recorded[at] == is_recorded[person] }
   } by {
@@ -118,7 +124,7 @@ pub proof fn best_in_words(collated: Collation, chosen: [Int]) {
     == collated.findings.solution.fewest_changes
 
   words_keep_changes(collated, chosen)
-  prove every other: List<Text?> {
+  prove every other: List<WordingId> {
     if collated.line.is_explanation(other) {
       collated.line.changes(other) >= collated.findings.solution.fewest_changes
     }
@@ -127,7 +133,7 @@ pub proof fn best_in_words(collated: Collation, chosen: [Int]) {
   }
 }
 
-pub proof fn best_in_numbers(collated: Collation, said: [Text?]) {
+pub proof fn best_in_numbers(collated: Collation, said: [WordingId]) {
   require collated.line.is_best(said)
   claim collated.findings.solution.is_best(collated.in_numbers(said, 0))
   claim collated.in_words(collated.in_numbers(said, 0)) == said
@@ -148,7 +154,7 @@ pub proof fn bests_agree(collated: Collation) {
     if collated.findings.solution.is_best(chosen) { best_in_words(collated, chosen) }
   }
 
-  claim every said: List<Text?> {
+  claim every said: List<WordingId> {
     if collated.line.is_best(said) {
       collated.findings.solution.is_best(collated.in_numbers(said, 0))
         and collated.in_words(collated.in_numbers(said, 0)) == said
@@ -159,9 +165,9 @@ pub proof fn bests_agree(collated: Collation) {
 }
 
 pub proof fn only_recorded_wordings_are_best(collated: Collation) {
-  claim every said: List<Text?> {
-    every text in said {
-      if collated.line.is_best(said) { collated.wordings.has(text) }
+  claim every said: List<WordingId> {
+    every wording in said {
+      if collated.line.is_best(said) { collated.wordings.has(wording) }
     }
   }
 
@@ -178,12 +184,12 @@ pub proof fn doubts_agree(collated: Collation) {
 
 pub proof fn wordings_agree(collated: Collation, person: Int) {
   require 0 <= person < collated.ids.size
-  claim every number, text in collated.wordings {
-    may_have(collated.findings.solution, person, number) == collated.line.may_have(person, text)
+  claim every number, wording in collated.wordings {
+    may_have(collated.findings.solution, person, number) == collated.line.may_have(person, wording)
   }
 
-  claim every text: Text? {
-    if collated.line.may_have(person, text) { collated.wordings.has(text) }
+  claim every wording: WordingId {
+    if collated.line.may_have(person, wording) { collated.wordings.has(wording) }
   }
 
   bests_agree(collated)
@@ -193,17 +199,17 @@ pub proof fn entries_agree(collated: Collation, person: Int) {
   require 0 <= person < collated.ids.size
 
   spec solution = collated.findings.solution
-  claim every number, text in collated.wordings {
-    may_enter(solution, person, number) == collated.line.may_enter(person, text)
-      and may_not_enter(solution, person, number) != collated.line.must_enter(person, text)
+  claim every number, wording in collated.wordings {
+    may_enter(solution, person, number) == collated.line.may_enter(person, wording)
+      and may_not_enter(solution, person, number) != collated.line.must_enter(person, wording)
   }
 
   bests_agree(collated)
-  prove every number, text in collated.wordings {
+  prove every number, wording in collated.wordings {
     every chosen: List<Int> {
       if solution.is_best(chosen) {
         enters(solution, chosen, person, number)
-          == collated.line.enters(collated.in_words(chosen), person, text)
+          == collated.line.enters(collated.in_words(chosen), person, wording)
       }
     }
   }

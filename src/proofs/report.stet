@@ -2,7 +2,12 @@
 // agree on a pupil just if they agree on the teacher, and they agree on everyone who was recorded.
 part of report
 
-proof fn describes_one(collated: Collation, listed: Explanation, one: [Text?], other: [Text?]) {
+proof fn describes_one(
+  collated: Collation,
+  listed: Explanation,
+  one: [WordingId],
+  other: [WordingId],
+) {
   require collated.line.is_explanation(one), collated.line.is_explanation(other)
   require describes(listed, one, collated.wordings, collated.line)
   require describes(listed, other, collated.wordings, collated.line)
@@ -23,7 +28,7 @@ proof fn describes_one(collated: Collation, listed: Explanation, one: [Text?], o
 // Whether `listed` describes this numbered explanation, and no other.
 spec fn stands_for(listed: Explanation, chosen: [Int], collated: Collation) -> Bool {
   describes(listed, collated.in_words(chosen), collated.wordings, collated.line)
-    and every said: List<Text?> {
+    and every said: List<WordingId> {
       if collated.line.is_best(said) and describes(listed, said, collated.wordings, collated.line) {
         collated.in_numbers(said, 0) == chosen
       }
@@ -36,7 +41,7 @@ proof fn stands_for_one(collated: Collation, listed: Explanation, chosen: [Int])
   claim stands_for(listed, chosen, collated)
 
   prove collated.in_numbers(collated.in_words(chosen), 0) == chosen
-  prove every said: List<Text?> {
+  prove every said: List<WordingId> {
     if collated.line.is_best(said) and describes(listed, said, collated.wordings, collated.line) {
       said == collated.in_words(chosen)
     }

@@ -166,3 +166,12 @@ Spellings is tables.Shared { name = "spelling" }
 pub fn spellings(_: Listener) -> sql.Rows<Spellings> { Spellings.rows().read_only() }
 
 pub fn spellings_to_write(_: Curator) -> sql.Writable<Spellings, sql.Everyone> { Spellings.rows() }
+
+pub type GroupedTexts {}
+GroupedTexts is tables.Shared { name = "grouped_text" }
+
+pub fn grouped_texts(_: Listener) -> sql.Rows<GroupedTexts> { GroupedTexts.rows().read_only() }
+
+pub fn grouped_texts_to_write(_: Curator) -> sql.Writable<GroupedTexts, sql.Everyone> {
+  GroupedTexts.rows()
+}

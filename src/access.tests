@@ -24,6 +24,13 @@ fn set_up_team(name: Str) -> Customer {
   recording = added(record(curator, poem, reciter, ["{name} kow", "{name} laba"]))
   _ = line_up(curator, recording, `{"lines":[1,2],"left_out":[3,4]}`)
   _ = curator.put("/poems/{poem}/spelling", `{"ignore":["case","spaces"]}`)
+  for word in ["koow", "hal", "haal"] {
+    other = added(record(curator, poem, new_person(curator, "{name} {word}"), ["{name} {word}"]))
+    _ = line_up(curator, other, `{"lines":[1]}`)
+  }
+
+  same: List<List<Text>> = [["{name} kow", "{name} koow"], ["{name} hal", "{name} haal"]]
+  _ = curator.put("/poems/{poem}/lines/1/spellings", json.object().put("same", same).finish())
   next = curator.get("/poems/{poem}/lines?limit=1").text_at("next")
   _ = curator.get("/poems/{poem}/lines?after={next}")
   _ = curator.get("/poems/{poem}/lines/1")
@@ -36,6 +43,7 @@ fn set_up_team(name: Str) -> Customer {
       (listener, "POST PUT PATCH DELETE /*"),
       (contributor, "PUT /recordings/:id/alignment"),
       (contributor, "PUT /poems/:poem_id/spelling"),
+      (contributor, "PUT /poems/:poem_id/lines/:line/spellings"),
       (contributor, "GET /poems/:poem_id/whom-to-ask"),
     ],
     never_changes: [
@@ -58,6 +66,7 @@ fn set_up_team(name: Str) -> Customer {
       ([contributor], "select * from reading"),
       ([contributor], "select * from overruled_teaching"),
       ([contributor], "select * from spelling"),
+      ([contributor], "select * from grouped_text"),
     ],
   }
 }

@@ -253,5 +253,22 @@ pub Migrations is db.Schema {
             check (ignored <@ array['case', 'apostrophes', 'punctuation', 'spaces']))
         """,
     ),
+    // A text in one of a line's groups of spellings. Like a reading it holds no words, and points
+    // to a recorded line, which outlasts a withdrawal. `place` counts through all of the line's
+    // groups.
+    db.step(
+      "create_grouped_text",
+      """
+        create table grouped_text (
+          poem_id bigint not null references poem,
+          line integer not null,
+          place integer not null,
+          group_number integer not null,
+          recording_id bigint not null,
+          position integer not null,
+          primary key (poem_id, line, place),
+          foreign key (recording_id, position) references recorded_line)
+        """,
+    ),
   ]
 }

@@ -7,6 +7,9 @@ pub type Habit = case | apostrophes | punctuation | spaces
 pub Habit is Json
 pub Habit is Row
 
+// Whole texts that a curator has called one wording, on one line.
+pub type Group = List<Text> where it.size >= 2, "needs at least two texts"
+
 // Returns what a character is compared as, or none if it's skipped.
 fn compared_as(c: Char, ignore: [Habit]) -> Char? {
   match c {

@@ -1,20 +1,13 @@
 import keys
 import server/scenarios { Reply, TestClient }
-import ./scenes { added, hear, ignore, new_person, roob, teach, test_keys, with_server }
+import ./scenes {
+  added, hear, ignore, new_person, roob, taught_and_heard, teach, test_keys, with_server,
+}
 
 with scenarios
 with Keys, keys.KeyChecks = test_keys()
 
 const all_four: List<Text> = ["case", "apostrophes", "punctuation", "spaces"]
-
-// Warsame taught Asli, Bile and Cali, who are people 2 to 4. The first of them are recorded with
-// these texts as line 1. Returns a curator.
-fn taught_and_heard(texts: List<Text>) -> TestClient {
-  (_, _, hodan) = roob()
-  for pupil in 2..=4 { _ = teach(hodan, 1, 1, pupil) }
-  for at, text in texts { hear(hodan, at + 2, [text], `{"lines":[1]}`) }
-  hodan
-}
 
 data ShownSource is Json { text: Text? }
 data ShownWording is Json { text: Text?, sources: List<ShownSource> }

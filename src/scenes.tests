@@ -100,6 +100,11 @@ pub fn ignore(curator: TestClient, habits: List<Text>) {
   expect curator.put("/poems/1/spelling", body).status() == 204
 }
 
+// Replaces the groups of a line of poem 1.
+pub fn group(by: TestClient, line: Int, same: List<List<Text>>) -> Reply {
+  by.put("/poems/1/lines/{line}/spellings", json.object().put("same", same).finish())
+}
+
 // Adds people 1 to 4, who are Warsame, Asli, Bile and Cali, and poem 1, by Warsame. Only he has
 // died. Returns the contributor who entered them, a second contributor and a curator.
 pub fn roob() -> (TestClient, TestClient, TestClient) {
@@ -108,6 +113,15 @@ pub fn roob() -> (TestClient, TestClient, TestClient) {
   for name in ["Asli", "Bile", "Cali"] { _ = new_person(ayaan, name, "living") }
   _ = new_poem(ayaan, 1)
   (ayaan, account("idil", "contributor"), account("hodan", "curator"))
+}
+
+// Warsame taught Asli, Bile and Cali, and the first of them are recorded with these texts as
+// line 1. Returns a curator.
+pub fn taught_and_heard(texts: List<Text>) -> TestClient {
+  (_, _, hodan) = roob()
+  for pupil in 2..=4 { _ = teach(hodan, 1, 1, pupil) }
+  for at, text in texts { hear(hodan, at + 2, [text], `{"lines":[1]}`) }
+  hodan
 }
 
 pub fn refusal_of(reply: Reply) -> (Int, Text)? {

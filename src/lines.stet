@@ -27,7 +27,11 @@ fn load_lines(by: Listener, edit tx: Tx, poem_id: Int, lines: [Int]) -> Transcri
     where reading.poem_id = {poem_id} and reading.line = any({lines})
     order by reading.line, recording_id
     """)
-  Transcript { spelled, ignore: spelling.load_ignored(by, edit tx, poem_id) }
+  Transcript {
+    spelled,
+    ignore: spelling.load_ignored(by, edit tx, poem_id),
+    groups: spelling.load_groups(by, edit tx, poem_id, lines),
+  }
 }
 
 data Numbered is Row { line: Int }

@@ -170,7 +170,7 @@ fn PlainPoem.check_replies(self, curator: TestClient) {
   expect curator.get("{path}/people").json_at("people") == json.encode(carriers.members)
 
   spelled = @recordings.flat_map(one => one.readings).sorted_by(reading => reading.line)
-  transcript = Transcript { spelled, ignore: [] }
+  transcript = Transcript { spelled, ignore: [], groups: Map() }
   readings = transcript.readings()
   var summaries = List<report.Summary>()
   for line in 1..=line_count {

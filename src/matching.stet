@@ -51,22 +51,42 @@ pub data Reading {
   wording: WordingId,
 }
 
-fn compare_line(same_line: [Spelled], ignore: [Habit]) -> List<Reading> {
+// `ids` has the id of each key that's been seen. A new key is a new wording.
+fn id_of(text: Str, edit ids: Map<Text, Int>, ignore: [Habit]) -> Int {
+  ids.get_or_insert(key_of(text, ignore), ids.size)
+}
+
+// Returns an id for the key of each grouped text. Groups that share a key get the same one.
+fn ids_of_grouped(ignore: [Habit], groups: [Group]) -> Map<Text, Int> {
   var ids = Map<Text, Int>()
+  for group in groups {
+    joined = group.map(text => id_of(text, edit ids, ignore))
+    for _, edit id in ids {
+      if joined.has(id) { id = joined[0] }
+    }
+  }
+
+  ids
+}
+
+fn compare_line(same_line: [Spelled], ignore: [Habit], groups: [Group]) -> List<Reading> {
+  var ids = ids_of_grouped(ignore, groups)
   same_line.map(one => Reading {
     line: one.line,
     reciter_id: one.reciter_id,
     recording_id: one.recording_id,
     position: one.position,
     text: one.text,
-    wording: one.text.map(text => ids.get_or_insert(key_of(text, ignore), ids.size)),
+    wording: one.text.map(text => id_of(text, edit ids, ignore)),
   })
 }
 
 // Some of a poem's lines as they were typed, in order of line and then of recording, and what the
-// curator has called spelling.
-pub data Transcript { spelled: List<Spelled>, ignore: List<Habit> }
+// curator has called spelling. `groups` is by line.
+pub data Transcript { spelled: List<Spelled>, ignore: List<Habit>, groups: Map<Int, List<Group>> }
 
 pub fn Transcript.readings(self) -> List<Reading> {
-  @spelled.chunks_by(one => one.line).flat_map(same_line => compare_line(same_line, @ignore))
+  @spelled.chunks_by(one => one.line).flat_map(same_line => {
+    compare_line(same_line, @ignore, @groups.get(same_line[0].line) else [])
+  })
 }

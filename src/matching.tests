@@ -1,7 +1,7 @@
 import keys
 import server/scenarios { Reply, TestClient }
 import ./scenes {
-  added, hear, ignore, new_person, roob, taught_and_heard, teach, test_keys, with_server,
+  added, group, hear, ignore, new_person, roob, taught_and_heard, teach, test_keys, with_server,
 }
 
 with scenarios
@@ -120,5 +120,62 @@ test "a wording has its commonest spelling, and in a tie the earliest recording'
       hear(hodan, reciter, [text], `{"lines":[1]}`)
       expect wordings_of(hodan, 1).map(wording => wording.0) == [shown]
     }
+  })
+}
+
+test "a group makes one wording on its line alone, and applies to a later recording" {
+  with_server(() => {
+    hodan = taught_and_heard([])
+    hear(hodan, 2, ["gabadh", "gabadh"], `{"lines":[1,2]}`)
+    hear(hodan, 3, ["gabar", "gabar"], `{"lines":[1,2]}`)
+    before = hodan.get("/poems/1/whom-to-ask")
+    expect before.text_at("ask.0.person.name") == "Cali"
+    expect before.json_at("ask.0.could_settle") == "[1,2]"
+
+    expect group(hodan, 1, [["gabadh", "gabar"]]).status() == 204
+    line = hodan.get("/poems/1/lines/1")
+    expect line.int_at("fewest_changes") == 0
+    expect wordings_of(hodan, 1) == [("gabadh", ["gabadh", "gabar"])]
+    expect line.text_at("people.3.name") == "Cali"
+    expect line.json_at("people.3.line") == `{"basis":"inferred","possible_wordings":[1]}`
+    expect hodan.get("/poems/1/whom-to-ask").json_at("ask.0.could_settle") == "[2]"
+
+    expect group(hodan, 1, []).status() == 204
+    expect hodan.get("/poems/1/whom-to-ask").body == before.body
+    expect group(hodan, 1, [["gabadh", "gabar"]]).status() == 204
+
+    hear(hodan, 4, ["gabar"], `{"lines":[1]}`)
+    expect wordings_of(hodan, 1) == [("gabar", ["gabadh", "gabar", "gabar"])]
+  })
+}
+
+test "a grouped text still joins others once it's withdrawn, but isn't shown" {
+  with_server(() => {
+    hodan = taught_and_heard(["gabadh", "gabar", "Gabar"])
+    ignore(hodan, ["case"])
+    expect group(hodan, 1, [["gabadh", "gabar"]]).status() == 204
+    expect wordings_of(hodan, 1).size == 1
+
+    expect hodan.post("/recordings/2/withdraw", "").status() == 204
+    expect wordings_of(hodan, 1) == [("gabadh", ["gabadh", "Gabar"])]
+    expect not hodan.get("/poems/1/lines/1").contains("gabar")
+    expect hodan.get("/poems/1/lines/1/spellings").body == `{"same":[["gabadh","gabar"]]}`
+    expect group(hodan, 1, [["gabadh", "gabar"]]).status() == 204
+
+    ignore(hodan, [])
+    expect wordings_of(hodan, 1).size == 2
+  })
+}
+
+test "two groups are one wording if a text of each matches, even where nobody has either now" {
+  with_server(() => {
+    hodan = taught_and_heard(["a", "b", "B"])
+    hear(hodan, 1, ["c"], `{"lines":[1]}`)
+    expect group(hodan, 1, [["a", "b"], ["c", "B"]]).status() == 204
+    for id in [2, 3] { _ = hodan.post("/recordings/{id}/withdraw", "") }
+    expect wordings_of(hodan, 1) == [("a", ["a"]), ("c", ["c"])]
+
+    ignore(hodan, ["case"])
+    expect wordings_of(hodan, 1) == [("a", ["a", "c"])]
   })
 }

@@ -1,6 +1,6 @@
 // Runs random edits on the server and on plain lists, and compares every reply. The expected
-// reports come from the proved functions, so this tests what the proofs leave out: saving and
-// loading rows.
+// reports come from the proved functions and a slow model of spelling, so this tests what the
+// proofs leave out: saving and loading rows.
 import json
 import keys
 import random
@@ -8,7 +8,8 @@ import server/scenarios { TestClient }
 import server/test_db
 import ./advice
 import ./lineage { Lineage, Member }
-import ./matching { Spelled, Transcript }
+import ./matching { Habit, Reading, Spelled }
+import ./model
 import ./people { Status }
 import ./poems { Poem }
 import ./report
@@ -21,6 +22,7 @@ with Keys, keys.KeyChecks = test_keys()
 
 const person_count = 7
 const line_count = 3
+const texts: List<Text> = ["kow", "Kow", "kow ", "k’ow", "k'ow", "K'ow!"]
 
 type Caller = ayaan | bile | curator
 type Link { teacher_id: Int, entered_by: Caller }
@@ -41,6 +43,8 @@ type PlainPoem {
   links: Map<Int, Link> = Map(),
   overruled: Set<(Int, Int)> = Set(),
   recordings: List<Recording> = [],
+  ignore: List<Habit> = [],
+  groups: Map<Int, List<List<Text>>> = Map(),
 }
 
 fn Caller.may_change(self, entered_by: Caller) -> Bool { self == :curator or self == entered_by }
@@ -120,6 +124,23 @@ fn PlainPoem.line_up(edit self, at: Int, alignment: Alignment) -> Int {
   204
 }
 
+fn PlainPoem.spelled(self, line: Int) -> List<Spelled> {
+  @recordings.flat_map(one => one.readings).filter(one => one.line == line)
+}
+
+fn PlainPoem.groups_of(self, line: Int) -> List<List<Text>> { @groups.get(line) else [] }
+
+fn PlainPoem.groupable(self, line: Int) -> List<Text> {
+  @spelled(line).filter_map(one => one.text) + @groups_of(line).flat_map(group => group)
+}
+
+fn PlainPoem.group(edit self, by: Caller, line: Int, same: List<List<Text>>) -> Int {
+  if by != :curator { return 403 }
+  if not same.all(group => group.all(text => @groupable(line).has(text))) { return 409 }
+  @groups[line] = same
+  204
+}
+
 fn status_of(id: Int) -> Status { Status.all[id % 4 % 3] }
 
 fn PlainPoem.lineage(self) -> Lineage {
@@ -153,9 +174,10 @@ fn PlainPoem.missing_teachers(self) -> List<Untaught> {
   for person in @lineage().members {
     var lines = List<Int>()
     for line in 1..=line_count {
-      same = @recordings.flat_map(one => one.readings).filter(one => one.line == line)
+      spelled = @spelled(line)
+      same = model.compared(spelled, @ignore, @groups_of(line))
       heads = Set.of(same.map(one => @head_of(one.reciter_id)))
-      wordings = Set.of(same.map(one => one.text))
+      wordings = Set.of(same.map(one => one.wording))
       if heads.size >= 2 and wordings.size >= 2 and heads.has(person.id) { lines.push(line) }
     }
 
@@ -169,11 +191,18 @@ fn PlainPoem.check_replies(self, curator: TestClient) {
   (path, carriers) = ("/poems/{@id}", @lineage())
   expect curator.get("{path}/people").json_at("people") == json.encode(carriers.members)
 
-  spelled = @recordings.flat_map(one => one.readings).sorted_by(reading => reading.line)
-  transcript = Transcript { spelled, ignore: [], groups: Map() }
-  readings = transcript.readings()
+  expect curator.get("{path}/spelling").json_at("ignore") == json.encode(@ignore)
+
+  each_line = List.filled_by(line_count, at => @spelled(at + 1))
+  var readings = List<Reading>()
+  for at, spelled in each_line {
+    readings.append(model.compared(spelled, @ignore, @groups_of(at + 1)))
+  }
+
   var summaries = List<report.Summary>()
   for line in 1..=line_count {
+    expect curator.get("{path}/lines/{line}/spellings").json_at("same")
+      == json.encode(@groups_of(line))
     (same, reply) = (readings.filter(one => one.line == line), curator.get("{path}/lines/{line}"))
     if same.is_empty() {
       expect reply.status() == 404
@@ -227,8 +256,7 @@ fn PlainPoem.edit_at_random(edit self, edit rng: random.Rng, clients: [TestClien
   } else if kind == 6 {
     expect client.delete("/poems/{@id}/people/{id}/teacher").status() == @unlink(by, id)
   } else if kind < 10 or @recordings.is_empty() {
-    wordings: List<Text> = ["kow", "Kow", "kow "]
-    lines: List<Text> = [wordings[rng.below(3)], wordings[rng.below(3)]]
+    lines = List.filled_by(2, _ => texts[rng.below(texts.size)])
     teacher_id: Int? = match kind {
       7 => other_id
       8 => @links.get(id)?.teacher_id
@@ -257,6 +285,24 @@ fn PlainPoem.edit_at_random(edit self, edit rng: random.Rng, clients: [TestClien
   }
 }
 
+fn PlainPoem.respell_at_random(edit self, edit rng: random.Rng, clients: [TestClient]) {
+  by = if rng.below(5) == 0 { Caller.ayaan } else { Caller.curator }
+  client = clients[Int(by)]
+  if rng.below(3) == 0 {
+    ignore = model.random_habits(edit rng)
+    expect client.put("/poems/{@id}/spelling", json.object().put("ignore", ignore).finish())
+        .status()
+      == if by == :curator { 204 } else { 403 }
+    if by == :curator { @ignore = ignore }
+  } else {
+    line = 1 + rng.below(line_count)
+    same = model.random_groups(edit rng, if rng.below(4) == 0 { texts } else { @groupable(line) })
+    body = json.object().put("same", same).finish()
+    expect client.put("/poems/{@id}/lines/{line}/spellings", body).status()
+      == @group(by, line, same)
+  }
+}
+
 test "the server agrees with plain lists, on two poems that share their people" {
   set_time_limit(120s)
   var rng = random.new(each(1..=4))
@@ -269,6 +315,7 @@ test "the server agrees with plain lists, on two poems that share their people" 
     for _ in 0..15 {
       for edit poem in both {
         for _ in 0..4 { poem.edit_at_random(edit rng, clients) }
+        for _ in 0..2 { poem.respell_at_random(edit rng, clients) }
       }
 
       for poem in both {

@@ -1,5 +1,7 @@
 import keys
+import random
 import server/scenarios { Reply, TestClient }
+import ./model
 import ./scenes {
   added, group, hear, ignore, new_person, roob, taught_and_heard, teach, test_keys, with_server,
 }
@@ -178,4 +180,48 @@ test "two groups are one wording if a text of each matches, even where nobody ha
     ignore(hodan, ["case"])
     expect wordings_of(hodan, 1) == [("a", ["a", "c"])]
   })
+}
+
+// Fails unless the code and the slow model put the same readings together.
+fn check_against_model(texts: [Text?], ignore: [Habit], groups: [List<Text>]) {
+  same_line = List.filled_by(texts.size, at => {
+    Spelled {
+      line: 1,
+      reciter_id: at,
+      recording_id: at,
+      position: texts[at].map(_ => 1),
+      text: texts[at],
+    }
+  })
+
+  found = compare_line(same_line, ignore, groups.map(group => Group(group)))
+  for at, expected in model.compared(same_line, ignore, groups) {
+    first = found.find_where(other => other.wording == found[at].wording)
+    expect Reading { ..found[at], wording: if found[at].wording is none { none } else { first } }
+      == expected
+  }
+}
+
+test "each habit covers just the characters that it should" {
+  ignore = Habit.all.filter(_ => each(false, true))
+  var text = ""
+  for code in 1..0x3100 {
+    text.push_char(Char.of(u32(code)) else panic("it's below the surrogates"))
+  }
+
+  expect key_of(text, ignore) == model.evened_out(text, ignore)
+}
+
+test "random texts and groups make the same wordings as in the slow model" {
+  pieces: List<Text> = ["a", "A", "b", "B", "é", "É", "'", "’", "`", ",", "“", " ", "\u{a0}"]
+  var rng = random.new(1)
+  for _ in 0..500 {
+    texts = List.filled_by(12, _ => {
+      List.filled_by(1 + rng.below(2), _ => pieces[rng.below(pieces.size)]).join("")
+    })
+
+    // No reading has the last four, but they may be grouped.
+    heard: List<Text?> = texts[..8].map(text => if rng.below(8) == 0 { none } else { some(text) })
+    check_against_model(heard, model.random_habits(edit rng), model.random_groups(edit rng, texts))
+  }
 }

@@ -1,5 +1,7 @@
-// A slow model of a line's explanations, which tries every way of giving people wordings.
+// A slow model of a line's explanations, which tries every way of giving people wordings, and
+// one of which texts are one wording, which tries every step.
 import random
+import ./matching { Habit, Reading, Spelled }
 import ./parsimony { Evidence }
 import ./tree
 
@@ -70,4 +72,77 @@ pub fn each_larger_line(check: fn(Evidence)) {
 
     check(evidence(teachers, recorded, wording_count))
   }
+}
+
+pub fn evened_out(text: Str, ignore: [Habit]) -> Text {
+  var even = copy text
+  for habit in ignore {
+    (these, become) = match habit {
+      :case => ("ABCDEFGHIJKLMNOPQRSTUVWXYZ", "abcdefghijklmnopqrstuvwxyz")
+      :apostrophes => ("‘’ʼ`", "''''")
+      :punctuation => (`.,;:!?-"“”`, "")
+      :spaces => (" \t\u{a0}", "")
+    }
+
+    for at, c in these.char_list() {
+      even = even.replace("{c}", if become.is_empty() { "" } else { become[at..at + 1] })
+    }
+  }
+
+  even
+}
+
+// Returns every text that a series of steps leads to from `start`.
+fn reached(start: Str, texts: [Text], ignore: [Habit], groups: [List<Text>]) -> List<Text> {
+  var found: List<Text> = [start], next = 0
+  while next < found.size {
+    one = found[next]
+    for other in texts {
+      if evened_out(one, ignore) == evened_out(other, ignore)
+          or groups.any(group => group.has(one) and group.has(other)) {
+        found.push_unique(other)
+      }
+    }
+
+    next += 1
+  }
+
+  found
+}
+
+// A wording's id here is the place of its first reading.
+pub fn compared(same_line: [Spelled], ignore: [Habit], groups: [List<Text>]) -> List<Reading> {
+  from same_line
+
+  texts = same_line.filter_map(one => one.text) + groups.flat_map(group => group)
+  same_line.map(one => Reading {
+    line: one.line,
+    reciter_id: one.reciter_id,
+    recording_id: one.recording_id,
+    position: one.position,
+    text: one.text,
+    wording: if one.text is some(text) {
+      joined = reached(text, texts, ignore, groups)
+      same_line.find_where(other => other.text is some(other_text) and joined.has(other_text))
+    } else {
+      none
+    },
+  })
+}
+
+pub fn random_habits(edit rng: random.Rng) -> List<Habit> {
+  var habits = Habit.all.filter(_ => rng.below(2) == 0)
+  rng.shuffle(edit habits)
+  habits
+}
+
+// Puts some of the texts into groups of two or three.
+pub fn random_groups(edit rng: random.Rng, texts: [Text]) -> List<List<Text>> {
+  var left = Set.of(texts).keys(), groups = List<List<Text>>()
+  rng.shuffle(edit left)
+  while left.size >= 2 and rng.below(5) != 0 {
+    groups.push(left.split_off(left.size - min(2 + rng.below(2), left.size)))
+  }
+
+  groups
 }

@@ -119,6 +119,35 @@ def correct_while_lining_up(_poem, _people, contributor):
     assert seen.result() == names() == expected, (seen.result(), expected)
 
 
+def line_up_three(poem, people):
+    recordings = []
+    for reciter, text in zip(people, "abc"):
+        recording = add(f"{poem}/recordings", {"reciter_id": reciter, "lines": [text]})
+        assert call("PUT", f"/recordings/{recording}/alignment", {"lines": [1]})[0] == 204
+        recordings.append(f"/recordings/{recording}")
+    return recordings
+
+
+def replace_a_setting_three_ways(poem, people, _contributor):
+    line_up_three(poem, people)
+    groups = [{"same": [list(texts)]} for texts in ("ab", "cba", "bc")]
+    habits = [{"ignore": items} for items in (["case"], ["spaces", "case"], ["apostrophes"])]
+    for path, values in (f"{poem}/lines/1/spellings", groups), (f"{poem}/spelling", habits):
+        statuses = race(*(("PUT", path, value) for value in values))
+        assert statuses == [204] * 3 and call("GET", path)[1] in values, statuses
+
+
+def regroup_a_withdrawn_text_while_it_is_dropped(poem, people, _contributor):
+    recordings = line_up_three(poem, people)
+    path = f"{poem}/lines/1/spellings"
+    assert call("PUT", path, {"same": [["a", "b"]]})[0] == 204
+    assert call("POST", f"{recordings[1]}/withdraw")[0] == 204
+
+    # Either the drop comes last, or it leaves nothing that has "b".
+    statuses = race(("PUT", path, {"same": []}), ("PUT", path, {"same": [["b", "c"]]}))
+    assert statuses in ([204, 204], [204, 409]) and call("GET", path)[1] == {"same": []}, statuses
+
+
 def wait_for_server(port):
     for _ in range(300):
         try:
@@ -147,6 +176,8 @@ def main():
         delete_a_link_while_it_is_confirmed,
         record_with_two_teachers,
         correct_while_lining_up,
+        replace_a_setting_three_ways,
+        regroup_a_withdrawn_text_while_it_is_dropped,
     ):
         for _ in range(ROUNDS):
             scene("/poems/%d" % add("/poems", {"title": "Roob"}), people, contributor)

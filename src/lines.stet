@@ -15,7 +15,11 @@ import ./report { Report, Summary }
 import ./spelling
 
 pub fn add_routes(edit router: http.Router<Text>) {
-  router.read("GET /poems/:poem_id/lines", list_lines)
+  // The largest page is 120 MB of JSON, which can take longer to write than the usual limit allows.
+  router.with(http.Options { cpu: 2s }, group => {
+    group.read("GET /poems/:poem_id/lines", list_lines)
+  })
+
   router.read("GET /poems/:poem_id/lines/:line", show_line)
   router.read("GET /poems/:poem_id/whom-to-ask", whom_to_ask)
 }

@@ -25,10 +25,13 @@ pub fn add_routes(edit router: http.Router<Text>) {
 
 // ## For a whole poem
 
-type Habits = List<Habit> where Set.of(it).size == it.size, "can't repeat an item"
-data Ignored is Json { ignore: Habits }
+data Ignored is Json { ignore: List<Habit> }
 
 fn put_ignored(by: Curator, edit tx: Tx, poem_id: Int, ignored: Ignored) {
+  if Set.of(ignored.ignore).size != ignored.ignore.size {
+    fail error.bad_request("An item of `ignore` can only be listed once.")
+  }
+
   _ = poems.find(by.caller, edit tx, poem_id)
   tx.execute("""
     insert into {access.spellings_to_write(by)} (poem_id, ignored)

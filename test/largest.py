@@ -2,7 +2,8 @@
 """Runs the largest poem that the limits allow through the built server.
 
 An unrecorded poet taught 500 living pupils. 200 of them are recorded, and no two agree on any of
-500 lines, so every line is a 200-way tie that any of the other 300 could settle.
+500 lines, so every line is a 200-way tie that any of the other 300 could settle. Then all
+four habits are ignored and each line's texts are grouped in pairs, which doubles the texts to load.
 """
 import json
 import os
@@ -13,7 +14,8 @@ import time
 import urllib.error
 import urllib.request
 
-PUPILS, RECORDINGS, LINES, LINE_BYTES = 500, 200, 500, 1000
+PUPILS, RECORDINGS, LINES, LINE_BYTES, PAGE = 500, 200, 500, 1000, 50
+HABITS = ["case", "apostrophes", "punctuation", "spaces"]
 TOKEN = secrets.token_hex(16)
 slowest = {}
 
@@ -48,7 +50,9 @@ def add_person(name):
 
 
 def version(reciter):
-    return [f" {reciter}:{line}".rjust(LINE_BYTES, "a") for line in range(LINES)]
+    # JSON takes six bytes for each \x01, so the first page of lines is the largest possible reply.
+    letters = "\x01" * PAGE + "A" * (LINES - PAGE)
+    return [f" {reciter}:{line}".rjust(LINE_BYTES, letters[line]) for line in range(LINES)]
 
 
 def fill_poem():
@@ -72,19 +76,30 @@ def fill_poem():
     return poem
 
 
-def read_poem(poem):
+def read_poem(poem, wordings):
     assert len(call("GET", f"{poem}/people")["people"]) == PUPILS + 1
 
     page = call("GET", f"{poem}/lines")["items"]
-    assert len(page) == 50 and all(len(line["wordings"]) == RECORDINGS for line in page)
+    assert len(page) == PAGE and all(len(line["wordings"]) == wordings for line in page)
 
     line = call("GET", f"{poem}/lines/{LINES}")
-    assert line["fewest_changes"] == RECORDINGS - 1 and line["has_more_explanations"]
-    assert len(line["people"][0]["line"]["possible_wordings"]) == RECORDINGS
+    assert line["fewest_changes"] == RECORDINGS - RECORDINGS // wordings and line["has_more_explanations"]
+    assert len(line["people"][0]["line"]["possible_wordings"]) == wordings
 
     ask = call("GET", f"{poem}/whom-to-ask")["ask"]
     assert len(ask) == PUPILS - RECORDINGS
     assert all(len(candidate["could_settle"]) == LINES for candidate in ask)
+
+
+def respell_poem(poem):
+    call("PUT", f"{poem}/spelling", {"ignore": HABITS}, 204)
+    people = call("GET", f"{poem}/people")["people"]
+    versions = [version(person["id"]) for person in people if person["recording_ids"]]
+    for line, texts in enumerate(zip(*versions), 1):
+        body = {"same": [list(texts[at : at + 2]) for at in range(0, RECORDINGS, 2)]}
+        call("PUT", f"{poem}/lines/{line}/spellings", body, 204)
+        if line in (1, LINES):
+            assert call("GET", f"{poem}/lines/{line}/spellings") == body
 
 
 def split_poem(poem):
@@ -119,7 +134,9 @@ with open("server.log", "w") as log:
 try:
     wait_for_server()
     largest = fill_poem()
-    read_poem(largest)
+    read_poem(largest, RECORDINGS)
+    respell_poem(largest)
+    read_poem(largest, RECORDINGS // 2)
     split_poem(largest)
     check_longest_chain()
 except BaseException:

@@ -124,7 +124,13 @@ fn commonest_text(sources: [Source]) -> Text? {
   claim is_commonest(result, sources)
 
   var counts = Map<Text?, Int>()
-  for source in sources { counts.increment(source.text) }
+  for at, source in sources {
+    invariant every text: Text? {
+      (counts.get(text) else 0) == sources[..at].count(earlier => earlier.text == text)
+    }
+
+    counts.increment(source.text)
+  }
 
   chosen = sources.min_by(source => (-counts[source.text], source.recording_id))
     else panic("every wording has a reading")

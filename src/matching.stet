@@ -99,12 +99,8 @@ fn ids_of_grouped(ignore: [Habit], groups: [Group]) -> Map<Text, Int> {
 
   var ids = Map<Text, Int>()
   for at, group in groups {
-    invariant joins_no_more(ids, plain)
-    invariant every done in 0..at { share_an_id(ids, plain.all[done]) }
-
     var joined = List<Int>()
     for place, text in group {
-      invariant joins_no_more(ids, plain)
       invariant every done in 0..at { share_an_id(ids, plain.all[done]) }
       invariant joined.size == place
         and every done, id in joined { has_id(ids, plain.all[at][done], id) }

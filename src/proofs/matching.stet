@@ -79,7 +79,6 @@ proof fn series_keeps_id(
   if count > 0 {
     series_keeps_id(ids, groups, series, id, count - 1)
     form = series.forms[count - 1]
-    prove groups.have_together(form, series.forms[count])
     prove every other_id: Int {
       if has_id(ids, form, other_id) { other_id == id }
     } by {

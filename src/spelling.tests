@@ -1,5 +1,9 @@
 import keys
+import server/db { Schema }
 import server/scenarios
+import server/test_db
+import ./database { Migrations }
+import ./main
 import ./scenes {
   account, group, hear, ignore, line_up, new_poem, refusal_of, roob, taught_and_heard, test_keys,
   with_server,
@@ -126,5 +130,24 @@ test "over 200 texts in all are refused before any is looked for" {
     expect group(hodan, 1, same).status() == 409
     same[0].push("one too many")
     expect group(hodan, 1, same).status() == 400
+  })
+}
+
+test "a poem that was saved before there were settings starts with none" {
+  inserts: List<Sql> = [
+    "insert into person (name, status, entered_by) values ('Asli', 'living', 1), ('Bile', 'living', 1)",
+    "insert into poem (title, entered_by) values ('Roob', 1)",
+    "insert into recording values (1, 1, 1, '', 1, 1), (2, 1, 2, '', 1, 1)",
+    "insert into recorded_line values (1, 1, 'Roob'), (2, 1, 'roob')",
+    "insert into reading values (1, 1, 1, 1, 1), (1, 1, 2, 2, 1)",
+  ]
+
+  // These are the migrations of the last release that compared texts byte for byte.
+  test_db.run(main.main, Migrations.steps[..25], inserts: inserts, () => {
+    admin = scenes.admin()
+    expect admin.get("/poems/1/spelling").body == `{"ignore":[]}`
+    expect admin.get("/poems/1/lines/1").int_at("wordings.size") == 2
+    expect group(admin, 1, [["Roob", "roob"]]).status() == 204
+    expect admin.get("/poems/1/lines/1").int_at("wordings.size") == 1
   })
 }

@@ -45,11 +45,14 @@ and can't put back a teacher link that a curator took away.
 | `POST /poems/:id/recordings` | contributor | `reciter_id`, `lines`, optional `teacher_id` and `note` |
 | `POST /recordings/:id/withdraw` | contributor | Takes it out of the evidence |
 | `PUT /recordings/:id/alignment` | curator | `lines`, optional `left_out` (below) |
+| `PUT /poems/:id/spelling` | curator | `ignore` (below) |
+| `PUT /poems/:id/lines/:line/spellings` | curator | `same` (below) |
 | `GET /poems/:id/whom-to-ask` | curator | Living reciters who could help, the most useful first, and missing teachers |
 | `GET /people?name=`, `/people/:id`, `/poems`, `/poems/:id` | listener | People and poems |
 | `GET /poems/:id/recordings`, `/recordings/:id`, `/recordings/:id/alignment` | listener | Recordings |
 | `GET /poems/:id/people` | listener | The teaching tree, teachers first |
 | `GET /poems/:id/lines`, `/poems/:id/lines/:line` | listener | Each line's wordings, or one line in full |
+| `GET /poems/:id/spelling`, `/poems/:id/lines/:line/spellings` | listener | Each setting as it was sent, or an empty list |
 
 Lists of `items` take `limit`, and `after` set to the last page's `next`. A write may be retried under
 an `Idempotency-Key` header. `/healthz` needs no token. A poem can have 500 lines, 500 people with a
@@ -69,12 +72,30 @@ them has a reading lined up, or while they're the poet of a poem that's in use.
 "left_out": [20]}` says that a recording's first line is line 10, its second isn't placed, its third is
 line 30, and that this version lacks line 20. It says nothing of other lines, so a fragment is fine.
 
+**Spelling.** At first, texts that differ at all are different wordings. For a whole poem,
+`{"ignore": ["case", "spaces"]}` may list any of these, once each:
+- `case`: A to Z match a to z, and no other letters do.
+- `apostrophes`: U+2018, U+2019, U+02BC and the backtick match `'`, which is never skipped.
+- `punctuation`: `. , ; : ! ? - "`, U+201C and U+201D are skipped.
+- `spaces`: the space, tab and no-break space are skipped.
+
+For one line, `{"same": [["gabadh", "gabar"]]}` lists groups of whole texts that are one wording. A
+group has at least two, none is listed twice, and there are at most 200 in all. Each has to be exactly
+that of a present reading of the line, or already in its groups, or it gets 409 `not_recorded`. Groups
+apply to later recordings, and outlast withdrawals and new alignments.
+
+Texts are one wording if any series of matches and groups joins them. Each `PUT` replaces its whole
+value, and an empty list undoes it. Neither corrects the poem, puts it in use or changes a recording.
+
 **Reading a line.** A change is a pupil whose wording isn't their teacher's.
-- `wordings` has each recorded `text`, its `sources`, and its `inferred_entries`: the people with whom
-  it entered, which is `certain` if every explanation with the fewest changes agrees, and otherwise
-  `possible`. An entry with no `teacher_id` is the earliest known holder. A null `text` is an omission.
+- `wordings` are in the order of their earliest recordings. Each has its `sources`, with their own
+  `text`, and its `text` is the one that most of them have, or in a tie the earliest recording's of
+  those. A null `text` is an omission.
+- A wording's `inferred_entries` are the people with whom it entered, which is `certain` if every
+  explanation with the fewest changes agrees, and otherwise `possible`. An entry with no `teacher_id`
+  is the earliest known holder.
 - `people` gives the `basis` of each person's wording: `recorded`, `left_out`, `inferred` or `unknown`.
-  Only `recorded` has words. `inferred` only has the numbers of the possible wordings.
+  Only `recorded` has words, in their own spelling. `inferred` only has the possible wordings' numbers.
 - `explanations` lists up to ten of those that tie. The rest of the reply covers all of them.
 - `chain_count` is over 1 if no known teacher joins the recordings, and `fewest_changes` and
   `is_uncertain` then only speak of each chain by itself.
@@ -93,14 +114,18 @@ chain that has a reading of a split line is listed as a `person`, unless they're
 **Proved,** for any people, teachers and readings, whenever an answer is given. An explanation gives
 any wording at all to each person in a chain that has a reading, and contradicts no reading. A best
 one has the fewest changes. src/meaning.stet defines those words, and the claims are on
-`report.of_line`, `report.summary`, `advice.whom_to_ask` and `lineage.arrange`.
+`matching.compare_line`, `report.of_line`, `report.summary`, `advice.whom_to_ask` and `lineage.arrange`.
+- Given what's ignored and a line's groups, two of its readings are one wording just if both are
+  omissions, or a series of matches and groups joins their texts. src/matching_terms.stet defines
+  that. Equal texts are always one wording, and with no settings no others are. No text is altered.
 - `fewest_changes` is the number of changes in a best explanation, `chain_count` is the number of
   chains that have a reading, and `is_uncertain` is true just if two best explanations differ.
-- Each recorded wording is listed once, letter for letter, with all of its sources and no others.
-  No best explanation has any other wording.
+- Each recorded wording is listed once, with all of its sources and no others, each in their own
+  spelling. Its `text` is the commonest of those, with a tie going to the lowest recording id. No best
+  explanation has any other wording.
 - Each of the poem's people is shown once, under their own teacher. A person is only quoted, or said
-  to leave the line out, from a reading of their own, with its recording and its wording's number.
-  Nothing is inferred for someone who has a reading.
+  to leave the line out, from a reading of their own, letter for letter, with its recording and its
+  wording's number. Nothing is inferred for someone who has a reading.
 - A person's possible wordings are just those that a best explanation gives them. They're `unknown`
   just if their chain has no reading.
 - A wording's entries are just the people with whom it enters in a best explanation. An entry is
@@ -114,8 +139,9 @@ one has the fewest changes. src/meaning.stet defines those words, and the claims
   the poet, and each has just those lines. src/missing_teachers.stet defines those words.
 
 The proofs start from the rows that were loaded, and stop at the record that's sent as JSON. They
-don't show that an answer is always given, or cover the order of a list, or rule out a repeated
-entry, possible wording, suggestion, missing teacher or line.
+don't show that each line is compared under its own groups, or that an answer is always given. Nor do
+they cover the order of a list, or rule out a repeated entry, possible wording, suggestion, missing
+teacher or line.
 
 It's also proved that adding a recording never calls the function that deletes a teacher link. That
 no other statement deletes one is only tested.
@@ -136,10 +162,14 @@ two real servers.
 **Only tested:**
 - Whether an answer could settle a tie or only narrow it, against a model that tries every explanation.
 - Saving and loading the rows, and passing them to the proved functions, against plain lists.
+- That each line is compared under its poem's present settings and no others, so that undoing one
+  gives back the earlier answers, against a slow model that tries every step.
+- Which settings are refused, that they read back as sent, and that of those sent at once one is kept
+  whole.
 - The JSON, the order of lists, and that odd characters come back unchanged.
 - Who may use each route and change each entry, putting a curator's removals on record, and retries.
 - That a contributor's correction is refused just if it would relabel someone else's work, against a
   model of the names that each piece of work is shown under.
 - Refusing another teacher or a blank name, confirming a link, and that a refused request saves nothing.
 - That just an account's newest token works.
-- The largest poem, which test/largest.py runs through the built server.
+- The largest poem, with and without every setting, which test/largest.py runs through the built server.

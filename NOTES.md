@@ -1,7 +1,10 @@
 # Notes
 
 ## Open questions about the spec
-None.
+- **What should a person's version show where wordings tie?** Its ticket gives every `inferred` line
+  one `likely_text`, but the fewest changes may give a person several wordings. Picking one would
+  break rule 4, and a null would say that they left the line out. So on just those lines there's no
+  `likely_text`, and `possible_texts` lists them all. Is that the form that families should get?
 
 ## What must always hold
 1. A recorded wording is kept letter for letter.
@@ -23,6 +26,9 @@ None.
     difference still is.
 14. The answers depend only on the present settings and evidence, so undoing a setting gives back
     exactly the earlier answers.
+15. A line that's marked `recorded` in a person's version is letter for letter their own reading.
+16. A version follows the present recordings, teachers and spelling settings, and reading it changes
+    nothing.
 
 ## Other rules
 - An entry that a curator has corrected counts as the curator's, so its contributor can't undo that.
@@ -59,6 +65,9 @@ None.
   their own. A difference between two chains isn't counted as a change and doesn't make the line
   uncertain, but whom-to-ask lists their heads in `missing_teachers`.
 - Nothing is inferred for a chain in which nobody has a reading of the line.
+- A version only shows a tie if it's about that person's own wording. A line that's uncertain
+  elsewhere in the tree still has a `likely_text`.
+- Someone whose only part in a poem was a recording that's now withdrawn has no version of it.
 - In whom-to-ask, only a wording that a best explanation gives someone counts as their answer.
 - The data names living people, so even reading takes an account.
 - Accounts have no quota or rate limit, and can't be listed or demoted. A contributor can fill the

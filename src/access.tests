@@ -34,6 +34,7 @@ fn set_up_team(name: Str) -> Customer {
   next = curator.get("/poems/{poem}/lines?limit=1").text_at("next")
   _ = curator.get("/poems/{poem}/lines?after={next}")
   _ = curator.get("/poems/{poem}/lines/1")
+  _ = curator.get("/poems/{poem}/people/{poet}/version")
 
   Customer {
     people: [curator, contributor, listener],

@@ -1,6 +1,7 @@
 // The routes that explain a poem's lines. Each reads the poem as it was at one moment, and works
 // its answer out afresh, so nothing that's inferred is ever stored.
 import error
+import json { Json }
 import sql { Row }
 import server/db { Page, Tx }
 import server/http
@@ -13,6 +14,7 @@ import ./lineage
 import ./matching { Spelled, Transcript }
 import ./report { Report, Summary }
 import ./spelling
+import ./version
 
 pub fn add_routes(edit router: http.Router<Text>) {
   // The largest page is 120 MB of JSON, which can take longer to write than the usual limit allows.
@@ -22,6 +24,7 @@ pub fn add_routes(edit router: http.Router<Text>) {
 
   router.read("GET /poems/:poem_id/lines/:line", show_line)
   router.read("GET /poems/:poem_id/whom-to-ask", whom_to_ask)
+  router.read("GET /poems/:poem_id/people/:person_id/version", show_version)
 }
 
 fn load_lines(by: Listener, edit tx: Tx, poem_id: Int, lines: [Int]) -> Transcript {
@@ -42,6 +45,11 @@ data Numbered is Row { line: Int }
 
 fn numbered_lines(by: Listener, poem_id: Int) -> sql.Rows<Numbered> {
   "select distinct line from {access.readings(by)} where poem_id = {poem_id}"
+}
+
+fn load_all_lines(by: Listener, edit tx: Tx, poem_id: Int) -> Transcript {
+  lines = tx.all<Int>("select line from {numbered_lines(by, poem_id)} as numbered")
+  load_lines(by, edit tx, poem_id, lines)
 }
 
 fn list_lines(
@@ -76,9 +84,26 @@ fn show_line(by: Listener, request: http.Request, poem_id: Int, line: LineNumber
 
 fn whom_to_ask(by: Curator, request: http.Request, poem_id: Int) -> Advice {
   (poem, transcript) = db.snapshot(tx => {
-    lines = tx.all<Int>("select line from {numbered_lines(by.caller, poem_id)} as numbered")
-    (lineage.load(by.caller, edit tx, poem_id), load_lines(by.caller, edit tx, poem_id, lines))
+    (lineage.load(by.caller, edit tx, poem_id), load_all_lines(by.caller, edit tx, poem_id))
   })
 
   request.compute(() => advice.whom_to_ask(poem, transcript.readings()))
+}
+
+data Named is Json { id: Int, name: Text }
+data Version is Json { person: Named, lines: List<version.Item> }
+
+fn show_version(by: Listener, request: http.Request, poem_id: Int, person_id: Int) -> Version {
+  (poem, person, transcript) = db.snapshot(tx => {
+    carriers = lineage.load(by, edit tx, poem_id)
+    found =
+      carriers.members.first_where(member => member.id == person_id) else fail error.not_found()
+    named = Named { id: found.id, name: found.name }
+    (carriers, named, load_all_lines(by, edit tx, poem_id))
+  })
+
+  Version {
+    person,
+    lines: request.compute(() => version.lines_of(poem, person_id, transcript.readings())),
+  }
 }

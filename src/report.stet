@@ -137,6 +137,11 @@ fn commonest_text(sources: [Source]) -> Text? {
   chosen.text
 }
 
+// Returns the `text` that a line's report gives this wording.
+pub fn text_of(id: WordingId, readings: [Reading]) -> Text? {
+  commonest_text(sources_of(id, readings))
+}
+
 fn wordings(collated: Collation, readings: [Reading]) -> List<Wording> {
   claim are_listed(result, collated.wordings, readings)
   claim have_their_entries(result, collated.wordings, collated.line, collated.ids.size)

@@ -1,0 +1,143 @@
+import keys
+import server/scenarios { TestClient, anonymous }
+import ./scenes {
+  account, added, family, group, hear, ignore, new_person, new_poem, record, taught_and_heard,
+  teach, test_keys, with_server,
+}
+
+with scenarios
+with Keys, keys.KeyChecks = test_keys()
+
+// These are the ids that `taught_and_heard` gives.
+const warsame = 1
+const asli = 2
+const bile = 3
+const cali = 4
+
+fn version_of(by: TestClient, person_id: Int) -> Text {
+  by.get("/poems/1/people/{person_id}/version").json_at("lines")
+}
+
+test "a reciter's version is their own recording, and their teacher's is inferred" {
+  with_server(() => {
+    hodan = taught_and_heard([])
+    for pupil in [asli, bile] { hear(hodan, pupil, ["roob", "geel"], `{"lines":[1,2]}`) }
+    hear(hodan, cali, ["roob", "ari"], `{"lines":[1,2]}`)
+    expect version_of(hodan, cali)
+      == `[{"basis":"recorded","line":1,"text":"roob","recording_id":3},`
+        + `{"basis":"recorded","line":2,"text":"ari","recording_id":3}]`
+    expect version_of(hodan, warsame)
+      == `[{"basis":"inferred","line":1,"likely_text":"roob"},`
+        + `{"basis":"inferred","line":2,"likely_text":"geel"}]`
+  })
+}
+
+test "a recorded line keeps its own spelling, and an inferred one has the commonest" {
+  with_server(() => {
+    hodan = taught_and_heard(["Roob", "roob", "roob"])
+    ignore(hodan, ["case"])
+    expect version_of(hodan, asli)
+      == `[{"basis":"recorded","line":1,"text":"Roob","recording_id":1}]`
+    expect version_of(hodan, warsame) == `[{"basis":"inferred","line":1,"likely_text":"roob"}]`
+  })
+}
+
+test "an omission is left out by a reciter, and is a null text where it's inferred" {
+  with_server(() => {
+    hodan = taught_and_heard([])
+    for pupil in [asli, bile] { hear(hodan, pupil, ["roob"], `{"lines":[1],"left_out":[2]}`) }
+    hear(hodan, cali, ["roob", "geel"], `{"lines":[1,2]}`)
+    expect version_of(hodan, asli)
+      == `[{"basis":"recorded","line":1,"text":"roob","recording_id":1},`
+        + `{"basis":"left_out","line":2,"recording_id":1}]`
+    expect version_of(hodan, warsame)
+      == `[{"basis":"inferred","line":1,"likely_text":"roob"},`
+        + `{"basis":"inferred","line":2,"likely_text":null}]`
+  })
+}
+
+test "a pupil's version follows their teacher's recording, until that's withdrawn" {
+  with_server(() => {
+    hodan = taught_and_heard(["geel", "geel", "ari"])
+    deeqa = new_person(hodan, "Deeqa")
+    _ = teach(hodan, 1, cali, deeqa)
+    expect version_of(hodan, deeqa) == `[{"basis":"inferred","line":1,"likely_text":"ari"}]`
+
+    _ = hodan.post("/recordings/3/withdraw", "")
+    for id in [cali, deeqa] {
+      expect version_of(hodan, id) == `[{"basis":"inferred","line":1,"likely_text":"geel"}]`
+    }
+  })
+}
+
+test "a version has everyone's lines in order of number, and none that isn't placed" {
+  with_server(() => {
+    hodan = taught_and_heard([])
+    hear(hodan, asli, ["laba", "hees", "kow"], `{"lines":[20,null,10]}`)
+    hear(hodan, bile, ["saddex"], `{"lines":[30]}`)
+    expect version_of(hodan, asli)
+      == `[{"basis":"recorded","line":10,"text":"kow","recording_id":1},`
+        + `{"basis":"recorded","line":20,"text":"laba","recording_id":1},`
+        + `{"basis":"inferred","line":30,"likely_text":"saddex"}]`
+  })
+}
+
+test "a line is unknown for a chain that has no reading of it" {
+  with_server(() => {
+    hodan = taught_and_heard(["roob"])
+    deeqa = new_person(hodan, "Deeqa")
+    hear(hodan, deeqa, ["ari"], `{"lines":[2]}`)
+    expect version_of(hodan, deeqa)
+      == `[{"basis":"unknown","line":1},{"basis":"recorded","line":2,"text":"ari","recording_id":2}]`
+    expect version_of(hodan, warsame)
+      == `[{"basis":"inferred","line":1,"likely_text":"roob"},{"basis":"unknown","line":2}]`
+
+    // Her recording was her only part in the poem.
+    _ = hodan.post("/recordings/2/withdraw", "")
+    expect hodan.get("/poems/1/people/{deeqa}/version").status() == 404
+  })
+}
+
+test "a listener may read the version of any of a poem's people, and of nobody else" {
+  with_server(() => {
+    hodan = taught_and_heard([])
+    _ = added(record(hodan, 1, asli, ["roob"]))
+    liban = account("liban", "listener")
+    reply = liban.get("/poems/1/people/{asli}/version")
+    expect reply.status() == 200 and reply.header("content-type") == "application/json"
+    expect reply.body == `{"person":{"id":2,"name":"Asli"},"lines":[]}`
+    expect anonymous().get("/poems/1/people/{asli}/version").status() == 401
+
+    // Deeqa only has a part in another poem.
+    deeqa = new_person(hodan, "Deeqa")
+    other = new_poem(hodan, deeqa)
+    expect liban.get("/poems/{other}/people/{deeqa}/version").status() == 200
+    for (poem_id, person_id) in [(1, deeqa), (1, 99), (99, asli)] {
+      expect liban.get("/poems/{poem_id}/people/{person_id}/version").status() == 404
+    }
+  })
+}
+
+test "wordings that tie are all listed, and none is called the likely one" {
+  with_server(() => {
+    hodan = taught_and_heard(["roob", "Geel"])
+    hear(hodan, cali, ["hees"], `{"lines":[null],"left_out":[1]}`)
+    tie = `[{"basis":"inferred","line":1,"possible_texts":["roob","Geel",null]}]`
+    expect version_of(hodan, warsame) == tie
+
+    _ = group(hodan, 1, [["Geel", "roob"]])
+    expect version_of(hodan, warsame) == `[{"basis":"inferred","line":1,"likely_text":"roob"}]`
+    _ = group(hodan, 1, [])
+    expect version_of(hodan, warsame) == tie
+  })
+}
+
+test "a tie elsewhere in the tree doesn't put a person's own wording in doubt" {
+  with_server(() => {
+    hodan = family()
+    expect hodan.get("/poems/1/people/7/version").json_at("lines.1")
+      == `{"basis":"inferred","line":2,"possible_texts":["LABA","laba"]}`
+    expect hodan.get("/poems/1/people/6/version").json_at("lines.1")
+      == `{"basis":"inferred","line":2,"likely_text":"LABA"}`
+  })
+}

@@ -218,6 +218,44 @@ fn PlainPoem.check_replies(self, curator: TestClient) {
   expect asked.json_at("missing_teachers") == json.encode(@missing_teachers())
 }
 
+// Puts a person's item together from the line's own reply, as a listener could by hand.
+fn looked_up(line_reply: Str, person_id: Int) -> Text {
+  reply = json.parse(line_reply)
+  person = reply.at("people").items().first_where(one => one.at("id").as_int() == person_id)
+    else panic("a line's reply has all of the poem's people")
+  said = person.at("line")
+  basis = said.at("basis").text()
+  var item = json.object().put("basis", basis).put("line", reply.at("line").int())
+  if basis == "recorded" { item = item.put("text", said.at("text").text()) }
+  if basis is "recorded" | "left_out" {
+    item = item.put("recording_id", said.at("recording_id").int())
+  } else if basis == "inferred" {
+    possible = said.at("possible_wordings").decode<List<Int>>()
+      .map(number => reply.at("wordings").item(number - 1).at("text").decode<Text?>())
+    item = if possible is [only] {
+      item.put("likely_text", only)
+    } else {
+      item.put("possible_texts", possible)
+    }
+  }
+
+  item.finish()
+}
+
+fn PlainPoem.check_versions(self, curator: TestClient) {
+  numbers = Set.of(@recordings.flat_map(one => one.readings).map(one => one.line)).keys().sorted()
+  line_replies = numbers.map(line => curator.get("/poems/{@id}/lines/{line}").body)
+  for id in 1..=person_count {
+    reply = curator.get("/poems/{@id}/people/{id}/version")
+    if @lineage().members.any(member => member.id == id) {
+      expect reply.int_at("person.id") == id and reply.text_at("person.name") == "Person {id}"
+      expect reply.json_at("lines") == "[{line_replies.map(line => looked_up(line, id)).join(",")}]"
+    } else {
+      expect reply.status() == 404
+    }
+  }
+}
+
 // No reply says whose a link is.
 fn PlainPoem.check_links(self) {
   saved = test_db.rows("""
@@ -319,6 +357,7 @@ test "the server agrees with plain lists, on two poems that share their people" 
       }
 
       for poem in both {
+        poem.check_versions(curator)
         poem.check_links()
         poem.check_replies(curator)
       }

@@ -3,6 +3,7 @@
 import error
 import json { Json }
 import sql { Row }
+import tasks
 import server/db { Page, Tx }
 import server/http
 import server/owned
@@ -24,7 +25,12 @@ pub fn add_routes(edit router: http.Router<Text>) {
 
   router.read("GET /poems/:poem_id/lines/:line", show_line)
   router.read("GET /poems/:poem_id/whom-to-ask", whom_to_ask)
-  router.read("GET /poems/:poem_id/people/:person_id/version", show_version)
+
+  // The largest poem loads 200 MB of text, and a version in which it all ties copies half of that.
+  // A stream's `compute` can't run past the CPU limit as a read's can, so that's raised too.
+  router.with(http.Options { memory: 512 << 20, cpu: 30s }, group => {
+    group.stream("GET /poems/:poem_id/people/:person_id/version", send_version)
+  })
 }
 
 fn load_lines(by: Listener, edit tx: Tx, poem_id: Int, lines: [Int]) -> Transcript {
@@ -91,9 +97,9 @@ fn whom_to_ask(by: Curator, request: http.Request, poem_id: Int) -> Advice {
 }
 
 data Named is Json { id: Int, name: Text }
-data Version is Json { person: Named, lines: List<version.Item> }
+data Version { person: Named, lines: Frozen<List<version.Item>> }
 
-fn show_version(by: Listener, request: http.Request, poem_id: Int, person_id: Int) -> Version {
+fn find_version(by: Listener, request: http.Request, poem_id: Int, person_id: Int) -> Version {
   (poem, person, transcript) = db.snapshot(tx => {
     carriers = lineage.load(by, edit tx, poem_id)
     found =
@@ -102,8 +108,28 @@ fn show_version(by: Listener, request: http.Request, poem_id: Int, person_id: In
     (carriers, named, load_all_lines(by, edit tx, poem_id))
   })
 
-  Version {
-    person,
-    lines: request.compute(() => version.lines_of(poem, person_id, transcript.readings())),
-  }
+  lines = request.compute(() => Frozen.of(version.lines_of(poem, person_id, transcript.readings())))
+  Version { person, lines }
+}
+
+// The largest version is 600 MB of JSON, so it's written a line at a time. It's all worked out
+// first, so a slow reader doesn't hold up the database.
+fn send_version(
+  by: Listener,
+  edit out: http.Stream,
+  request: http.Request,
+  poem_id: Int,
+  person_id: Int,
+) {
+  // A stream has no time limit of its own, so this has that of any other read.
+  found = tasks.limit_waits(30s, () => find_version(by, request, poem_id, person_id))
+  out.send_with(http.json(200, ""), to => {
+    to.add(`{"person":` + json.encode(found.person) + `,"lines":[`)
+    for at, item in found.lines {
+      if at > 0 { to.add(",") }
+      to.add(json.encode(item))
+    }
+
+    to.add("]}")
+  })
 }

@@ -50,7 +50,7 @@ def add_person(name):
 
 
 def version(reciter):
-    # JSON takes six bytes for each \x01, so the first page of lines is the largest possible reply.
+    # JSON takes six bytes for each \x01, so the first page of lines is the largest possible page.
     letters = "\x01" * PAGE + "A" * (LINES - PAGE)
     return [f" {reciter}:{line}".rjust(LINE_BYTES, letters[line]) for line in range(LINES)]
 
@@ -89,6 +89,24 @@ def read_poem(poem, wordings):
     ask = call("GET", f"{poem}/whom-to-ask")["ask"]
     assert len(ask) == PUPILS - RECORDINGS
     assert all(len(candidate["could_settle"]) == LINES for candidate in ask)
+
+
+def read_versions(poem, wordings):
+    people = call("GET", f"{poem}/people")["people"]
+    poet, reciters = people[0], [person for person in people if person["recording_ids"]]
+
+    last = reciters[-1]
+    assert call("GET", f"{poem}/people/{last['id']}/version")["lines"] == [
+        {"line": line, "basis": "recorded", "text": text, "recording_id": last["recording_ids"][0]}
+        for line, text in enumerate(version(last["id"]), 1)
+    ]
+
+    # Every wording ties for the poet, and each is spelled as its earliest recording has it.
+    tied = [version(person["id"]) for person in reciters[:: RECORDINGS // wordings]]
+    assert call("GET", f"{poem}/people/{poet['id']}/version")["lines"] == [
+        {"line": line, "basis": "inferred", "possible_texts": list(texts)}
+        for line, texts in enumerate(zip(*tied), 1)
+    ]
 
 
 def respell_poem(poem):
@@ -135,8 +153,10 @@ try:
     wait_for_server()
     largest = fill_poem()
     read_poem(largest, RECORDINGS)
+    read_versions(largest, RECORDINGS)
     respell_poem(largest)
     read_poem(largest, RECORDINGS // 2)
+    read_versions(largest, RECORDINGS // 2)
     split_poem(largest)
     check_longest_chain()
 except BaseException:

@@ -139,6 +139,8 @@ fn commonest_text(sources: [Source]) -> Text? {
 
 // Returns the `text` that a line's report gives this wording.
 pub fn text_of(id: WordingId, readings: [Reading]) -> Text? {
+  claim is_text_of(result, id, readings)
+
   commonest_text(sources_of(id, readings))
 }
 

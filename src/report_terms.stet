@@ -57,6 +57,13 @@ spec fn is_commonest(text: Text?, sources: [Source]) -> Bool {
   }
 }
 
+// Whether this is the commonest text among the sources of that wording.
+pub spec fn is_text_of(text: Text?, id: WordingId, readings: [Reading]) -> Bool {
+  any sources: List<Source> {
+    are_sources(sources, id, readings) and is_commonest(text, sources)
+  }
+}
+
 // Whether these are the wordings with those ids, in the same order.
 spec fn are_listed(all: [Wording], ids: [WordingId], readings: [Reading]) -> Bool {
   all.size == ids.size and every at, wording in all {

@@ -1,10 +1,12 @@
 // The whole poem as one person had it. Only their own reading is ever called `text`.
 import format { Flat }
 import json { Json }
-import ./collation
+import ./advice { of_line, runs_are_lines, runs_ascend }
+import ./collation { Collation, doubts_agree, only_recorded_wordings_are_best }
 import ./lineage { Lineage }
-import ./matching { Reading }
-import ./report
+import ./matching { Reading, WordingId }
+import ./meaning { Line, is_heard, line_of }
+import ./report { is_text_of }
 
 data Recorded { text: Text, recording_id: Int }
 data LeftOut { recording_id: Int }
@@ -19,8 +21,78 @@ Basis is Json { tag = :member("basis") }
 pub data Item { line: Int, basis: Flat<Basis> }
 pub Item is Json
 
+// A person is only quoted from their own reading, and a reading is never replaced by a guess.
+spec fn is_honest(basis: Basis, person_id: Int, same_line: [Reading]) -> Bool {
+  match basis {
+    :recorded(said) => any reading in same_line {
+      reading.reciter_id == person_id
+        and reading.recording_id == said.recording_id
+        and reading.text == said.text
+    }
+    :left_out(gap) => any reading in same_line {
+      reading.reciter_id == person_id
+        and reading.recording_id == gap.recording_id
+        and reading.text is none
+    }
+    :inferred(_) | :unknown => not is_heard(same_line, person_id)
+  }
+}
+
+// Whether these are the texts of just the wordings that a best explanation gives this person.
+spec fn are_possible(texts: [Text?], line: Line, person: Int) -> Bool {
+  (every text in texts {
+    any id: WordingId {
+      line.may_have(person, id) and is_text_of(text, id, line.readings)
+    }
+  })
+    and every id: WordingId {
+      if line.may_have(person, id) {
+        any text in texts { is_text_of(text, id, line.readings) }
+      }
+    }
+}
+
+// A text is called likely just if all of the best explanations give them its wording.
+spec fn is_fair(guess: Inferred, line: Line, person: Int) -> Bool {
+  if line.varies(person) {
+    guess.likely_text is none
+      and guess.possible_texts is some(texts)
+      and are_possible(texts, line, person)
+  } else {
+    guess.possible_texts is none
+      and guess.likely_text is some(text)
+      and are_possible([text], line, person)
+  }
+}
+
+spec fn is_well_inferred(basis: Basis, person_id: Int, line: Line) -> Bool {
+  match basis {
+    :recorded(_) | :left_out(_) => true
+    :unknown => every member in line.people { member.id != person_id }
+    :inferred(guess) => any person, member in line.people {
+      member.id == person_id and is_fair(guess, line, person)
+    }
+  }
+}
+
 // Takes all of a poem's readings, in order of line.
 pub fn lines_of(poem: Lineage, person_id: Int, readings: [Reading]) -> List<Item> {
+  require every at in 1..readings.size { readings[at - 1].line <= readings[at].line }
+
+  // There's one item for each line that has a reading, in ascending order.
+  claim every at in 1..result.size { result[at - 1].line < result[at].line }
+  claim every line: Int {
+    result.any(item => item.line == line) == readings.any(reading => reading.line == line)
+  }
+
+  claim every item in result {
+    same_line = of_line(readings, item.line)
+    is_honest(item.basis.value, person_id, same_line)
+      and is_well_inferred(item.basis.value, person_id, line_of(poem, same_line))
+  }
+
+  proof runs_are_lines(readings)
+  proof runs_ascend(readings)
   readings.chunks_by(reading => reading.line).map(same_line => Item {
     line: same_line[0].line,
     basis: Flat(basis(poem, person_id, same_line)),
@@ -28,6 +100,9 @@ pub fn lines_of(poem: Lineage, person_id: Int, readings: [Reading]) -> List<Item
 }
 
 fn basis(poem: Lineage, person_id: Int, same_line: [Reading]) -> Basis {
+  claim is_honest(result, person_id, same_line)
+  claim is_well_inferred(result, person_id, line_of(poem, same_line))
+
   if same_line.first_where(reading => reading.reciter_id == person_id) is some(own) {
     text = own.text else return :left_out(LeftOut { recording_id: own.recording_id })
     return :recorded(Recorded { text, recording_id: own.recording_id })
@@ -35,8 +110,19 @@ fn basis(poem: Lineage, person_id: Int, same_line: [Reading]) -> Basis {
 
   collated = collation.collate(poem, same_line)
   person = collated.ids.find(person_id) else return :unknown
+  :inferred(infer(collated, person, same_line))
+}
+
+fn infer(collated: Collation, person: Int, same_line: [Reading]) -> Inferred {
+  proved require 0 <= person < collated.ids.size and collated.line.readings == same_line
+  claim is_fair(result, collated.line, person)
+
+  proof only_recorded_wordings_are_best(collated)
+  proof doubts_agree(collated)
   texts =
     collated.possible_wordings(person).map(at => report.text_of(collated.wordings[at], same_line))
-  [only] = texts else return :inferred(Inferred { possible_texts: texts })
-  :inferred(Inferred { likely_text: some(only) })
+  prove are_possible(texts, collated.line, person)
+  if collated.findings.is_in_doubt(person) { return Inferred { possible_texts: texts } }
+  [only] = texts else panic("someone who isn't in doubt has one possible wording")
+  Inferred { likely_text: some(only) }
 }

@@ -35,6 +35,23 @@ pub proof fn runs_are_lines(readings: [Reading]) {
   }
 }
 
+// Each of those runs is of a later line than the one before.
+pub proof fn runs_ascend(readings: [Reading]) {
+  require are_in_order(readings)
+  decreases readings.size
+
+  spec runs = readings.chunks_by(reading => reading.line)
+  claim every at in 1..runs.size { runs[at - 1][0].line < runs[at][0].line }
+
+  if readings.size > 0 {
+    first = runs[0]
+    rest = readings[first.size..]
+    prove readings == first + rest and runs == [first] + rest.chunks_by(reading => reading.line)
+    prove if rest.size > 0 { runs[1][0] == rest[0] and first[0].line < rest[0].line }
+    runs_ascend(rest)
+  }
+}
+
 // Whether each living person is a candidate, for just those of these lines that they could help
 // with.
 spec fn are_candidates(

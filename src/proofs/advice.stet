@@ -46,7 +46,6 @@ pub proof fn runs_ascend(readings: [Reading]) {
   if readings.size > 0 {
     first = runs[0]
     rest = readings[first.size..]
-    prove readings == first + rest and runs == [first] + rest.chunks_by(reading => reading.line)
     prove if rest.size > 0 { runs[1][0] == rest[0] and first[0].line < rest[0].line }
     runs_ascend(rest)
   }

@@ -51,6 +51,7 @@ and can't put back a teacher link that a curator took away.
 | `GET /people?name=`, `/people/:id`, `/poems`, `/poems/:id` | listener | People and poems |
 | `GET /poems/:id/recordings`, `/recordings/:id`, `/recordings/:id/alignment` | listener | Recordings |
 | `GET /poems/:id/people` | listener | The teaching tree, teachers first |
+| `GET /poems/:id/people/:id/version` | listener | The whole poem as one of those people had it (below) |
 | `GET /poems/:id/lines`, `/poems/:id/lines/:line` | listener | Each line's wordings, or one line in full |
 | `GET /poems/:id/spelling`, `/poems/:id/lines/:line/spellings` | listener | Each setting as it was sent, or an empty list |
 
@@ -100,6 +101,15 @@ value, and an empty list undoes it. Neither corrects the poem, puts it in use or
 - `chain_count` is over 1 if no known teacher joins the recordings, and `fewest_changes` and
   `is_uncertain` then only speak of each chain by itself.
 
+**A person's version** is `{"person": {"id", "name"}, "lines": […]}`, with no pages. Anyone in the
+teaching tree has one, and anyone else gets 404. It has an item for each line that anyone has a reading
+of, in ascending order, with its `line` and the `basis` that the line's own reply gives them:
+- `recorded` has `text`, in their own spelling, and `recording_id`. `left_out` has `recording_id`.
+- `inferred` has `likely_text`, the `text` of the wording that the fewest changes give them, which is
+  null for an omission. **If several wordings tie for them, there's no `likely_text`,** and
+  `possible_texts` has the `text` of each, in the order of the line's `wordings`.
+- `unknown` has no words.
+
 **Whom to ask.** `could_settle` lists the lines where one of the person's possible wordings would leave
 just one explanation of the uncertainty that they're part of. `could_narrow` lists those where each
 would only rule some out. An answer that isn't one of their possible wordings isn't considered, though
@@ -114,7 +124,8 @@ chain that has a reading of a split line is listed as a `person`, unless they're
 **Proved,** for any people, teachers and readings, whenever an answer is given. An explanation gives
 any wording at all to each person in a chain that has a reading, and contradicts no reading. A best
 one has the fewest changes. src/meaning.stet defines those words, and the claims are on
-`matching.compare_line`, `report.of_line`, `report.summary`, `advice.whom_to_ask` and `lineage.arrange`.
+`matching.compare_line`, `report.of_line`, `report.summary`, `version.lines_of`, `advice.whom_to_ask`
+and `lineage.arrange`.
 - Given what's ignored and a line's groups, two of its readings are one wording just if both are
   omissions, or a series of matches and groups joins their texts. src/matching_terms.stet defines
   that. Equal texts are always one wording, and with no settings no others are. No text is altered.
@@ -132,6 +143,12 @@ one has the fewest changes. src/meaning.stet defines those words, and the claims
   `certain` just if it's in all of them.
 - Each listed explanation has exactly the changes of a best one, and no two are the same. They're all
   there just if `has_more_explanations` is false, and otherwise ten are.
+- A version has one item for each line that has a reading, in ascending order. It's `recorded` or
+  `left_out` just if the person has a reading of that line, and then has that reading's recording and
+  any text, letter for letter. It's `unknown` just if their chain has no reading.
+- An inferred item has a `likely_text` just if every best explanation gives the person one wording,
+  and it's that wording's `text`. Otherwise `possible_texts` has the `text` of each wording that a best
+  explanation gives them, and no other.
 - The curator is sent to someone about a line just if they're marked as living, and two of its best
   explanations give them different wordings. `nobody_to_ask` has just the uncertain lines that have
   no such person.
@@ -140,15 +157,15 @@ one has the fewest changes. src/meaning.stet defines those words, and the claims
 
 The proofs start from the rows that were loaded, and stop at the record that's sent as JSON. They
 don't show that each line is compared under its own groups, or that an answer is always given. Nor do
-they cover the order of a list, or rule out a repeated entry, possible wording, suggestion, missing
-teacher or line.
+they cover the order of any list but a version's lines, or rule out a repeated entry, possible wording
+or text, suggestion, missing teacher, or line in whom-to-ask.
 
 It's also proved that adding a recording never calls the function that deletes a teacher link. That
 no other statement deletes one is only tested.
 
 **Checked on every call,** which fails with 500 otherwise: everyone who was loaded is in the tree;
-each reading is by one of them, who has no other of that line; and the readings for whom to ask are
-in order of line.
+each reading is by one of them, who has no other of that line; and the readings for a version or for
+whom to ask are in order of line.
 
 **Checked by the database on every write,** and tested: nobody is among their own teachers; a poet
 has no teacher; a recorded line is never edited or deleted; a reading points to that reciter's own
@@ -164,6 +181,8 @@ two real servers.
 - Saving and loading the rows, and passing them to the proved functions, against plain lists.
 - That each line is compared under its poem's present settings and no others, so that undoing one
   gives back the earlier answers, against a slow model that tries every step.
+- Who has a version, and that it follows the present recordings, teachers and settings, against the
+  lines' own replies. It's read in a transaction that can't write.
 - Which settings are refused, that they read back as sent, and that of those sent at once one is kept
   whole.
 - The JSON, the order of lists, and that odd characters come back unchanged.

@@ -121,51 +121,66 @@ chain that has a reading of a split line is listed as a `person`, unless they're
 `lines` in ascending order. Most lines come first, and then the lowest id.
 
 ## What's proved, and what isn't
-**Proved,** for any people, teachers and readings, whenever an answer is given. An explanation gives
-any wording at all to each person in a chain that has a reading, and contradicts no reading. A best
-one has the fewest changes. src/meaning.stet defines those words, and the claims are on
-`matching.compare_line`, `report.of_line`, `report.summary`, `version.lines_of`, `advice.whom_to_ask`
-and `lineage.arrange`.
-- Given what's ignored and a line's groups, two of its readings are one wording just if both are
-  omissions, or a series of matches and groups joins their texts. src/matching_terms.stet defines
-  that. Equal texts are always one wording, and with no settings no others are. No text is altered.
-- `fewest_changes` is the number of changes in a best explanation, `chain_count` is the number of
-  chains that have a reading, and `is_uncertain` is true just if two best explanations differ.
+An *explanation* of a line gives a wording, recorded or not, to each person in a chain that has a
+reading of it, and contradicts no reading. A *best* one has the fewest changes.
+
+**Proved,** for any people, teachers and readings:
+
+*Spelling*
+- Two readings of a line are one wording exactly when both are omissions, or a series of matches and
+  groups joins their texts. So equal texts are always one wording, and with no settings no others are.
+  Comparing texts never alters them.
+
+*A line*
+- `fewest_changes` is the number of changes in a best explanation. `chain_count` is the number of
+  chains that have a reading. `is_uncertain` is true exactly when two best explanations differ.
 - Each recorded wording is listed once, with all of its sources and no others, each in their own
-  spelling. Its `text` is the commonest of those, with a tie going to the lowest recording id. No best
-  explanation has any other wording.
-- Each of the poem's people is shown once, under their own teacher. A person is only quoted, or said
-  to leave the line out, from a reading of their own, letter for letter, with its recording and its
-  wording's number. Nothing is inferred for someone who has a reading.
-- A person's possible wordings are just those that a best explanation gives them. They're `unknown`
-  just if their chain has no reading.
-- A wording's entries are just the people with whom it enters in a best explanation. An entry is
-  `certain` just if it's in all of them.
-- Each listed explanation has exactly the changes of a best one, and no two are the same. They're all
-  there just if `has_more_explanations` is false, and otherwise ten are.
-- A version has one item for each line that has a reading, in ascending order. It's `recorded` or
-  `left_out` just if the person has a reading of that line, and then has that reading's recording and
-  any text, letter for letter. It's `unknown` just if their chain has no reading.
-- An inferred item has a `likely_text` just if every best explanation gives the person one wording,
-  and it's that wording's `text`. Otherwise `possible_texts` has the `text` of each wording that a best
-  explanation gives them, and no other.
-- The curator is sent to someone about a line just if they're marked as living, and two of its best
-  explanations give them different wordings. `nobody_to_ask` has just the uncertain lines that have
-  no such person.
-- `missing_teachers` has just the heads of the chains that have a reading of a split line, other than
-  the poet, and each has just those lines. src/missing_teachers.stet defines those words.
+  spelling. Its `text` is the commonest spelling, and a tie goes to the lowest recording id. No best
+  explanation uses a wording that isn't listed.
+- Each of the poem's people is shown once, under their own teacher.
+- A person who has a reading is shown with it, letter for letter, and with its recording and its
+  wording's number. Nobody else is quoted, or said to leave the line out.
+- Anyone else is `unknown` if their chain has no reading. Otherwise their possible wordings are all
+  those that a best explanation gives them, and no others.
+- A wording's entries are all the people with whom it enters in a best explanation, and no others. An
+  entry is `certain` exactly when it's in every best explanation.
+- Each listed explanation has the changes of a best one, and none is repeated. If
+  `has_more_explanations` is false, they're all listed. Otherwise ten are, and there are more.
 
-The proofs start from the rows that were loaded, and stop at the record that's sent as JSON. They
-don't show that each line is compared under its own groups, or that an answer is always given. Nor do
-they cover the order of any list but a version's lines, or rule out a repeated entry, possible wording
-or text, suggestion, missing teacher, or line in whom-to-ask.
+*A person's version*
+- It has one item for each line that anyone has a reading of, in ascending order.
+- An item is `recorded` or `left_out` exactly when the person has a reading of that line. It then has
+  that reading's recording and any text, letter for letter. It's `unknown` exactly when their chain has
+  no reading of the line.
+- If all the best explanations agree on the person's wording, an inferred item's `likely_text` is that
+  wording's `text`. Otherwise it has no `likely_text`, and `possible_texts` has the `text` of every
+  wording that a best explanation gives them, and no other. Readings in other chains have no say in
+  which wording that is.
 
-It's also proved that adding a recording never calls the function that deletes a teacher link. That
-no other statement deletes one is only tested.
+*Whom to ask*
+- The curator is sent to someone about a line exactly when they're marked as living, and two best
+  explanations give them different wordings. `nobody_to_ask` has all the uncertain lines that have no
+  such person, and no others.
+- `missing_teachers` has each head of a chain that has a reading of a split line, apart from the poet,
+  and nobody else. Each has those lines and no others.
 
-**Checked on every call,** which fails with 500 otherwise: everyone who was loaded is in the tree;
-each reading is by one of them, who has no other of that line; and the readings for a version or for
-whom to ask are in order of line.
+*Teachers*
+- Adding a recording never calls the function that deletes a teacher link. That nothing else in it
+  deletes one is only tested.
+
+**Where the proofs stop.** They're about working out an answer from the people, readings and settings
+that a function is handed. Handing it the right ones is only tested: loading them, splitting the
+readings into lines, comparing each line under its own settings, and choosing whose version it is. So is
+writing the answer as JSON. The proofs don't show that an answer is always given, or that any list but
+a version's lines is in order. Nor do they rule out a list repeating an item, unless a rule above does.
+
+The claims are on `matching.compare_line`, `report.of_line`, `report.summary`, `version.lines_of`,
+`advice.whom_to_ask`, `lineage.arrange` and `recordings.add_recording`. Their terms are defined in
+src/meaning.stet, src/matching_terms.stet, src/report_terms.stet and src/missing_teachers.stet.
+
+**Checked on every call,** which fails with 500 otherwise: everyone who was loaded is in the tree, and
+the readings for a version or for whom to ask are in order of line. Before anything is inferred about a
+line, it's checked that each of its readings is by one of those people, and that nobody has two.
 
 **Checked by the database on every write,** and tested: nobody is among their own teachers; a poet
 has no teacher; a recorded line is never edited or deleted; a reading points to that reciter's own

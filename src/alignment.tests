@@ -3,7 +3,10 @@ import tasks
 import server/db
 import server/scenarios
 import server/test_db
-import ./scenes { account, added, line_up, new_person, new_poem, record, test_keys, with_server }
+import ./scenes {
+  account, added, hear, line_up, new_person, new_poem, record, refusal_of, taught_and_heard,
+  test_keys, with_server,
+}
 
 with scenarios
 with Keys, keys.KeyChecks = test_keys()
@@ -86,5 +89,62 @@ test "the database itself refuses a reading that isn't from the reciter's own re
       expect db.execute("insert into reading values (1, 1, 1, 1, 4)") fails _
       _ = db.execute("insert into reading values (1, 1, 1, 1, 3)")
     }
+  })
+}
+
+// ## Complete recordings
+
+// Recording 1 is the whole of Warsame's poem. In recording 2, his pupil Asli adds a third line.
+fn with_an_added_line() -> scenarios.TestClient {
+  hodan = taught_and_heard([])
+  hear(hodan, 1, ["kow", "laba"], `{"lines":[1,2],"is_complete":true}`)
+  hear(hodan, 2, ["kow", "laba", "saddex"], `{"lines":[1,2,3]}`)
+  hodan
+}
+
+fn third_line(by: scenarios.TestClient, person_id: Int) -> Text {
+  by.get("/poems/1/people/{person_id}/version").json_at("lines.2")
+}
+
+test "a poet whose recording is complete isn't credited with a line that a pupil added" {
+  with_server(() => {
+    hodan = with_an_added_line()
+    expect third_line(hodan, 1) == `{"basis":"left_out","line":3,"recording_id":1}`
+    expect third_line(hodan, 3) == `{"basis":"inferred","line":3,"likely_text":null}`
+    line = hodan.get("/poems/1/lines/3")
+    expect line.int_at("fewest_changes") == 1 and line.json_at("is_uncertain") == "false"
+    expect line.text_at("wordings.1.text") == "saddex"
+    expect line.json_at("wordings.1.inferred_entries")
+      == `[{"person_id":2,"teacher_id":1,"certainty":"certain"}]`
+    expect hodan.get("/recordings/1/alignment").body
+      == `{"lines":[1,2],"left_out":[],"is_complete":true}`
+
+    expect line_up(hodan, 1, `{"lines":[1,2]}`).status() == 204
+    expect third_line(hodan, 1) == `{"basis":"inferred","line":3,"likely_text":"saddex"}`
+    expect hodan.get("/poems/1/lines/3").int_at("fewest_changes") == 0
+  })
+}
+
+test "a complete recording gives way to the reciter's others, and only lacks lines that are named" {
+  with_server(() => {
+    hodan = with_an_added_line()
+    second = added(record(hodan, 1, 1, ["afar"]))
+    expect refusal_of(line_up(hodan, second, `{"lines":[3],"is_complete":true}`))
+      == (409, "already_complete")
+    expect line_up(hodan, second, `{"lines":[3]}`).status() == 204
+    expect third_line(hodan, 1) == `{"basis":"recorded","line":3,"text":"afar","recording_id":3}`
+
+    _ = hodan.post("/recordings/{second}/withdraw", "")
+    expect third_line(hodan, 1) == `{"basis":"left_out","line":3,"recording_id":1}`
+
+    _ = hodan.post("/recordings/2/withdraw", "")
+    for (path, list) in [("/poems/1/lines", "items"), ("/poems/1/people/1/version", "lines")] {
+      reply = hodan.get(path)
+      expect reply.int_at("{list}.size") == 2
+      expect reply.int_at("{list}.0.line") == 1 and reply.int_at("{list}.1.line") == 2
+    }
+
+    unplaced = added(record(hodan, 1, 3, ["hees"]))
+    expect line_up(hodan, unplaced, `{"lines":[null],"is_complete":true}`).status() == 400
   })
 }

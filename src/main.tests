@@ -27,13 +27,21 @@ const texts: List<Text> = ["kow", "Kow", "kow ", "k’ow", "k'ow", "K'ow!"]
 type Caller = ayaan | bile | curator
 type Link { teacher_id: Int, entered_by: Caller }
 
+data Alignment is json.Json {
+  lines: List<Int?> = [none, none],
+  left_out: List<Int> = [],
+  is_complete: Bool = false,
+}
+
+fn Alignment.named(self) -> List<Int> { @lines.filter_map(line => line) + @left_out }
+
 type Recording {
   id: Int,
   reciter_id: Int,
   lines: List<Text>,
   entered_by: Caller,
   is_withdrawn: Bool = false,
-  readings: List<Spelled> = [],
+  alignment: Alignment = Alignment {},
 }
 
 // Each of its edits returns the status that the server should give. Links are keyed by the learner.
@@ -92,40 +100,45 @@ fn PlainPoem.link_by_recording(edit self, by: Caller, teacher_id: Int?, reciter_
 
 fn Recording.withdraw(edit self, by: Caller) -> Int {
   if not by.may_change(@entered_by) { return 403 }
-  (@is_withdrawn, @readings) = (true, [])
+  (@is_withdrawn, @alignment) = (true, Alignment {})
   204
 }
-
-data Alignment is json.Json { lines: List<Int?>, left_out: List<Int> }
 
 fn PlainPoem.line_up(edit self, at: Int, alignment: Alignment) -> Int {
   own = @recordings[at]
-  var readings = List<Spelled>()
-  for line in 1..=line_count {
-    found = alignment.lines.find(line)
-    if found is none and not alignment.left_out.has(line) { continue }
-    readings.push(Spelled {
-      line,
-      reciter_id: own.reciter_id,
-      recording_id: own.id,
-      position: found.map(place => place + 1),
-      text: found.map(place => own.lines[place]),
-    })
+  if own.is_withdrawn { return 409 }
+  if alignment.is_complete and alignment.lines.all(line => line is none) { return 400 }
+  for other in @recordings {
+    if other.id == own.id or other.reciter_id != own.reciter_id { continue }
+    if alignment.is_complete and other.alignment.is_complete { return 409 }
+    if alignment.named().any(line => other.alignment.named().has(line)) { return 409 }
   }
 
-  is_taken = @recordings.any(other => {
-    other.id != own.id
-      and other.reciter_id == own.reciter_id
-      and other.readings.any(taken => readings.any(reading => reading.line == taken.line))
-  })
-
-  if own.is_withdrawn or is_taken { return 409 }
-  @recordings[at].readings = readings
+  @recordings[at].alignment = alignment
   204
 }
 
+// A recording speaks for the lines that it names. A complete one also speaks for those that someone
+// else's names, and none of its own reciter's does.
+fn PlainPoem.speaks_for(self, own: Recording, line: Int) -> Bool {
+  naming = @recordings.filter(one => one.alignment.named().has(line))
+  own.alignment.named().has(line)
+    or (own.alignment.is_complete
+      and not naming.is_empty()
+      and naming.all(one => one.reciter_id != own.reciter_id))
+}
+
 fn PlainPoem.spelled(self, line: Int) -> List<Spelled> {
-  @recordings.flat_map(one => one.readings).filter(one => one.line == line)
+  @recordings.filter(one => @speaks_for(one, line)).map(one => {
+    found = one.alignment.lines.find(line)
+    Spelled {
+      line,
+      reciter_id: one.reciter_id,
+      recording_id: one.id,
+      position: found.map(place => place + 1),
+      text: found.map(place => one.lines[place]),
+    }
+  })
 }
 
 fn PlainPoem.groups_of(self, line: Int) -> List<List<Text>> { @groups.get(line) else [] }
@@ -243,7 +256,7 @@ fn looked_up(line_reply: Str, person_id: Int) -> Text {
 }
 
 fn PlainPoem.check_versions(self, curator: TestClient) {
-  numbers = Set.of(@recordings.flat_map(one => one.readings).map(one => one.line)).keys().sorted()
+  numbers = Set.of(@recordings.flat_map(one => one.alignment.named())).keys().sorted()
   line_replies = numbers.map(line => curator.get("/poems/{@id}/lines/{line}").body)
   for id in 1..=person_count {
     reply = curator.get("/poems/{@id}/people/{id}/version")
@@ -253,6 +266,12 @@ fn PlainPoem.check_versions(self, curator: TestClient) {
     } else {
       expect reply.status() == 404
     }
+  }
+}
+
+fn PlainPoem.check_recordings(self, curator: TestClient) {
+  for one in @recordings {
+    expect curator.get("/recordings/{one.id}/alignment").body == json.encode(one.alignment)
   }
 }
 
@@ -269,10 +288,13 @@ fn PlainPoem.check_links(self) {
 fn random_alignment(edit rng: random.Rng) -> Alignment {
   var order = List.filled_by(line_count, at => at + 1)
   rng.shuffle(edit order)
-  Alignment {
-    lines: [order[0], if rng.below(4) == 0 { none } else { order[1] }],
-    left_out: if rng.below(2) == 0 { [order[2]] } else { [] },
-  }
+  lines: List<Int?> = [
+    if rng.below(6) == 0 { none } else { order[0] },
+    if rng.below(3) == 0 { none } else { order[1] },
+  ]
+
+  left_out = order.filter(line => not lines.has(line) and rng.below(3) == 0)
+  Alignment { lines, left_out, is_complete: rng.below(2) == 0 }
 }
 
 fn PlainPoem.edit_at_random(edit self, edit rng: random.Rng, clients: [TestClient]) {
@@ -358,6 +380,7 @@ test "the server agrees with plain lists, on two poems that share their people" 
 
       for poem in both {
         poem.check_versions(curator)
+        poem.check_recordings(curator)
         poem.check_links()
         poem.check_replies(curator)
       }

@@ -29,6 +29,8 @@
 15. A line that's marked `recorded` in a person's version is letter for letter their own reading.
 16. A version follows the present recordings, teachers and spelling settings, and reading it changes
     nothing.
+17. Nobody is said to leave out a line unless a curator listed it, or called their recording complete.
+    Undoing that gives back exactly the earlier answers.
 
 ## Other rules
 - An entry that a curator has corrected counts as the curator's, so its contributor can't undo that.
@@ -47,6 +49,10 @@
 - A withdrawn recording stays readable, and can't be reinstated. The same lines may be sent as a new
   recording, which isn't evidence until a curator lines it up.
 - A reciter may have several recordings, but the curator lets only one of them speak for each line.
+  Two that name the same line get 409 `line_taken`, even if one is complete and only lists it in
+  `left_out`. If both are complete, it's `already_complete`.
+- `left_out` reads back in the order that it was sent. One that was saved before alignments had
+  `is_complete` is in ascending order.
 - Two texts of a line are one wording if they match under the poem's `ignore`, share a group, or are
   joined by a series of such steps, even through a grouped text that no reading has now. Nothing else
   is evened out, so `é` and `e` with a combining accent differ.
@@ -57,10 +63,10 @@
   `PUT` drops it, it can't be put back until a reading has it again.
 - Groups belong to a line's number, so they don't follow readings that are lined up under another.
 - Leaving a line out counts as a wording of its own. Saying lines in another order isn't a change.
-- A recording is only evidence for the lines that a curator has lined up. Until then its reciter's
-  wording is inferred like anyone's, and they may be suggested as someone to ask.
+- A recording that isn't complete is only evidence for the lines that a curator has lined up. Until
+  then its reciter's wording is inferred like anyone's, and they may be suggested as someone to ask.
 - A contributor may withdraw their recording even once it's lined up. That clears its alignment for
-  good, and leaves its reciter's teacher as it was.
+  good, including `is_complete`, and leaves its reciter's teacher as it was.
 - No link is invented, not even to the poet. A reciter whose teacher isn't known heads a chain of
   their own. A difference between two chains isn't counted as a change and doesn't make the line
   uncertain, but whom-to-ask lists their heads in `missing_teachers`.

@@ -44,7 +44,7 @@ and can't put back a teacher link that a curator took away.
 | `PUT`, `DELETE /poems/:id/people/:id/teacher` | contributor | `teacher_id` |
 | `POST /poems/:id/recordings` | contributor | `reciter_id`, `lines`, optional `teacher_id` and `note` |
 | `POST /recordings/:id/withdraw` | contributor | Takes it out of the evidence |
-| `PUT /recordings/:id/alignment` | curator | `lines`, optional `left_out` (below) |
+| `PUT /recordings/:id/alignment` | curator | `lines`, optional `left_out` and `is_complete` (below) |
 | `PUT /poems/:id/spelling` | curator | `ignore` (below) |
 | `PUT /poems/:id/lines/:line/spellings` | curator | `same` (below) |
 | `GET /poems/:id/whom-to-ask` | curator | Living reciters who could help, the most useful first, and missing teachers |
@@ -72,6 +72,12 @@ them has a reading lined up, or while they're the poet of a poem that's in use.
 **Lining up.** The curator numbers the poem's lines, with gaps if they like. `{"lines": [10, null, 30],
 "left_out": [20]}` says that a recording's first line is line 10, its second isn't placed, its third is
 line 30, and that this version lacks line 20. It says nothing of other lines, so a fragment is fine.
+
+With `"is_complete": true`, the recording is the whole of its reciter's version. It then leaves out
+each line that it doesn't place and that any of the poem's alignments places or leaves out, whichever
+was sent first, unless another of that reciter's recordings does. Every answer is as if those lines were
+in its `left_out`, but the alignment reads back as it was sent. A complete alignment that places no line
+gets 400, and a reciter's second complete recording of a poem gets 409 `already_complete`.
 
 **Spelling.** At first, texts that differ at all are different wordings. For a whole poem,
 `{"ignore": ["case", "spaces"]}` may list any of these, once each:

@@ -151,12 +151,26 @@ pub fn readings(_: Listener) -> sql.Rows<Readings> { Readings.rows().read_only()
 
 pub fn readings_to_write(_: Curator) -> sql.Writable<Readings, sql.Everyone> { Readings.rows() }
 
+pub type CompleteRecordings {}
+CompleteRecordings is tables.Shared { name = "complete_recording" }
+
+pub fn complete_recordings(_: Listener) -> sql.Rows<CompleteRecordings> {
+  CompleteRecordings.rows().read_only()
+}
+
+pub fn complete_recordings_to_write(_: Curator) -> sql.Writable<CompleteRecordings, sql.Everyone> {
+  CompleteRecordings.rows()
+}
+
 // This is the only change to an alignment that doesn't take a curator.
-pub fn drop_readings_if_withdrawn(edit tx: Tx, recording_id: Int) {
+pub fn drop_alignment_if_withdrawn(edit tx: Tx, recording_id: Int) {
+  withdrawn = Recordings.rows().where("recording.id = {recording_id} and recording.is_withdrawn")
+  tx.execute(
+    "delete from {Readings.rows()} where recording_id in (select recording.id from {withdrawn})"
+  )
   tx.execute("""
-    delete from {Readings.rows()} where recording_id in (
-      select recording.id from {Recordings.rows()}
-      where recording.id = {recording_id} and recording.is_withdrawn)
+    delete from {CompleteRecordings.rows()}
+    where recording_id in (select recording.id from {withdrawn})
     """)
 }
 

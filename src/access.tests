@@ -22,11 +22,11 @@ fn set_up_team(name: Str) -> Customer {
   _ = teach(curator, poem, new_person(curator, "{name} wrong teacher"), reciter)
   _ = teach(curator, poem, poet, reciter)
   recording = added(record(curator, poem, reciter, ["{name} kow", "{name} laba"]))
-  _ = line_up(curator, recording, `{"lines":[1,2],"left_out":[3,4]}`)
+  _ = line_up(curator, recording, `{"lines":[1,2],"left_out":[3,4],"is_complete":true}`)
   _ = curator.put("/poems/{poem}/spelling", `{"ignore":["case","spaces"]}`)
   for word in ["koow", "hal", "haal"] {
     other = added(record(curator, poem, new_person(curator, "{name} {word}"), ["{name} {word}"]))
-    _ = line_up(curator, other, `{"lines":[1]}`)
+    _ = line_up(curator, other, `{"lines":[1],"is_complete":false}`)
   }
 
   same: List<List<Text>> = [["{name} kow", "{name} koow"], ["{name} hal", "{name} haal"]]
@@ -65,6 +65,7 @@ fn set_up_team(name: Str) -> Customer {
         "select * from recording where entered_by in (select id from account where role = 'curator')",
       ),
       ([contributor], "select * from reading"),
+      ([contributor], "select * from complete_recording"),
       ([contributor], "select * from overruled_teaching"),
       ([contributor], "select * from spelling"),
       ([contributor], "select * from grouped_text"),

@@ -6,6 +6,7 @@ import server/db { Tx }
 import server/http
 import server/verbs { Verbs }
 import ./access { Curator, Listener }
+import ./omissions { Complete }
 import ./recordings { Recording, max_lines }
 
 pub fn add_routes(edit router: http.Router<Text>) {
@@ -20,24 +21,28 @@ type Placements = List<LineNumber?> where it.size <= max_lines
 type Omissions = List<LineNumber> where it.size <= max_lines
 
 // `lines` has an item for each recorded line, which is none if that isn't placed. `left_out` lists
-// the lines that this version is known to lack. The recording says nothing of any other line.
-data Alignment is Json { lines: Placements, left_out: Omissions = [] }
+// the lines that this version is known to lack. Unless it's complete, the recording says nothing of
+// any other line.
+data Alignment is Json { lines: Placements, left_out: Omissions = [], is_complete: Bool = false }
 
+// A placed line has its `position` in the recording, and an omission its `place` in `left_out`.
 data Reading is Row {
   poem_id: Int,
   line: LineNumber,
   reciter_id: Int,
   recording_id: Int,
   position: Int?,
+  place: Int?,
 }
 
-fn Reading.new(recording: Recording, line: LineNumber, position: Int?) -> Reading {
+fn Reading.new(recording: Recording, line: LineNumber, position: Int?, place: Int?) -> Reading {
   Reading {
     poem_id: recording.poem_id,
     line,
     reciter_id: recording.reciter_id,
     recording_id: recording.id,
     position,
+    place,
   }
 }
 
@@ -48,9 +53,14 @@ fn Alignment.readings(self, recording: Recording) -> List<Reading> {
     )
   }
 
-  var readings = @left_out.map(line => Reading(recording, line, none))
+  if @is_complete and @lines.all(placement => placement is none) {
+    fail error.bad_request("A complete recording has to have a line placed.")
+  }
+
+  var readings = List<Reading>()
+  for at, line in @left_out { readings.push(Reading(recording, line, none, at + 1)) }
   for at, placement in @lines {
-    if placement is some(line) { readings.push(Reading(recording, line, at + 1)) }
+    if placement is some(line) { readings.push(Reading(recording, line, at + 1, none)) }
   }
 
   if Set.of(readings.map(reading => reading.line)).size != readings.size {
@@ -68,6 +78,7 @@ fn put_alignment(by: Curator, edit tx: Tx, id: Int, alignment: Alignment) {
   }
 
   readings = alignment.readings(recording)
+  set_complete(by, edit tx, recording, alignment.is_complete)
   rows = access.readings_to_write(by)
   tx.execute("delete from {rows} where recording_id = {id}")
 
@@ -87,11 +98,38 @@ fn put_alignment(by: Curator, edit tx: Tx, id: Int, alignment: Alignment) {
   _ = tx.insert_all(rows, readings)
 }
 
+fn set_complete(by: Curator, edit tx: Tx, recording: Recording, is_complete: Bool) {
+  rows = access.complete_recordings_to_write(by)
+  tx.execute("delete from {rows} where recording_id = {recording.id}")
+  if not is_complete { return }
+
+  other = tx.one<Int>("""
+    select recording_id from {rows}
+    where poem_id = {recording.poem_id} and reciter_id = {recording.reciter_id}
+    """)
+  if other is some(other_id) {
+    fail error.conflict(
+      "Recording {other_id} is already this reciter's complete one.",
+      code: "already_complete",
+    )
+  }
+
+  tx.execute("""
+    insert into {rows} (poem_id, reciter_id, recording_id)
+    values ({recording.poem_id}, {recording.reciter_id}, {recording.id})
+    """)
+}
+
+pub fn load_complete(by: Listener, edit tx: Tx, poem_id: Int) -> List<Complete> {
+  tx.all<Complete>("select * from {access.complete_recordings(by)} where poem_id = {poem_id}")
+}
+
 fn show_alignment(by: Listener, edit tx: Tx, id: Int) -> Alignment {
   recording = recordings.find(by, edit tx, id)
   var lines = List<LineNumber?>.filled(recording.line_count, none), left_out = List<LineNumber>()
-  readings =
-    tx.all<Reading>("select * from {access.readings(by)} where recording_id = {id} order by line")
+  readings = tx.all<Reading>(
+    "select * from {access.readings(by)} where recording_id = {id} order by place, line"
+  )
   for reading in readings {
     if reading.position is some(position) {
       lines[position - 1] = reading.line
@@ -100,5 +138,6 @@ fn show_alignment(by: Listener, edit tx: Tx, id: Int) -> Alignment {
     }
   }
 
-  Alignment { lines, left_out }
+  complete = tx.one<Int>("select 1 from {access.complete_recordings(by)} where recording_id = {id}")
+  Alignment { lines, left_out, is_complete: complete is not none }
 }

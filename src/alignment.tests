@@ -1,8 +1,10 @@
 import keys
 import tasks
-import server/db
+import server/db { Schema }
 import server/scenarios
 import server/test_db
+import ./database { Migrations }
+import ./main
 import ./scenes {
   account, added, hear, line_up, new_person, new_poem, record, refusal_of, taught_and_heard,
   test_keys, with_server,
@@ -24,11 +26,13 @@ fn set_up() -> scenarios.TestClient {
 test "only a curator lines up a recording, and each alignment replaces the last" {
   with_server(() => {
     (hodan, ayaan) = (set_up(), account("ayaan", "contributor"))
-    expect ayaan.get("/recordings/1/alignment").body == `{"lines":[null,null,null],"left_out":[]}`
+    expect ayaan.get("/recordings/1/alignment").body
+      == `{"lines":[null,null,null],"left_out":[],"is_complete":false}`
     expect line_up(ayaan, 1, `{"lines":[1,2,3]}`).status() == 403
     for sent in [
-      `{"lines":[30,null,10],"left_out":[20]}`,
-      `{"lines":[null,20,null],"left_out":[]}`,
+      `{"lines":[30,null,10],"left_out":[20],"is_complete":false}`,
+      `{"lines":[30,null,10],"left_out":[40,5,20],"is_complete":true}`,
+      `{"lines":[null,20,null],"left_out":[],"is_complete":false}`,
     ] {
       expect line_up(hodan, 1, sent).status() == 204
       expect ayaan.get("/recordings/1/alignment").body == sent
@@ -45,6 +49,7 @@ test "an alignment has to fit its recording, and name each line once" {
       `{"lines":[0,1,2]}`,
       `{"lines":[1,2,2]}`,
       `{"lines":[1,2,3],"left_out":[3]}`,
+      `{"lines":[null,null,null],"left_out":[3],"is_complete":true}`,
     ] {
       expect line_up(hodan, 1, sent).status() == 400
     }
@@ -146,5 +151,49 @@ test "a complete recording gives way to the reciter's others, and only lacks lin
 
     unplaced = added(record(hodan, 1, 3, ["hees"]))
     expect line_up(hodan, unplaced, `{"lines":[null],"is_complete":true}`).status() == 400
+  })
+}
+
+test "of a reciter's recordings that are called complete at once, just one is" {
+  with_server(() => {
+    hodan = set_up()
+    sent = [`{"lines":[1,2,3],"is_complete":true}`, `{"lines":[1],"is_complete":true}`]
+    refusals = simulate(only: [], () => {
+      tasks.map_index(2, at => refusal_of(line_up(hodan, at + 1, sent[at])))
+    })
+
+    saved = refusals.find_where(refusal => refusal is none) else panic("both were refused")
+    expect refusals[1 - saved] == (409, "already_complete")
+    expect test_db.rows("select recording_id from complete_recording") == [["{saved + 1}"]]
+  })
+}
+
+test "the database itself keeps a reciter to one complete recording, which has a line placed" {
+  with_server(() => {
+    hodan = set_up()
+    _ = line_up(hodan, 1, `{"lines":[1,2,3]}`)
+    _ = line_up(hodan, 2, `{"lines":[4]}`)
+    with db.Pool = db.new_pool(), db.Db = test_db.of_scene() {
+      // The columns are the poem, the reciter and the recording.
+      _ = db.execute("insert into complete_recording values (1, 1, 1)")
+      expect db.execute("insert into complete_recording values (1, 1, 2)") fails _
+      expect db.execute("update reading set position = null where recording_id = 1") fails _
+    }
+  })
+}
+
+test "an alignment that was saved before any could be complete isn't" {
+  inserts: List<Sql> = [
+    "insert into person (name, status, entered_by) values ('Asli', 'living', 1)",
+    "insert into poem (title, entered_by) values ('Roob', 1)",
+    "insert into recording values (1, 1, 1, '', 1, 1)",
+    "insert into recorded_line values (1, 1, 'kow')",
+    "insert into reading values (1, 3, 1, 1, null), (1, 2, 1, 1, null), (1, 1, 1, 1, 1)",
+  ]
+
+  // These are the migrations of the last release that took every recording for a fragment.
+  test_db.run(main.main, Migrations.steps[..27], inserts: inserts, () => {
+    expect scenes.admin().get("/recordings/1/alignment").body
+      == `{"lines":[1],"left_out":[2,3],"is_complete":false}`
   })
 }

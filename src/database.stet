@@ -270,5 +270,30 @@ pub Migrations is db.Schema {
           foreign key (recording_id, position) references recorded_line)
         """,
     ),
+    // The lines that such a recording lacks aren't stored, but follow from the poem's readings.
+    db.step(
+      "create_complete_recording",
+      """
+        create table complete_recording (
+          poem_id bigint not null,
+          reciter_id bigint not null,
+          recording_id bigint not null unique,
+          primary key (poem_id, reciter_id),
+          foreign key (poem_id, recording_id, reciter_id)
+            references recording (poem_id, id, reciter_id))
+        """,
+    ),
+    // A withdrawn recording has no readings, so this also keeps it from being complete.
+    db_rules.always(
+      "complete_recording_places_a_line",
+      "complete_recording",
+      """
+        exists (
+          select 1 from reading
+          where recording_id = complete_recording.recording_id and position is not null)
+        """,
+    ),
+    // An omission's place in the `left_out` that was sent. Older ones have none.
+    db.step("add_reading_place", "alter table reading add column place integer"),
   ]
 }

@@ -42,6 +42,7 @@ fn load_lines(by: Listener, edit tx: Tx, poem_id: Int, lines: [Int]) -> Transcri
     """)
   Transcript {
     spelled,
+    complete: alignment.load_complete(by, edit tx, poem_id),
     ignore: spelling.load_ignored(by, edit tx, poem_id),
     groups: spelling.load_groups(by, edit tx, poem_id, lines),
   }

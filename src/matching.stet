@@ -3,6 +3,7 @@ part matching_terms, proofs/matching
 
 import json { Json }
 import sql { Row }
+import ./omissions { Complete }
 
 // A kind of difference that a curator may call spelling, throughout a poem.
 pub type Habit = case | apostrophes | punctuation | spaces
@@ -185,11 +186,17 @@ fn compare_line(same_line: [Spelled], ignore: [Habit], groups: [Group]) -> List<
 }
 
 // Some of a poem's lines as they were typed, in order of line and then of recording, and what the
-// curator has called spelling. `groups` is by line.
-pub data Transcript { spelled: List<Spelled>, ignore: List<Habit>, groups: Map<Int, List<Group>> }
+// curator has called complete or spelling. `groups` is by line.
+pub data Transcript {
+  spelled: List<Spelled>,
+  complete: List<Complete>,
+  ignore: List<Habit>,
+  groups: Map<Int, List<Group>>,
+}
 
 pub fn Transcript.readings(self) -> List<Reading> {
   @spelled.chunks_by(one => one.line).flat_map(same_line => {
-    compare_line(same_line, @ignore, @groups.get(same_line[0].line) else [])
+    line = same_line[0].line
+    omissions.add_to(compare_line(same_line, @ignore, @groups.get(line) else []), line, @complete)
   })
 }

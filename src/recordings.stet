@@ -100,5 +100,5 @@ fn withdraw(by: Contributor, edit tx: Tx, id: Int) {
   _ = tx.execute_one<Int>(
     "update {access.recordings_to_write(by)} set is_withdrawn = true where id = {id} returning id"
   ) else fail access.not_yours()
-  access.drop_readings_if_withdrawn(edit tx, id)
+  access.drop_alignment_if_withdrawn(edit tx, id)
 }

@@ -3,8 +3,8 @@ import keys
 import random
 import server/scenarios { Reply, TestClient }
 import ./scenes {
-  account, added, line_up, new_person, new_poem, record, refusal_of, roob, teach, test_keys,
-  with_server,
+  account, added, line_up, new_person, new_poem, record, record_with_teacher, refusal_of, roob,
+  teach, test_keys, with_server,
 }
 
 with scenarios
@@ -54,6 +54,48 @@ test "someone else's link holds both of its people and its poem, for as long as 
     expect ayaan.patch("/people/2", `{"name":"Asli Nuur"}`).status() == 204
     expect idil.delete("/poems/1/people/3/teacher").status() == 204
     expect ayaan.patch("/people/4", `{"name":"Xasan"}`).status() == 204
+  })
+}
+
+// Like `roob`, but poem 1 has no poet, so it doesn't put Warsame in use.
+fn with_no_poet() -> (TestClient, TestClient, TestClient) {
+  (ayaan, idil, hodan) = roob()
+  expect ayaan.patch("/poems/1", `{"poet_id":null}`).status() == 204
+  (ayaan, idil, hodan)
+}
+
+test "someone else's recording holds the teacher that it named, whatever becomes of the link" {
+  with_server(() => {
+    (ayaan, idil, hodan) = with_no_poet()
+    expect teach(ayaan, 1, 1, 2).status() == 204
+    _ = added(record_with_teacher(idil, 1, 2, 1, ["a"]))
+    expect is_in_use(ayaan.patch("/people/1", `{"name":"Faarax"}`))
+    expect ayaan.patch("/people/1", `{"status":"unknown"}`).status() == 204
+
+    expect ayaan.delete("/poems/1/people/2/teacher").status() == 204
+    expect ayaan.get("/poems/1/people").json_at("people")
+      == `[{"id":2,"name":"Asli","status":"living","teacher_id":null,"recording_ids":[1]}]`
+    expect ayaan.get("/recordings/1").int_at("teacher_id") == 1
+    expect ayaan.get("/poems/1/recordings").int_at("items.0.teacher_id") == 1
+
+    expect idil.post("/recordings/1/withdraw", "").status() == 204
+    expect is_in_use(ayaan.patch("/people/1", `{"name":"Faarax"}`))
+    expect hodan.patch("/people/1", `{"name":"Faarax"}`).status() == 204
+  })
+}
+
+test "a contributor's own recording holds the teacher that it named once it's lined up" {
+  with_server(() => {
+    (ayaan, _, hodan) = with_no_poet()
+    _ = added(record_with_teacher(ayaan, 1, 2, 1, ["a"]))
+    expect ayaan.patch("/people/1", `{"name":"Warsame Cali"}`).status() == 204
+    expect line_up(hodan, 1, `{"lines":[1]}`).status() == 204
+    expect is_in_use(ayaan.patch("/people/1", `{"name":"Faarax"}`))
+
+    // Asli has a teacher by now, but this one doesn't name him.
+    _ = added(record(ayaan, 1, 2, ["b"]))
+    expect ayaan.get("/recordings/2").json_at("teacher_id") == "null"
+    expect ayaan.get("/poems/1/recordings").json_at("items.1.teacher_id") == "null"
   })
 }
 

@@ -106,7 +106,10 @@ test "a contributor's own recording holds the teacher that it named once it's li
 type Caller = ayaan | idil | curator
 type Person { by: Caller, name: Text }
 type Poem { by: Caller, title: Text, poet_id: Int? }
-type Recording { by: Caller, poem_id: Int, reciter_id: Int, is_lined_up: Bool = false }
+
+// `person_ids` has everyone whom the request named.
+type Recording { by: Caller, poem_id: Int, person_ids: List<Int>, is_lined_up: Bool = false }
+
 type Link { by: Caller, teacher_id: Int }
 
 // Links are keyed by their poem and learner, and the rest by id.
@@ -130,7 +133,7 @@ fn Archive.labels_on_others_work(self, by: Caller) -> List<Text> {
   }
 
   for _, one in @recordings {
-    if one.by != by or one.is_lined_up { labels.push(@label(one.poem_id, [one.reciter_id])) }
+    if one.by != by or one.is_lined_up { labels.push(@label(one.poem_id, one.person_ids)) }
   }
 
   for (poem_id, learner_id), link in @links {
@@ -189,8 +192,21 @@ fn Archive.work_at_random(edit self, edit rng: random.Rng, clients: [TestClient]
   (client, curator) = (clients[Int(by)], clients[Int(Caller.curator)])
   match rng.below(7) {
     0 | 1 => {
-      recording_id = added(record(client, poem_id, id, ["a"]))
-      @recordings[recording_id] = Recording { by, poem_id, reciter_id: id }
+      teacher_id: Int? = if rng.below(3) == 0 {
+        none
+      } else {
+        @links.get((poem_id, id))?.teacher_id else other_id
+      }
+
+      reply = record_with_teacher(client, poem_id, id, teacher_id, ["a"])
+      if teacher_id is not none and reply.status() is 403 | 409 { return }
+      var person_ids: List<Int> = [id]
+      if teacher_id is some(named) {
+        person_ids.push(named)
+        _ = @links.get_or_insert((poem_id, id), Link { by, teacher_id: named })
+      }
+
+      @recordings[added(reply)] = Recording { by, poem_id, person_ids }
     }
     2 | 3 => {
       recording_id = rng.choice(@recordings.keys()) else return

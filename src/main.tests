@@ -38,6 +38,7 @@ fn Alignment.named(self) -> List<Int> { @lines.filter_map(line => line) + @left_
 type Recording {
   id: Int,
   reciter_id: Int,
+  teacher_id: Int?,
   lines: List<Text>,
   entered_by: Caller,
   is_withdrawn: Bool = false,
@@ -270,7 +271,9 @@ fn PlainPoem.check_versions(self, curator: TestClient) {
 }
 
 fn PlainPoem.check_recordings(self, curator: TestClient) {
-  for one in @recordings {
+  listed = curator.get("/poems/{@id}/recordings")
+  for at, one in @recordings {
+    expect listed.json_at("items.{at}.teacher_id") == json.encode(one.teacher_id)
     expect curator.get("/recordings/{one.id}/alignment").body == json.encode(one.alignment)
   }
 }
@@ -327,7 +330,14 @@ fn PlainPoem.edit_at_random(edit self, edit rng: random.Rng, clients: [TestClien
     expect reply.status() == @link_by_recording(by, teacher_id, id)
     if reply.status() != 201 { return }
     recording_id = added(reply)
-    @recordings.push(Recording { id: recording_id, reciter_id: id, lines, entered_by: by })
+    @recordings.push(Recording {
+      id: recording_id,
+      reciter_id: id,
+      teacher_id,
+      lines,
+      entered_by: by,
+    })
+
     alignment = random_alignment(edit rng)
     expect line_up(curator, recording_id, json.encode(alignment)).status()
       == @line_up(@recordings.size - 1, alignment)

@@ -147,3 +147,33 @@ test "in every order, a contributor's correction is refused if someone else's wo
     }
   })
 }
+
+test "in every order, renaming a teacher is refused if a recording that holds them is saved first" {
+  test_db.connect(each_level(), connection => with db.Pool = db.new_pool(), db.Db = connection {
+    add_poem()
+    _ = db.execute("insert into account (name, role) values ('ayaan', 'contributor')")
+    var id = 10
+    for work in 0..2 {
+      for order in orders(2) {
+        // Ayaan, who is account 2, enters a teacher, and a recording that names them.
+        id += 2
+        _ = db.execute("insert into person values ({id}, 'Warsame', 'living', 2)")
+        _ = db.execute(recording_naming(id, id, 2))
+        works: List<sql.Statement> = [
+          recording_naming(id, id + 1, 1),
+          "insert into reading values (1, {id}, 1, {id}, null)",
+        ]
+
+        expect refusals(order, [works[work], "update person set name = 'Faarax' where id = {id}"])
+          == if order.last() == 1 { 1 } else { 0 }
+      }
+    }
+  })
+}
+
+fn recording_naming(teacher_id: Int, id: Int, entered_by: Int) -> sql.Statement {
+  """
+    insert into recording (id, poem_id, reciter_id, teacher_id, note, line_count, entered_by)
+    values ({id}, 1, 1, {teacher_id}, '', 0, {entered_by})
+    """
+}

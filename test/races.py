@@ -119,6 +119,24 @@ def correct_while_lining_up(_poem, _people, contributor):
     assert seen.result() == names() == expected, (seen.result(), expected)
 
 
+def rename_a_teacher_while_a_recording_names_them(poem, people, contributor):
+    teacher = add("/people", {"name": "Warsame"}, contributor)
+    assert call(*teach(poem, teacher, people[0], contributor))[0] == 204
+    path = f"/people/{teacher}"
+
+    def record():
+        time.sleep(random.uniform(0, 0.004))
+        body = {"reciter_id": people[0], "teacher_id": teacher, "lines": ["kow"]}
+        assert call("POST", f"{poem}/recordings", body, port=PORTS[1])[0] == 201
+        return call("GET", path)[1]["name"]
+
+    # Whichever name is seen once the recording is saved is there to stay.
+    seen = pool.submit(record)
+    [renamed] = race(("PATCH", path, {"name": "Faarax"}, contributor))
+    expected = {204: "Faarax", 403: "Warsame"}[renamed]
+    assert seen.result() == call("GET", path)[1]["name"] == expected, (seen.result(), expected)
+
+
 def line_up_three(poem, people):
     recordings = []
     for reciter, text in zip(people, "abc"):
@@ -176,6 +194,7 @@ def main():
         delete_a_link_while_it_is_confirmed,
         record_with_two_teachers,
         correct_while_lining_up,
+        rename_a_teacher_while_a_recording_names_them,
         replace_a_setting_three_ways,
         regroup_a_withdrawn_text_while_it_is_dropped,
     ):

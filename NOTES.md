@@ -31,6 +31,8 @@
     nothing.
 17. Nobody is said to leave out a line unless a curator listed it, or called their recording complete.
     Undoing that gives back exactly the earlier answers.
+18. A contributor can't put a different name on the teacher whom someone else's recording named, even
+    by requests sent at the same moment.
 
 ## Other rules
 - An entry that a curator has corrected counts as the curator's, so its contributor can't undo that.

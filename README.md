@@ -61,13 +61,16 @@ teacher and 200 recordings that aren't withdrawn, and a recorded line can have 1
 
 **Teachers.** Only `PUT` replaces a teacher. A recording that names a different one from its reciter's
 gets 409 `other_teacher`, with the present teacher's name, whoever sends it. A curator who `PUT`s a
-link again makes it theirs. A recording or a contributor's `PUT` that repeats a link changes nothing.
+link again makes it theirs. A recording or a contributor's `PUT` that repeats a link leaves it as it is.
+A recording keeps the `teacher_id` that it was sent with for good, and shows it beside `reciter_id`. It's
+null if none was sent, and for one saved before teachers were kept. The tree only follows the links.
 
 **In use.** Only a curator changes the name, title or poet of what's in use. Its contributor gets 403
 `in_use`, but may still change a person's `status`, or send a value as it stands. A poem is in use
 while it has another account's recording (withdrawn or not) or teacher link, or any reading lined up.
-A person is in use while another account's recording, link or poem names them, while a recording of
-them has a reading lined up, or while they're the poet of a poem that's in use.
+A person is in use while another account's recording (withdrawn or not), link or poem names them, while
+any recording that names them has a reading lined up, or while they're the poet of a poem that's in use.
+A recording names its reciter and its `teacher_id`.
 
 **Lining up.** The curator numbers the poem's lines, with gaps if they like. `{"lines": [10, null, 30],
 "left_out": [20]}` says that a recording's first line is line 10, its second isn't placed, its third is

@@ -295,5 +295,33 @@ pub Migrations is db.Schema {
     ),
     // An omission's place in the `left_out` that was sent. Older ones have none.
     db.step("add_reading_place", "alter table reading add column place integer"),
+    // The teacher that a recording was sent with. The tree only follows `teaching`.
+    db.step(
+      "add_recording_teacher",
+      """
+        alter table recording add column teacher_id bigint references person;
+        create index recording_by_teacher on recording (teacher_id)
+        """,
+    ),
+    db_rules.on_update(
+      "recording_keeps_its_teacher",
+      "recording",
+      "new.teacher_id is not distinct from old.teacher_id",
+    ),
+    // This adds to person_in_use_keeps_their_name.
+    db_rules.on_update(
+      "named_teacher_keeps_their_name",
+      "person",
+      """
+        new.name = old.name
+          or exists (
+            select 1 from account
+            where account.id = new.entered_by and account.role in ('curator', 'admin'))
+          or not exists (
+            select 1 from recording
+            where teacher_id = old.id and (entered_by <> old.entered_by
+              or exists (select 1 from reading where recording_id = recording.id)))
+        """,
+    ),
   ]
 }

@@ -37,7 +37,7 @@ pub fn check_person(by: Contributor, edit tx: Tx, id: Int) {
   (caller, me) = (by.caller, access.account_id(by))
   work = tx.one<Int>("""
     select 1 from {access.recordings(caller)}
-    where recording.reciter_id = {id} and (recording.entered_by <> {me}
+    where (reciter_id = {id} or teacher_id = {id}) and (recording.entered_by <> {me}
       or exists (select 1 from {access.readings(caller)} where reading.recording_id = recording.id))
     union all
     select 1 from {access.teachings(caller)}

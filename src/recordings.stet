@@ -51,8 +51,10 @@ fn add_recording(by: Contributor, edit tx: Tx, poem_id: Int, new: NewRecording) 
   }
 
   added = row.required(tx.execute_one<Added>("""
-    insert into {access.recordings_to_write(by)} (poem_id, reciter_id, note, line_count, entered_by)
-    values ({poem_id}, {new.reciter_id}, {new.note}, {new.lines.size}, {access.account_id(by)})
+    insert into {access.recordings_to_write(by)}
+      (poem_id, reciter_id, teacher_id, note, line_count, entered_by)
+    values ({poem_id}, {new.reciter_id}, {new.teacher_id}, {new.note}, {new.lines.size},
+      {access.account_id(by)})
     returning id
     """))
   lines = List.filled_by(new.lines.size, at => {
@@ -63,17 +65,19 @@ fn add_recording(by: Contributor, edit tx: Tx, poem_id: Int, new: NewRecording) 
   Created(added)
 }
 
+// `teacher_id` is the one that it was sent with, whatever the links now say.
 pub data Recording {
   id: Int,
   poem_id: Int,
   reciter_id: Int,
+  teacher_id: Int?,
   note: Text,
   line_count: Int,
   entered_at: Moment,
   is_withdrawn: Bool,
 }
 
-pub Recording is Json
+pub Recording is Json { writes_null = true }
 pub Recording is Row
 
 pub fn find(by: Listener, edit tx: Tx, id: Int) -> Recording {

@@ -1,9 +1,11 @@
 import json
 import keys
 import tasks
-import server/db
+import server/db { Schema }
 import server/scenarios
 import server/test_db
+import ./database { Migrations }
+import ./main
 import ./scenes {
   account, added, new_person, new_poem, record, record_with_teacher, refusal_of, roob, teach,
   test_keys, with_server,
@@ -67,6 +69,7 @@ test "the database itself refuses to alter a recording" {
       expect db.execute("delete from recorded_line where position = 2") fails _
       expect db.execute("insert into recorded_line values ({id}, 3, 'saddex')") fails _
       expect db.execute("update recording set reciter_id = 2, is_withdrawn = true") fails _
+      expect db.execute("update recording set teacher_id = 2, is_withdrawn = true") fails _
       expect db.execute("delete from recording") fails _
       _ = db.execute("update recording set is_withdrawn = true")
     }
@@ -153,5 +156,22 @@ test "of recordings that are sent at once with different teachers, just one is s
     saved = refusals.find_where(refusal => refusal is none) else panic("all were refused")
     expect test_db.rows("select teacher_id from teaching") == [["{teacher_ids[saved]}"]]
     expect ayaan.get("/poems/1/recordings").int_at("items.size") == 1
+  })
+}
+
+test "a recording that was saved before teachers were kept has none, even if its reciter does" {
+  inserts: List<Sql> = [
+    "insert into person values (1, 'Warsame', 'deceased', 1), (2, 'Asli', 'living', 1)",
+    "insert into poem (title, entered_by) values ('Roob', 1)",
+    "insert into teaching values (1, 2, 1, 1)",
+    "insert into recording values (1, 1, 2, '', 1, 1)",
+    "insert into recorded_line values (1, 1, 'kow')",
+  ]
+
+  // These are the migrations of the last release that only kept the link.
+  test_db.run(main.main, Migrations.steps[..27], inserts: inserts, () => {
+    admin = scenes.admin()
+    expect admin.get("/recordings/1").json_at("teacher_id") == "null"
+    expect admin.post("/recordings/1/withdraw", "").status() == 204
   })
 }

@@ -1,8 +1,8 @@
 import keys
 import server/scenarios { TestClient, anonymous }
 import ./scenes {
-  account, added, family, group, hear, ignore, new_person, new_poem, record, taught_and_heard,
-  teach, test_keys, with_server,
+  account, added, family, group, hear, ignore, line_up, new_person, new_poem, record,
+  taught_and_heard, teach, test_keys, with_server,
 }
 
 with scenarios
@@ -139,5 +139,34 @@ test "a tie elsewhere in the tree doesn't put a person's own wording in doubt" {
       == `{"basis":"inferred","line":2,"possible_texts":["LABA","laba"]}`
     expect hodan.get("/poems/1/people/6/version").json_at("lines.1")
       == `{"basis":"inferred","line":2,"likely_text":"LABA"}`
+  })
+}
+
+fn waiting_for(by: TestClient, person_id: Int) -> Text {
+  by.get("/poems/1/people/{person_id}/version").json_at("waiting_recording_ids")
+}
+
+test "a version lists the person's own recordings that are waiting to be lined up" {
+  with_server(() => {
+    hodan = taught_and_heard([])
+    hear(hodan, bile, ["geel"], `{"lines":[1]}`)
+    id = added(record(hodan, 1, asli, ["ari"]))
+    expect version_of(hodan, asli) == `[{"basis":"inferred","line":1,"likely_text":"geel"}]`
+    expect waiting_for(hodan, asli) == "[{id}]"
+    expect waiting_for(hodan, bile) == "[]" and waiting_for(hodan, warsame) == "[]"
+
+    for unplaced in [`{"lines":[null]}`, `{"lines":[null],"left_out":[2]}`] {
+      expect line_up(hodan, id, unplaced).status() == 204
+      expect waiting_for(hodan, asli) == "[{id}]"
+    }
+
+    expect line_up(hodan, id, `{"lines":[1]}`).status() == 204
+    expect waiting_for(hodan, asli) == "[]"
+    expect version_of(hodan, asli)
+      == `[{"basis":"recorded","line":1,"text":"ari","recording_id":2}]`
+
+    withdrawn = added(record(hodan, 1, cali, ["lo"]))
+    _ = hodan.post("/recordings/{withdrawn}/withdraw", "")
+    expect waiting_for(hodan, cali) == "[]"
   })
 }

@@ -264,6 +264,16 @@ fn PlainPoem.check_versions(self, curator: TestClient) {
     if @lineage().members.any(member => member.id == id) {
       expect reply.int_at("person.id") == id and reply.text_at("person.name") == "Person {id}"
       expect reply.json_at("lines") == "[{line_replies.map(line => looked_up(line, id)).join(",")}]"
+
+      // Each of their recordings is either quoted or said to be waiting.
+      quoted = json.parse(reply.body)
+        .at("lines")
+        .items()
+        .filter(item => item.at("basis").as_text() == "recorded")
+        .map(item => item.at("recording_id").int())
+      standing = @recordings.filter(one => one.reciter_id == id and not one.is_withdrawn)
+      expect reply.json_at("waiting_recording_ids")
+        == json.encode(standing.map(one => one.id).filter(own => not quoted.has(own)))
     } else {
       expect reply.status() == 404
     }

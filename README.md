@@ -110,9 +110,11 @@ value, and an empty list undoes it. Neither corrects the poem, puts it in use or
 - `chain_count` is over 1 if no known teacher joins the recordings, and `fewest_changes` and
   `is_uncertain` then only speak of each chain by itself.
 
-**A person's version** is `{"person": {"id", "name"}, "lines": […]}`, with no pages. Anyone in the
-teaching tree has one, and anyone else gets 404. It has an item for each line that anyone has a reading
-of, in ascending order, with its `line` and the `basis` that the line's own reply gives them:
+**A person's version** is `{"person": {"id", "name"}, "waiting_recording_ids": […], "lines": […]}`, with
+no pages. Anyone in the teaching tree has one, and anyone else gets 404. `waiting_recording_ids` has
+their recordings of this poem that aren't withdrawn and have no line placed, in ascending order, and
+those may contradict what's inferred. `lines` has an item for each line that anyone has a reading of,
+in ascending order, with its `line` and the `basis` that the line's own reply gives them:
 - `recorded` has `text`, in their own spelling, and `recording_id`. `left_out` has `recording_id`.
 - `inferred` has `likely_text`, the `text` of the wording that the fewest changes give them, which is
   null for an omission. **If several wordings tie for them, there's no `likely_text`,** and
@@ -207,6 +209,7 @@ two real servers.
   gives back the earlier answers, against a slow model that tries every step.
 - Who has a version, and that it follows the present recordings, teachers and settings, against the
   lines' own replies. It's read in a transaction that can't write.
+- That each of a person's recordings that stands is either quoted in their version or listed as waiting.
 - Which settings are refused, that they read back as sent, and that of those sent at once one is kept
   whole.
 - The JSON, the order of lists, and that odd characters come back unchanged.

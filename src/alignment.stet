@@ -124,6 +124,17 @@ pub fn load_complete(by: Listener, edit tx: Tx, poem_id: Int) -> List<Complete> 
   tx.all<Complete>("select * from {access.complete_recordings(by)} where poem_id = {poem_id}")
 }
 
+// Returns the ids of a reciter's recordings that aren't withdrawn and have no line placed.
+pub fn load_waiting(by: Listener, edit tx: Tx, poem_id: Int, reciter_id: Int) -> List<Int> {
+  tx.all<Int>("""
+    select id from {access.recordings(by)}
+    where poem_id = {poem_id} and reciter_id = {reciter_id} and not is_withdrawn and not exists (
+      select 1 from {access.readings(by)}
+      where reading.recording_id = recording.id and reading.position is not null)
+    order by id
+    """)
+}
+
 fn show_alignment(by: Listener, edit tx: Tx, id: Int) -> Alignment {
   recording = recordings.find(by, edit tx, id)
   var lines = List<LineNumber?>.filled(recording.line_count, none), left_out = List<LineNumber>()

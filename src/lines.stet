@@ -98,19 +98,20 @@ fn whom_to_ask(by: Curator, request: http.Request, poem_id: Int) -> Advice {
 }
 
 data Named is Json { id: Int, name: Text }
-data Version { person: Named, lines: Frozen<List<version.Item>> }
+data Version { person: Named, waiting_recording_ids: List<Int>, lines: Frozen<List<version.Item>> }
 
 fn find_version(by: Listener, request: http.Request, poem_id: Int, person_id: Int) -> Version {
-  (poem, person, transcript) = db.snapshot(tx => {
+  (poem, person, waiting_recording_ids, transcript) = db.snapshot(tx => {
     carriers = lineage.load(by, edit tx, poem_id)
     found =
       carriers.members.first_where(member => member.id == person_id) else fail error.not_found()
     named = Named { id: found.id, name: found.name }
-    (carriers, named, load_all_lines(by, edit tx, poem_id))
+    waiting = alignment.load_waiting(by, edit tx, poem_id, person_id)
+    (carriers, named, waiting, load_all_lines(by, edit tx, poem_id))
   })
 
   lines = request.compute(() => Frozen.of(version.lines_of(poem, person_id, transcript.readings())))
-  Version { person, lines }
+  Version { person, waiting_recording_ids, lines }
 }
 
 // The largest version is 600 MB of JSON, so it's written a line at a time. It's all worked out
@@ -125,7 +126,8 @@ fn send_version(
   // A stream has no time limit of its own, so this has that of any other read.
   found = tasks.limit_waits(30s, () => find_version(by, request, poem_id, person_id))
   out.send_with(http.json(200, ""), to => {
-    to.add(`{"person":` + json.encode(found.person) + `,"lines":[`)
+    to.add(`{"person":` + json.encode(found.person))
+    to.add(`,"waiting_recording_ids":` + json.encode(found.waiting_recording_ids) + `,"lines":[`)
     for at, item in found.lines {
       if at > 0 { to.add(",") }
       to.add(json.encode(item))

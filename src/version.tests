@@ -105,7 +105,7 @@ test "a listener may read the version of any of a poem's people, and of nobody e
     liban = account("liban", "listener")
     reply = liban.get("/poems/1/people/{asli}/version")
     expect reply.status() == 200 and reply.header("content-type") == "application/json"
-    expect reply.body == `{"person":{"id":2,"name":"Asli"},"lines":[]}`
+    expect reply.body == `{"person":{"id":2,"name":"Asli"},"waiting_recording_ids":[1],"lines":[]}`
     expect anonymous().get("/poems/1/people/{asli}/version").status() == 401
 
     // Deeqa only has a part in another poem.

@@ -1,7 +1,7 @@
 import keys
 import server/scenarios { TestClient, anonymous }
 import ./scenes {
-  account, added, family, group, hear, ignore, line_up, new_person, new_poem, record,
+  account, added, family, group, hear, ignore, line_up, new_person, new_poem, record, roob,
   taught_and_heard, teach, test_keys, with_server,
 }
 
@@ -168,5 +168,55 @@ test "a version lists the person's own recordings that are waiting to be lined u
     withdrawn = added(record(hodan, 1, cali, ["lo"]))
     _ = hodan.post("/recordings/{withdrawn}/withdraw", "")
     expect waiting_for(hodan, cali) == "[]"
+  })
+}
+
+test "an inferred line shows what only other chains have, until spelling or a link explains it" {
+  with_server(() => {
+    (_, _, hodan) = roob()
+    _ = teach(hodan, 1, warsame, asli)
+    hear(hodan, asli, ["roob", "geel", "kow"], `{"lines":[1,2,3]}`)
+    hear(hodan, bile, ["Roob", "ari"], `{"lines":[1,2],"left_out":[3]}`)
+    hear(hodan, cali, ["roob", "ari"], `{"lines":[1,2]}`)
+    rest = `{"basis":"inferred","line":2,"likely_text":"geel","other_chain_texts":["ari"]},`
+      + `{"basis":"inferred","line":3,"likely_text":"kow","other_chain_texts":[null]}]`
+    expect version_of(hodan, warsame)
+      == `[{"basis":"inferred","line":1,"likely_text":"roob","other_chain_texts":["Roob"]},` + rest
+    expect not version_of(hodan, asli).contains("other_chain_texts")
+
+    ignore(hodan, ["case"])
+    expect version_of(hodan, warsame)
+      == `[{"basis":"inferred","line":1,"likely_text":"roob"},` + rest
+
+    for pupil in [bile, cali] { _ = teach(hodan, 1, warsame, pupil) }
+    expect not version_of(hodan, warsame).contains("other_chain_texts")
+  })
+}
+
+test "another chain's wording isn't repeated if it's one of those that tie" {
+  with_server(() => {
+    (_, _, hodan) = roob()
+    for pupil in [asli, bile] { _ = teach(hodan, 1, warsame, pupil) }
+    hear(hodan, asli, ["geel", "geel"], `{"lines":[1,2]}`)
+    hear(hodan, bile, ["ari", "ari"], `{"lines":[1,2]}`)
+    hear(hodan, cali, ["ari", "lo"], `{"lines":[1,2]}`)
+    expect version_of(hodan, warsame)
+      == `[{"basis":"inferred","line":1,"possible_texts":["geel","ari"]},`
+        + `{"basis":"inferred","line":2,"possible_texts":["geel","ari"],"other_chain_texts":["lo"]}]`
+  })
+}
+
+test "a wording that lost in the person's own chain is only shown if another chain has it too" {
+  with_server(() => {
+    hodan = taught_and_heard(["geel", "geel", "Ari"])
+    ignore(hodan, ["case"])
+    expect version_of(hodan, warsame) == `[{"basis":"inferred","line":1,"likely_text":"geel"}]`
+
+    for text in ["lo", "ari"] {
+      hear(hodan, new_person(hodan, "Deeqa"), [text], `{"lines":[1]}`)
+    }
+
+    expect version_of(hodan, warsame)
+      == `[{"basis":"inferred","line":1,"likely_text":"geel","other_chain_texts":["Ari","lo"]}]`
   })
 }

@@ -233,7 +233,7 @@ fn PlainPoem.check_replies(self, curator: TestClient) {
 }
 
 // Puts a person's item together from the line's own reply, as a listener could by hand.
-fn looked_up(line_reply: Str, person_id: Int) -> Text {
+fn PlainPoem.looked_up(self, line_reply: Str, person_id: Int) -> Text {
   reply = json.parse(line_reply)
   person = reply.at("people").items().first_where(one => one.at("id").as_int() == person_id)
     else panic("a line's reply has all of the poem's people")
@@ -244,13 +244,25 @@ fn looked_up(line_reply: Str, person_id: Int) -> Text {
   if basis is "recorded" | "left_out" {
     item = item.put("recording_id", said.at("recording_id").int())
   } else if basis == "inferred" {
-    possible = said.at("possible_wordings").decode<List<Int>>()
-      .map(number => reply.at("wordings").item(number - 1).at("text").decode<Text?>())
+    numbers = said.at("possible_wordings").decode<List<Int>>()
+    possible =
+      numbers.map(number => reply.at("wordings").item(number - 1).at("text").decode<Text?>())
     item = if possible is [only] {
       item.put("likely_text", only)
     } else {
       item.put("possible_texts", possible)
     }
+
+    var others = List<Text?>()
+    for wording in reply.at("wordings").items() {
+      heads = wording.at("sources").items().map(one => @head_of(one.at("reciter_id").int()))
+      if heads.any(head => head != @head_of(person_id))
+          and not numbers.has(wording.at("number").int()) {
+        others.push(wording.at("text").decode<Text?>())
+      }
+    }
+
+    if not others.is_empty() { item = item.put("other_chain_texts", others) }
   }
 
   item.finish()
@@ -263,7 +275,8 @@ fn PlainPoem.check_versions(self, curator: TestClient) {
     reply = curator.get("/poems/{@id}/people/{id}/version")
     if @lineage().members.any(member => member.id == id) {
       expect reply.int_at("person.id") == id and reply.text_at("person.name") == "Person {id}"
-      expect reply.json_at("lines") == "[{line_replies.map(line => looked_up(line, id)).join(",")}]"
+      expect reply.json_at("lines")
+        == "[{line_replies.map(line => @looked_up(line, id)).join(",")}]"
 
       // Each of their recordings is either quoted or said to be waiting.
       quoted = json.parse(reply.body)

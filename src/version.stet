@@ -12,8 +12,13 @@ data Recorded { text: Text, recording_id: Int }
 data LeftOut { recording_id: Int }
 
 // Has `likely_text` if the fewest changes give them one wording, and `possible_texts` if several
-// tie. The other field isn't sent, since a null text is an omission.
-data Inferred { likely_text: Text?? = none, possible_texts: List<Text?>? = none }
+// tie. The other field isn't sent, since a null text is an omission. `other_chain_texts` has the
+// wordings that other chains have instead, if there are any.
+data Inferred {
+  likely_text: Text?? = none,
+  possible_texts: List<Text?>? = none,
+  other_chain_texts: List<Text?>? = none,
+}
 
 type Basis = recorded(Recorded) | left_out(LeftOut) | inferred(Inferred) | unknown
 Basis is Json { tag = :member("basis") }
@@ -65,12 +70,39 @@ spec fn is_fair(guess: Inferred, line: Line, person: Int) -> Bool {
   }
 }
 
-spec fn is_well_inferred(basis: Basis, person_id: Int, line: Line) -> Bool {
+// Whether this reading is from another chain, and no best explanation gives this person its
+// wording.
+spec fn is_rival(reading: Reading, poem: Lineage, line: Line, person: Int) -> Bool {
+  line.people.get(person) is some(member)
+    and poem.head_id(reading.reciter_id) != poem.head_id(member.id)
+    and not line.may_have(person, reading.wording)
+}
+
+// Whether these are the texts of just those readings' wordings, and none if there aren't any.
+spec fn are_rivals(listed: List<Text?>?, poem: Lineage, line: Line, person: Int) -> Bool {
+  texts = listed
+    else return every reading in line.readings { not is_rival(reading, poem, line, person) }
+  texts.size > 0
+    and (every text in texts {
+      any reading in line.readings {
+        is_rival(reading, poem, line, person) and is_text_of(text, reading.wording, line.readings)
+      }
+    })
+    and every reading in line.readings {
+      if is_rival(reading, poem, line, person) {
+        any text in texts { is_text_of(text, reading.wording, line.readings) }
+      }
+    }
+}
+
+spec fn is_well_inferred(basis: Basis, person_id: Int, poem: Lineage, line: Line) -> Bool {
   match basis {
     :recorded(_) | :left_out(_) => true
     :unknown => every member in line.people { member.id != person_id }
     :inferred(guess) => any person, member in line.people {
-      member.id == person_id and is_fair(guess, line, person)
+      member.id == person_id
+        and is_fair(guess, line, person)
+        and are_rivals(guess.other_chain_texts, poem, line, person)
     }
   }
 }
@@ -88,7 +120,7 @@ pub fn lines_of(poem: Lineage, person_id: Int, readings: [Reading]) -> List<Item
   claim every item in result {
     same_line = of_line(readings, item.line)
     is_honest(item.basis.value, person_id, same_line)
-      and is_well_inferred(item.basis.value, person_id, line_of(poem, same_line))
+      and is_well_inferred(item.basis.value, person_id, poem, line_of(poem, same_line))
   }
 
   proof runs_are_lines(readings)
@@ -101,7 +133,7 @@ pub fn lines_of(poem: Lineage, person_id: Int, readings: [Reading]) -> List<Item
 
 fn basis(poem: Lineage, person_id: Int, same_line: [Reading]) -> Basis {
   claim is_honest(result, person_id, same_line)
-  claim is_well_inferred(result, person_id, line_of(poem, same_line))
+  claim is_well_inferred(result, person_id, poem, line_of(poem, same_line))
 
   if same_line.first_where(reading => reading.reciter_id == person_id) is some(own) {
     text = own.text else return :left_out(LeftOut { recording_id: own.recording_id })

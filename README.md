@@ -119,6 +119,8 @@ in ascending order, with its `line` and the `basis` that the line's own reply gi
 - `inferred` has `likely_text`, the `text` of the wording that the fewest changes give them, which is
   null for an omission. **If several wordings tie for them, there's no `likely_text`,** and
   `possible_texts` has the `text` of each, in the order of the line's `wordings`.
+  `other_chain_texts` has the `text` of each wording that has a reading in another chain and isn't one
+  of their possible wordings, in that order too. It's absent if there are none.
 - `unknown` has no words.
 
 **Whom to ask.** `could_settle` lists the lines where one of the person's possible wordings would leave
@@ -167,6 +169,8 @@ reading of it, and contradicts no reading. A *best* one has the fewest changes.
   wording's `text`. Otherwise it has no `likely_text`, and `possible_texts` has the `text` of every
   wording that a best explanation gives them, and no other. Readings in other chains have no say in
   which wording that is.
+- An inferred item's `other_chain_texts` has the `text` of every wording that has a reading in another
+  chain and that no best explanation gives them, and no other. It's absent exactly when there are none.
 
 *Whom to ask*
 - The curator is sent to someone about a line exactly when they're marked as living, and two best

@@ -125,13 +125,15 @@ pub fn lines_of(poem: Lineage, person_id: Int, readings: [Reading]) -> List<Item
 
   proof runs_are_lines(readings)
   proof runs_ascend(readings)
+  head_of = poem.head_ids()
   readings.chunks_by(reading => reading.line).map(same_line => Item {
     line: same_line[0].line,
-    basis: Flat(basis(poem, person_id, same_line)),
+    basis: Flat(basis(poem, head_of, person_id, same_line)),
   })
 }
 
-fn basis(poem: Lineage, person_id: Int, same_line: [Reading]) -> Basis {
+fn basis(poem: Lineage, head_of: Map<Int, Int>, person_id: Int, same_line: [Reading]) -> Basis {
+  proved require every id, head_id in head_of { poem.head_id(id) == head_id }
   claim is_honest(result, person_id, same_line)
   claim is_well_inferred(result, person_id, poem, line_of(poem, same_line))
 
@@ -142,7 +144,9 @@ fn basis(poem: Lineage, person_id: Int, same_line: [Reading]) -> Basis {
 
   collated = collation.collate(poem, same_line)
   person = collated.ids.find(person_id) else return :unknown
-  :inferred(infer(collated, person, same_line))
+  var guess = infer(collated, person, same_line)
+  guess.other_chain_texts = other_chain_texts(poem, head_of, collated, person, same_line)
+  :inferred(guess)
 }
 
 fn infer(collated: Collation, person: Int, same_line: [Reading]) -> Inferred {
@@ -157,4 +161,26 @@ fn infer(collated: Collation, person: Int, same_line: [Reading]) -> Inferred {
   if collated.findings.is_in_doubt(person) { return Inferred { possible_texts: texts } }
   [only] = texts else panic("someone who isn't in doubt has one possible wording")
   Inferred { likely_text: some(only) }
+}
+
+fn other_chain_texts(
+  poem: Lineage,
+  head_of: Map<Int, Int>,
+  collated: Collation,
+  person: Int,
+  same_line: [Reading],
+) -> List<Text?>? {
+  proved require every id, head_id in head_of { poem.head_id(id) == head_id }
+  proved require 0 <= person < collated.ids.size and collated.line.readings == same_line
+  claim are_rivals(result, poem, collated.line, person)
+
+  own_head = head_of[collated.ids[person]]
+  elsewhere = same_line.filter(reading => head_of[reading.reciter_id] != own_head)
+  possible = collated.possible_wordings(person).map(at => collated.wordings[at])
+  rivals = collated.wordings.filter(id => {
+    elsewhere.any(reading => reading.wording == id) and not possible.has(id)
+  })
+
+  if rivals.is_empty() { return none }
+  rivals.map(id => report.text_of(id, same_line))
 }

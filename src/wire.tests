@@ -24,6 +24,26 @@ test "a name of only white space is refused, and no other is trimmed" {
   })
 }
 
+test "an invisible name is refused, and a mark beside other text is kept" {
+  with_server(() => {
+    _ = roob()
+    for (path, field, name) in [
+      ("/people", "name", "\u{200e}"),
+      ("/accounts", "name", "\u{ad}"),
+      ("/people/1", "name", "\u{7}"),
+      ("/poems", "title", " \u{200f}"),
+      ("/people", "name", "\u{0}"),
+      ("/poems/1", "title", "\u{0}"),
+    ] {
+      refusal = send_name(path, field, name)
+      expect refusal.status() == 400 and refusal.text_at("field") == field
+    }
+
+    id = added(send_name("/people", "name", "\u{200f}Asli"))
+    expect admin().get("/people/{id}").text_at("name") == "\u{200f}Asli"
+  })
+}
+
 // All of Unicode's White_Space characters.
 const white_space: Text =
   " \t\n\u{b}\u{c}\r\u{85}\u{a0}\u{1680}\u{2028}\u{2029}\u{202f}\u{205f}\u{3000}"

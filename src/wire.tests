@@ -44,15 +44,34 @@ test "an invisible name is refused, and a mark beside other text is kept" {
   })
 }
 
+// Whether a name of only this is refused: blanks, controls, the soft hyphen and format marks.
+fn is_unseen(c: Char) -> Bool {
+  n = Int(c)
+  "{c}".is_blank()
+    or n < 0x20
+    or 0x7f <= n <= 0x9f
+    or [0xad, 0x61c, 0x200e, 0x200f].has(n)
+    or 0x202a <= n <= 0x202e
+    or 0x2060 <= n <= 0x2069
+}
+
+test "of all Unicode's characters, just the unseen ones can't make a name" {
+  for n in 0..=0x10ffff {
+    c = Char.of(u32(n)) else continue
+    for name in ["{c}", " {c}\u{200e}"] { expect (NewName.of(name) is none) == is_unseen(c) }
+  }
+}
+
 // All of Unicode's White_Space characters.
 const white_space: Text =
   " \t\n\u{b}\u{c}\r\u{85}\u{a0}\u{1680}\u{2028}\u{2029}\u{202f}\u{205f}\u{3000}"
     + "\u{2000}\u{2001}\u{2002}\u{2003}\u{2004}\u{2005}\u{2006}\u{2007}\u{2008}\u{2009}\u{200a}"
 
-test "each route that takes a name refuses any white space alone, and keeps it around other text" {
+test "each route that takes a name refuses what's unseen alone, and keeps it around other text" {
   set_time_limit(120s)
   var rng = random.new(1)
-  spaces = "{white_space}\u{200b}\u{feff}".char_list()
+  marks = "\u{1}\u{1f}\u{7f}\u{9f}\u{ad}\u{61c}\u{200e}\u{200f}\u{202a}\u{202e}\u{2061}\u{2069}"
+  spaces = "{white_space}\u{200b}\u{feff}{marks}".char_list()
   with_server(() => {
     _ = roob()
     for space in spaces {
@@ -115,6 +134,27 @@ test "a blank name that's already stored still opens, and can be kept or correct
       }
 
       expect ayaan.get(path).text_at(field) == "Asli"
+    }
+  })
+}
+
+test "an invisible name that's already stored can be kept or corrected" {
+  inserts: List<Sql> = [
+    "insert into person (name, status, entered_by) values (chr(8206), 'living', 1)",
+    "insert into poem (title, entered_by) values (chr(8206), 1)",
+  ]
+
+  test_db.run(main.main, Migrations.steps, inserts: inserts, () => {
+    for (path, field) in [("/people/1", "name"), ("/poems/1", "title")] {
+      expect admin().get(path).text_at(field) == "\u{200e}"
+      for (name, status) in [
+        ("\u{200e}", 204),
+        ("\u{200f}", 400),
+        ("Asli", 204),
+        ("\u{200e}", 400),
+      ] {
+        expect send_name(path, field, name).status() == status
+      }
     }
   })
 }

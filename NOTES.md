@@ -43,8 +43,6 @@
 - Such a removal bars just that link, so it doesn't bar a second person with the same name.
 - A reciter has at most one teacher for a poem. A wording borrowed from a second teacher shows up as
   a change that happened twice.
-- A new name or title that's only white space, counting zero-width characters, gets 400 naming the
-  field. Other names aren't trimmed. A blank one that's already stored can be kept or corrected.
 - A poet is in use while their poem is, even if one contributor entered both.
 - A poem's poet can't have a teacher for that poem.
 - A line that Postgres can't keep exactly, such as one with a NUL, is refused and never mended.

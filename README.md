@@ -59,6 +59,12 @@ Lists of `items` take `limit`, and `after` set to the last page's `next`. A writ
 an `Idempotency-Key` header. `/healthz` needs no token. A poem can have 500 lines, 500 people with a
 teacher and 200 recordings that aren't withdrawn, and a recorded line can have 1,000 bytes.
 
+**Names.** A new name or title, for a person, poem or account, gets 400 naming the field if it has only
+these characters. Any other is kept exactly, and one that's already stored can be kept or corrected.
+- White space: U+0020, U+00A0, U+1680, U+2000 to U+200A, U+2028, U+2029, U+202F, U+205F and U+3000.
+- Controls, which include tabs and line breaks: U+0000 to U+001F, and U+007F to U+009F.
+- Invisible marks: U+00AD, U+061C, U+200B to U+200F, U+202A to U+202E, U+2060 to U+2069 and U+FEFF.
+
 **Teachers.** Only `PUT` replaces a teacher. A recording that names a different one from its reciter's
 gets 409 `other_teacher`, with the present teacher's name, whoever sends it. A curator who `PUT`s a
 link again makes it theirs. A recording or a contributor's `PUT` that repeats a link leaves it as it is.
@@ -220,6 +226,7 @@ two real servers.
 - Who may use each route and change each entry, putting a curator's removals on record, and retries.
 - That a contributor's correction is refused just if it would relabel someone else's work, against a
   model of the names that each piece of work is shown under.
-- Refusing another teacher or a blank name, confirming a link, and that a refused request saves nothing.
+- Refusing another teacher, confirming a link, and that a refused request saves nothing.
+- Which names are refused as invisible, for every character of Unicode.
 - That just an account's newest token works.
 - The largest poem, with and without every setting, which test/largest.py runs through the built server.

@@ -8,7 +8,15 @@ import server/owned
 // A stored name may be blank, and so may the part of one that's searched for.
 pub type Name = Text where 1 <= it.char_count() <= 200
 
-pub type NewName = Name where not it.is_blank(), "can't be blank"
+pub type NewName = Name where not it.chars.all(is_invisible), "can't be blank"
+
+// White space, controls, the soft hyphen, and zero-width and text direction marks.
+fn is_invisible(c: Char) -> Bool {
+  c.is_space()
+    or c is '\u{0}'..='\u{1f}' | '\u{7f}'..='\u{9f}'
+    or c is '\u{ad}' | '\u{61c}' | '\u{feff}'
+    or c is '\u{200b}'..='\u{200f}' | '\u{202a}'..='\u{202e}' | '\u{2060}'..='\u{2069}'
+}
 
 // Fails with 400 if a correction's field can't be a new name.
 pub fn check_new_name(field: Str, name: Name) {

@@ -4,6 +4,7 @@
 An unrecorded poet taught 500 living pupils. 200 of them are recorded, and no two agree on any of
 500 lines, so every line is a 200-way tie that any of the other 300 could settle. Then all
 four habits are ignored and each line's texts are grouped in pairs, which doubles the texts to load.
+Every recording is complete. In a second poem, all but one of them have just the first line.
 """
 import json
 import os
@@ -62,9 +63,10 @@ def fill_poem():
     for pupil in pupils:
         call("PUT", f"{poem}/people/{pupil}/teacher", {"teacher_id": poet}, 204)
     for pupil in pupils[:RECORDINGS]:
-        body = {"reciter_id": pupil, "lines": version(pupil)}
+        body = {"reciter_id": pupil, "teacher_id": poet, "lines": version(pupil)}
         recording = "/recordings/%d" % call("POST", f"{poem}/recordings", body, 201)["id"]
-        call("PUT", f"{recording}/alignment", {"lines": list(range(1, LINES + 1))}, 204)
+        alignment = {"lines": list(range(1, LINES + 1)), "is_complete": True}
+        call("PUT", f"{recording}/alignment", alignment, 204)
     assert call("GET", recording)["lines"] == body["lines"]
 
     # One more of anything is refused.
@@ -121,12 +123,38 @@ def respell_poem(poem):
 
 
 def split_poem(poem):
-    for person in call("GET", f"{poem}/people")["people"]:
-        if person["recording_ids"]:
-            call("DELETE", f"{poem}/people/{person['id']}/teacher", status=204)
+    people = call("GET", f"{poem}/people")["people"]
+    poet, reciters = people[0], [person["id"] for person in people if person["recording_ids"]]
+    for reciter in reciters[1:]:
+        call("DELETE", f"{poem}/people/{reciter}/teacher", status=204)
+
+    # The poet has his one recorded pupil's wording, and every other is in another chain.
+    paired = [version(reciter) for reciter in reciters[::2]]
+    assert call("GET", f"{poem}/people/{poet['id']}/version")["lines"] == [
+        {"line": line, "basis": "inferred", "likely_text": texts[0], "other_chain_texts": list(texts[1:])}
+        for line, texts in enumerate(zip(*paired), 1)
+    ]
+
+    call("DELETE", f"{poem}/people/{reciters[0]}/teacher", status=204)
     missing = call("GET", f"{poem}/whom-to-ask")["missing_teachers"]
     assert len(missing) == RECORDINGS
     assert all(head["lines"] == list(range(1, LINES + 1)) for head in missing)
+
+
+def check_most_omissions():
+    poet = add_person("Poet")
+    poem = "/poems/%d" % call("POST", "/poems", {"title": "Ari", "poet_id": poet}, 201)["id"]
+    for count in [1] * (RECORDINGS - 1) + [LINES]:
+        body = {"reciter_id": add_person("Pupil"), "teacher_id": poet, "lines": ["kow"] * count}
+        recording = "/recordings/%d" % call("POST", f"{poem}/recordings", body, 201)["id"]
+        alignment = {"lines": list(range(1, count + 1)), "is_complete": True}
+        call("PUT", f"{recording}/alignment", alignment, 204)
+
+    lines = call("GET", f"{poem}/people/{poet}/version")["lines"]
+    assert [line["likely_text"] for line in lines] == ["kow"] + [None] * (LINES - 1)
+    last = call("GET", f"{poem}/lines")["items"][-1]
+    assert [len(wording["sources"]) for wording in last["wordings"]] == [RECORDINGS - 1, 1]
+    assert call("GET", f"{poem}/whom-to-ask")["ask"] == []
 
 
 def check_longest_chain():
@@ -158,6 +186,7 @@ try:
     read_poem(largest, RECORDINGS // 2)
     read_versions(largest, RECORDINGS // 2)
     split_poem(largest)
+    check_most_omissions()
     check_longest_chain()
 except BaseException:
     print(open("server.log").read()[-2000:])

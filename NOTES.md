@@ -1,10 +1,7 @@
 # Notes
 
 ## Open questions about the spec
-- **What should a person's version show where wordings tie?** Its ticket gives every `inferred` line
-  one `likely_text`, but the fewest changes may give a person several wordings. Picking one would
-  break rule 4, and a null would say that they left the line out. So on just those lines there's no
-  `likely_text`, and `possible_texts` lists them all. Is that the form that families should get?
+None.
 
 ## What must always hold
 1. A recorded wording is kept letter for letter.
@@ -61,7 +58,8 @@
   be listed, and one that could never be recorded, such as an empty one, gets 409 `not_recorded`.
 - A grouped text stays readable in its line's `spellings` after its recording is withdrawn. Once a
   `PUT` drops it, it can't be put back until a reading has it again.
-- Groups belong to a line's number, so they don't follow readings that are lined up under another.
+- Groups stay with their line's number, so they don't follow readings that are lined up under another.
+  Nothing tells the curator that they've stopped applying.
 - Leaving a line out counts as a wording of its own. Saying lines in another order isn't a change.
 - A recording that isn't complete is only evidence for the lines that a curator has lined up. Until
   then its reciter's wording is inferred like anyone's, and they may be suggested as someone to ask.
@@ -71,10 +69,14 @@
   their own. A difference between two chains isn't counted as a change and doesn't make the line
   uncertain, but whom-to-ask lists their heads in `missing_teachers`.
 - Nothing is inferred for a chain in which nobody has a reading of the line.
+- A tied line has `possible_texts` and no `likely_text`, so a client mustn't take a missing
+  `likely_text` for a null one, which is an omission.
 - A version only shows a tie if it's about that person's own wording. A line that's uncertain
   elsewhere in the tree still has a `likely_text`.
 - Someone whose only part in a poem was a recording that's now withdrawn has no version of it.
 - In whom-to-ask, only a wording that a best explanation gives someone counts as their answer.
 - The data names living people, so even reading takes an account.
+- Sending a reply has no overall time limit, so slow readers of a very large version can hold much of
+  the server's memory for as long as they keep reading.
 - Accounts have no quota or rate limit, and can't be listed or demoted. A contributor can fill the
   disk, or a poem's 200 recordings.

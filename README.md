@@ -13,6 +13,9 @@ Postgres 14 or later has to be installed.
 `ADMIN_TOKEN` is the only token of account 1, the first admin. To replace it, change it and restart.
 `HOST` and `PORT` say where it listens, and `HOSTS` lists the names that it answers to.
 
+Give it at least 1 GB of memory if a poem may reach the limits below. With less, that poem's versions
+and whom-to-ask may get 507, and if many callers ask for those at once, some may get 500 or 504.
+
 ## An example
 Warsame made a poem, and taught it to Asli, Bile and Cali. Asli and Bile differ on a line, and only
 Cali is left to ask. In another shell, with the same `ADMIN_TOKEN` and a new database:
@@ -150,6 +153,11 @@ reading of it, and contradicts no reading. A *best* one has the fewest changes.
   groups joins their texts. So equal texts are always one wording, and with no settings no others are.
   Comparing texts never alters them.
 
+*Complete recordings*
+- A reciter whose recording is complete has a reading of every line that anyone does. If a curator
+  listed none for them, it's an omission by that recording. No listed reading is lost, and no other is
+  added. Below, a *reading* includes those omissions.
+
 *A line*
 - `fewest_changes` is the number of changes in a best explanation. `chain_count` is the number of
   chains that have a reading. `is_uncertain` is true exactly when two best explanations differ.
@@ -191,22 +199,25 @@ reading of it, and contradicts no reading. A *best* one has the fewest changes.
 
 **Where the proofs stop.** They're about working out an answer from the people, readings and settings
 that a function is handed. Handing it the right ones is only tested: loading them, splitting the
-readings into lines, comparing each line under its own settings, and choosing whose version it is. So is
-writing the answer as JSON. The proofs don't show that an answer is always given, or that any list but
-a version's lines is in order. Nor do they rule out a list repeating an item, unless a rule above does.
+readings into lines, giving each line its own settings and its poem's complete recordings, and choosing
+whose version it is. So is writing the answer as JSON. The proofs don't show that an answer is always
+given, or that any list but a version's lines is in order. Nor do they rule out a list repeating an
+item, unless a rule above does.
 
-The claims are on `matching.compare_line`, `report.of_line`, `report.summary`, `version.lines_of`,
-`advice.whom_to_ask`, `lineage.arrange` and `recordings.add_recording`. Their terms are defined in
-src/meaning.stet, src/matching_terms.stet, src/report_terms.stet and src/missing_teachers.stet.
+The claims are on `matching.compare_line`, `omissions.add_to`, `report.of_line`, `report.summary`,
+`version.lines_of`, `advice.whom_to_ask`, `lineage.arrange` and `recordings.add_recording`. Their terms
+are defined beside them, and in src/meaning.stet, src/matching_terms.stet, src/report_terms.stet and
+src/missing_teachers.stet.
 
 **Checked on every call,** which fails with 500 otherwise: everyone who was loaded is in the tree, and
 the readings for a version or for whom to ask are in order of line. Before anything is inferred about a
 line, it's checked that each of its readings is by one of those people, and that nobody has two.
 
 **Checked by the database on every write,** and tested: nobody is among their own teachers; a poet
-has no teacher; a recorded line is never edited or deleted; a reading points to that reciter's own
-recording, which isn't withdrawn; a link that's on record as taken away by a curator is only put
-back by one; a link is never edited; the name, title or poet of what's in use only changes in a row
+has no teacher; a recorded line is never edited or deleted, and a recording's teacher never changes; a
+reading points to that reciter's own recording, which isn't withdrawn; a reciter has at most one complete
+recording of a poem, and it has a line placed; a link that's on record as taken away by a curator is only
+put back by one; a link is never edited; the name, title or poet of what's in use only changes in a row
 that's saved as a curator's; account 1 has no stored token; and a poem's limits. Writes that race to
 close a circle, give the poet a teacher, line up a withdrawn recording or rename what's coming into
 use are tried in every order of their statements and commits, and test/races.py races the routes on
@@ -217,6 +228,8 @@ two real servers.
 - Saving and loading the rows, and passing them to the proved functions, against plain lists.
 - That each line is compared under its poem's present settings and no others, so that undoing one
   gives back the earlier answers, against a slow model that tries every step.
+- That only the recordings that a curator now calls complete are treated so, and so that undoing it
+  gives back the earlier answers, against a model that keeps just the alignments as they were sent.
 - Who has a version, and that it follows the present recordings, teachers and settings, against the
   lines' own replies. It's read in a transaction that can't write.
 - That each of a person's recordings that stands is either quoted in their version or listed as waiting.

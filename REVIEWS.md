@@ -1,4 +1,5 @@
 # Reviews
+The owner has since settled all of the questions below. README.md and NOTES.md say what holds today.
 
 ## 2027-01-09, at 51294b4
 **No bug found.** Everything below was tried over HTTP, on the program under `stet run`.

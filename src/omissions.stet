@@ -1,5 +1,5 @@
 // A complete recording leaves out the lines that only other people's alignments name. That's worked
-// out for each answer and never stored, so it ends as soon as any of those alignments does.
+// out for each answer and never stored, so it always follows the present alignments.
 import sql { Row }
 import ./matching { Reading }
 import ./meaning { is_heard }

@@ -68,7 +68,8 @@ these characters. Any other is kept exactly, and one that's already stored can b
 - Controls, which include tabs and line breaks: U+0000 to U+001F, and U+007F to U+009F.
 - Invisible marks: U+00AD, U+061C, U+200B to U+200F, U+202A to U+202E, U+2060 to U+2069 and U+FEFF.
 
-**Teachers.** Only `PUT` replaces a teacher. A recording that names a different one from its reciter's
+**Teachers.** No link is invented, not even to the poet, and a poet has no teacher for their own poem.
+Only `PUT` replaces a teacher. A recording that names a different one from its reciter's
 gets 409 `other_teacher`, with the present teacher's name, whoever sends it. A curator who `PUT`s a
 link again makes it theirs. A recording or a contributor's `PUT` that repeats a link leaves it as it is.
 A recording keeps the `teacher_id` that it was sent with for good, and shows it beside `reciter_id`. It's
@@ -84,6 +85,8 @@ A recording names its reciter and its `teacher_id`.
 **Lining up.** The curator numbers the poem's lines, with gaps if they like. `{"lines": [10, null, 30],
 "left_out": [20]}` says that a recording's first line is line 10, its second isn't placed, its third is
 line 30, and that this version lacks line 20. It says nothing of other lines, so a fragment is fine.
+`left_out` reads back in the order that it was sent, or in ascending order if it was saved before
+alignments had `is_complete`.
 
 With `"is_complete": true`, the recording is the whole of its reciter's version. It then leaves out
 each line that it doesn't place and that any of the poem's alignments places or leaves out, whichever

@@ -6,7 +6,7 @@ import server/test_db
 import ./database { Migrations }
 import ./main
 import ./scenes {
-  account, added, hear, line_up, new_person, new_poem, record, refusal_of, taught_and_heard,
+  account, added, asli, hear, line_up, new_person, new_poem, record, refusal_of, taught_and_heard,
   test_keys, with_server,
 }
 
@@ -151,6 +151,42 @@ test "a complete recording gives way to the reciter's others, and only lacks lin
 
     unplaced = added(record(hodan, 1, 3, ["hees"]))
     expect line_up(hodan, unplaced, `{"lines":[null],"is_complete":true}`).status() == 400
+  })
+}
+
+test "`already_complete` comes before `line_taken`, and a listed omission takes its line" {
+  with_server(() => {
+    hodan = taught_and_heard([])
+    first = added(record(hodan, 1, asli, ["kow"]))
+    expect line_up(hodan, first, `{"lines":[1],"is_complete":true}`).status() == 204
+    second = added(record(hodan, 1, asli, ["hal"]))
+    expect refusal_of(line_up(hodan, second, `{"lines":[1],"is_complete":true}`))
+      == (409, "already_complete")
+    expect refusal_of(line_up(hodan, second, `{"lines":[1]}`)) == (409, "line_taken")
+
+    expect line_up(hodan, first, `{"lines":[1],"left_out":[2],"is_complete":true}`).status() == 204
+    expect refusal_of(line_up(hodan, second, `{"lines":[2]}`)) == (409, "line_taken")
+    expect hodan.get("/poems/1/people/{asli}/version").json_at("waiting_recording_ids")
+      == "[{second}]"
+  })
+}
+
+test "a recording stays complete when a new alignment is refused, but not once it's withdrawn" {
+  with_server(() => {
+    hodan = taught_and_heard([])
+    first = added(record(hodan, 1, asli, ["kow"]))
+    expect line_up(hodan, first, `{"lines":[1],"is_complete":true}`).status() == 204
+    second = added(record(hodan, 1, asli, ["laba"]))
+    expect line_up(hodan, second, `{"lines":[2]}`).status() == 204
+
+    expect refusal_of(line_up(hodan, first, `{"lines":[2]}`)) == (409, "line_taken")
+    expect hodan.get("/recordings/{first}/alignment").body
+      == `{"lines":[1],"left_out":[],"is_complete":true}`
+
+    expect hodan.post("/recordings/{first}/withdraw", "").status() == 204
+    expect hodan.get("/recordings/{first}/alignment").body
+      == `{"lines":[null],"left_out":[],"is_complete":false}`
+    expect line_up(hodan, second, `{"lines":[2],"is_complete":true}`).status() == 204
   })
 }
 

@@ -105,6 +105,12 @@ pub fn group(by: TestClient, line: Int, same: List<List<Text>>) -> Reply {
   by.put("/poems/1/lines/{line}/spellings", json.object().put("same", same).finish())
 }
 
+// These are the ids that `roob` gives.
+pub const warsame = 1
+pub const asli = 2
+pub const bile = 3
+pub const cali = 4
+
 // Adds people 1 to 4, who are Warsame, Asli, Bile and Cali, and poem 1, by Warsame. Only he has
 // died. Returns the contributor who entered them, a second contributor and a curator.
 pub fn roob() -> (TestClient, TestClient, TestClient) {

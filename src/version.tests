@@ -1,18 +1,12 @@
 import keys
 import server/scenarios { TestClient, anonymous }
 import ./scenes {
-  account, added, family, group, hear, ignore, line_up, new_person, new_poem, record, roob,
-  taught_and_heard, teach, test_keys, with_server,
+  account, added, asli, bile, cali, warsame, family, group, hear, ignore, line_up, new_person,
+  new_poem, record, roob, taught_and_heard, teach, test_keys, with_server,
 }
 
 with scenarios
 with Keys, keys.KeyChecks = test_keys()
-
-// These are the ids that `taught_and_heard` gives.
-const warsame = 1
-const asli = 2
-const bile = 3
-const cali = 4
 
 fn version_of(by: TestClient, person_id: Int) -> Text {
   by.get("/poems/1/people/{person_id}/version").json_at("lines")
@@ -168,6 +162,21 @@ test "a version lists the person's own recordings that are waiting to be lined u
     withdrawn = added(record(hodan, 1, cali, ["lo"]))
     _ = hodan.post("/recordings/{withdrawn}/withdraw", "")
     expect waiting_for(hodan, cali) == "[]"
+  })
+}
+
+test "a version has the person's exact name, and just this poem's waiting recordings" {
+  with_server(() => {
+    hodan = taught_and_heard([])
+    first = added(record(hodan, 1, asli, ["kow"]))
+    _ = added(record(hodan, new_poem(hodan, warsame), asli, ["geel"]))
+    second = added(record(hodan, 1, asli, ["laba"]))
+    name: Text = `Asli "Dheer" \`
+    expect hodan.patch("/people/{asli}", json.object().put("name", name).finish()).status() == 204
+
+    expect hodan.get("/poems/1/people/{asli}/version").text_at("person.name") == name
+    expect waiting_for(hodan, asli) == "[{first},{second}]"
+    expect version_of(hodan, asli) == "[]"
   })
 }
 

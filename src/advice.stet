@@ -4,9 +4,9 @@ part proofs/advice
 import json { Json }
 import ./collation { Collation, doubts_agree }
 import ./lineage { Lineage, Member }
-import ./matching { Reading }
 import ./meaning { line_of }
 import ./missing_teachers { MissingTeacher }
+import ./readings { Reading, readings_at, runs_are_lines }
 import ./settling
 
 // If they have recordings, one that isn't lined up yet may already have the answer.
@@ -21,29 +21,21 @@ pub data Advice {
 
 pub Advice is Json
 
-pub spec fn of_line(readings: [Reading], line: Int) -> [Reading] {
-  readings.filter(reading => reading.line == line)
-}
-
 // Whether two of the line's best explanations give this person different wordings.
 spec fn could_help(poem: Lineage, readings: [Reading], line: Int, person_id: Int) -> Bool {
   opaque
-  heard = line_of(poem, of_line(readings, line))
+  heard = line_of(poem, readings_at(readings, line))
   any person, member in heard.people { member.id == person_id and heard.varies(person) }
 }
 
 spec fn has_nobody_to_ask(poem: Lineage, readings: [Reading], line: Int) -> Bool {
-  line_of(poem, of_line(readings, line)).has_tie() and every member in poem.members {
+  line_of(poem, readings_at(readings, line)).has_tie() and every member in poem.members {
     member.status != :living or not could_help(poem, readings, line, member.id)
   }
 }
 
 spec fn is_asked_about(one: Candidate, line: Int) -> Bool {
   one.could_settle.has(line) or one.could_narrow.has(line)
-}
-
-pub spec fn are_in_order(readings: [Reading]) -> Bool {
-  every at in 1..readings.size { readings[at - 1].line <= readings[at].line }
 }
 
 // Takes all of a poem's readings, in order of line. The most useful person comes first.
@@ -90,7 +82,7 @@ pub fn whom_to_ask(poem: Lineage, readings: [Reading]) -> Advice {
 
     line = same_line[0].line
     collated = collation.collate(poem, same_line)
-    prove collated.line == line_of(poem, of_line(readings, line))
+    prove collated.line == line_of(poem, readings_at(readings, line))
     prove lines[..at + 1] == lines[..at] + [line]
     prove every id: Int {
       could_help(poem, readings, line, id) == is_in_doubt(collated, collated.ids.size, id)

@@ -2,9 +2,9 @@
 part proofs/collation
 
 import ./lineage { Lineage, is_tree_of }
-import ./matching { Reading, WordingId }
-import ./meaning { Line, is_heard, line_of }
+import ./meaning { Line, line_of }
 import ./parsimony { Evidence, changes, is_explanation, taught_to }
+import ./readings { Reading, WordingId, is_heard }
 import ./tree { head, marks_are_kept }
 import ./uncertainty {
   Entry, Findings, enters, finished, may_enter, may_have, may_not_enter, varies,

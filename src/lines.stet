@@ -2,7 +2,6 @@
 // its answer out afresh, so nothing that's inferred is ever stored.
 import error
 import json { Json }
-import sql { Row }
 import tasks
 import server/db { Page, Tx }
 import server/http
@@ -12,9 +11,8 @@ import ./access { Curator, Listener }
 import ./advice { Advice }
 import ./alignment { LineNumber }
 import ./lineage
-import ./matching { Spelled, Transcript }
 import ./report { Report, Summary }
-import ./spelling
+import ./transcripts { Numbered, load_all_lines, load_lines, numbered_lines }
 import ./version
 
 pub fn add_routes(edit router: http.Router<Text>) {
@@ -31,32 +29,6 @@ pub fn add_routes(edit router: http.Router<Text>) {
   router.with(http.Options { memory: 512 << 20, cpu: 30s }, group => {
     group.stream("GET /poems/:poem_id/people/:person_id/version", send_version)
   })
-}
-
-fn load_lines(by: Listener, edit tx: Tx, poem_id: Int, lines: [Int]) -> Transcript {
-  spelled = tx.all<Spelled>("""
-    select reading.line, reading.reciter_id, recording_id, position, recorded_line.text
-    from {access.readings(by)} left join {access.recorded_lines(by)} using (recording_id, position)
-    where reading.poem_id = {poem_id} and reading.line = any({lines})
-    order by reading.line, recording_id
-    """)
-  Transcript {
-    spelled,
-    complete: alignment.load_complete(by, edit tx, poem_id),
-    ignore: spelling.load_ignored(by, edit tx, poem_id),
-    groups: spelling.load_groups(by, edit tx, poem_id, lines),
-  }
-}
-
-data Numbered is Row { line: Int }
-
-fn numbered_lines(by: Listener, poem_id: Int) -> sql.Rows<Numbered> {
-  "select distinct line from {access.readings(by)} where poem_id = {poem_id}"
-}
-
-fn load_all_lines(by: Listener, edit tx: Tx, poem_id: Int) -> Transcript {
-  lines = tx.all<Int>("select line from {numbered_lines(by, poem_id)} as numbered")
-  load_lines(by, edit tx, poem_id, lines)
 }
 
 fn list_lines(

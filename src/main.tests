@@ -8,10 +8,11 @@ import server/scenarios { TestClient }
 import server/test_db
 import ./advice
 import ./lineage { Lineage, Member }
-import ./matching { Habit, Reading, Spelled }
+import ./matching { Habit }
 import ./model
 import ./people { Status }
 import ./poems { Poem }
+import ./readings { Reading, Spelled }
 import ./report
 import ./scenes {
   account, added, line_up, new_person, new_poem, record_with_teacher, teach, test_keys, with_server,

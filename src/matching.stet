@@ -3,7 +3,7 @@ part matching_terms, proofs/matching
 
 import json { Json }
 import sql { Row }
-import ./omissions { Complete }
+import ./readings { Reading, Spelled, WordingId }
 
 // A kind of difference that a curator may call spelling, throughout a poem.
 pub type Habit = case | apostrophes | punctuation | spaces
@@ -45,23 +45,6 @@ fn key_of(text: Str, ignore: [Habit]) -> Text {
   }
 
   key
-}
-
-// How one reciter has a line. `position` and `text` are none if the curator says that they lack it.
-pub data Spelled { line: Int, reciter_id: Int, recording_id: Int, position: Int?, text: Text? }
-pub Spelled is Row
-
-// Tells one line's wordings apart, and means nothing else. It's none for an omission.
-pub type WordingId = Int?
-
-// The same, and which wording that is. The text is borrowed, since a poem can have 100 MB of them.
-pub data Reading {
-  line: Int,
-  reciter_id: Int,
-  recording_id: Int,
-  position: Int?,
-  text: Str?,
-  wording: WordingId,
 }
 
 // `ids` has the id of each key that's been seen. A new key is a new wording.
@@ -117,7 +100,7 @@ fn ids_of_grouped(ignore: [Habit], groups: [Group]) -> Map<Text, Int> {
   ids
 }
 
-fn compare_line(same_line: [Spelled], ignore: [Habit], groups: [Group]) -> List<Reading> {
+pub fn compare_line(same_line: [Spelled], ignore: [Habit], groups: [Group]) -> List<Reading> {
   claim result.size == same_line.size
   claim every at, reading in result { is_reading_of(reading, same_line[at]) }
   claim every one in result {
@@ -183,20 +166,4 @@ fn compare_line(same_line: [Spelled], ignore: [Habit], groups: [Group]) -> List<
   }
 
   readings
-}
-
-// Some of a poem's lines as they were typed, in order of line and then of recording, and what the
-// curator has called complete or spelling. `groups` is by line.
-pub data Transcript {
-  spelled: List<Spelled>,
-  complete: List<Complete>,
-  ignore: List<Habit>,
-  groups: Map<Int, List<Group>>,
-}
-
-pub fn Transcript.readings(self) -> List<Reading> {
-  @spelled.chunks_by(one => one.line).flat_map(same_line => {
-    line = same_line[0].line
-    omissions.add_to(compare_line(same_line, @ignore, @groups.get(line) else []), line, @complete)
-  })
 }

@@ -1,8 +1,7 @@
 // Finds the people whose teacher should be looked for. No link is invented, so nothing explains a
 // difference between two chains until one joins them.
-import ./advice { are_in_order, of_line, runs_are_lines }
 import ./lineage { Lineage, Member }
-import ./matching { Reading }
+import ./readings { Reading, are_in_order, readings_at, runs_are_lines }
 
 // The head of a chain, and the split lines that their chain has a reading of.
 pub data MissingTeacher { person: Member, lines: List<Int> }
@@ -31,13 +30,13 @@ pub spec fn are_listed(listed: [MissingTeacher], poem: Lineage, readings: [Readi
       and one.person.id != poem.poem.poet_id
       and one.lines.size > 0
       and every line: Int {
-        one.lines.has(line) == heads_a_side(poem, of_line(readings, line), one.person.id)
+        one.lines.has(line) == heads_a_side(poem, readings_at(readings, line), one.person.id)
       }
   })
     and every person in poem.members {
       every line: Int {
         if person.id != poem.poem.poet_id
-            and heads_a_side(poem, of_line(readings, line), person.id) {
+            and heads_a_side(poem, readings_at(readings, line), person.id) {
           any one in listed { one.person == person }
         }
       }
@@ -63,7 +62,7 @@ fn sides_of_each_line(poem: Lineage, readings: [Reading]) -> List<Sides> {
   proved require are_in_order(readings)
   claim every sides in result {
     every id: Int {
-      sides.head_ids.has(id) == heads_a_side(poem, of_line(readings, sides.line), id)
+      sides.head_ids.has(id) == heads_a_side(poem, readings_at(readings, sides.line), id)
     }
   }
 
@@ -101,7 +100,7 @@ pub fn find(poem: Lineage, readings: [Reading]) -> List<MissingTeacher> {
   each_line = sides_of_each_line(poem, readings)
   prove every id: Int {
     every line: Int {
-      heads_a_side(poem, of_line(readings, line), id)
+      heads_a_side(poem, readings_at(readings, line), id)
         == any sides in each_line { sides.line == line and sides.head_ids.has(id) }
     }
   }

@@ -1,8 +1,9 @@
 // A slow model of a line's explanations, which tries every way of giving people wordings, and
 // one of which texts are one wording, which tries every step.
 import random
-import ./matching { Habit, Reading, Spelled }
+import ./matching { Habit }
 import ./parsimony { Evidence }
+import ./readings { Reading, Spelled }
 import ./tree
 
 pub fn evidence(teachers: [Int?], recorded: [Int?], wording_count: Size) -> Evidence {

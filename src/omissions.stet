@@ -1,8 +1,7 @@
 // A complete recording leaves out the lines that only other people's alignments name. That's worked
 // out for each answer and never stored, so it always follows the present alignments.
 import sql { Row }
-import ./matching { Reading }
-import ./meaning { is_heard }
+import ./readings { Reading, is_heard }
 
 // A recording that a curator has called the whole of its reciter's version.
 pub data Complete { reciter_id: Int, recording_id: Int }

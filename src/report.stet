@@ -8,8 +8,8 @@ import ./collation {
   spreads_from_recordings, teachers_agree, wordings_of,
 }
 import ./lineage { Lineage }
-import ./matching { Reading, WordingId }
 import ./meaning { Line, line_of }
+import ./readings { Reading, WordingId }
 import ./uncertainty { Certainty }
 
 const max_explanations = 10

@@ -1,11 +1,10 @@
 // The whole poem as one person had it. Only their own reading is ever called `text`.
 import format { Flat }
 import json { Json }
-import ./advice { of_line, runs_are_lines, runs_ascend }
 import ./collation { Collation, doubts_agree, only_recorded_wordings_are_best }
 import ./lineage { Lineage }
-import ./matching { Reading, WordingId }
-import ./meaning { Line, is_heard, line_of }
+import ./meaning { Line, line_of }
+import ./readings { Reading, WordingId, is_heard, readings_at, runs_are_lines, runs_ascend }
 import ./report { is_text_of }
 
 data Recorded { text: Text, recording_id: Int }
@@ -118,7 +117,7 @@ pub fn lines_of(poem: Lineage, person_id: Int, readings: [Reading]) -> List<Item
   }
 
   claim every item in result {
-    same_line = of_line(readings, item.line)
+    same_line = readings_at(readings, item.line)
     is_honest(item.basis.value, person_id, same_line)
       and is_well_inferred(item.basis.value, person_id, poem, line_of(poem, same_line))
   }

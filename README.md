@@ -207,8 +207,8 @@ whose version it is. So is writing the answer as JSON. The proofs don't show tha
 given, or that any list but a version's lines is in order. Nor do they rule out a list repeating an
 item, unless a rule above does.
 
-The claims are on `matching.compare_line`, `omissions.add_to`, `report.of_line`, `report.summary`,
-`version.lines_of`, `advice.whom_to_ask`, `lineage.arrange` and `recordings.add_recording`. Their terms
+The claims are on `matching.compare_line`, `omissions.add_to`, `report.in_full`, `report.summary`,
+`version.items_for`, `advice.whom_to_ask`, `lineage.arrange` and `recordings.add_recording`. Their terms
 are defined beside them, and in src/meaning.stet, src/matching_terms.stet, src/report_terms.stet and
 src/missing_teachers.stet.
 

@@ -4,7 +4,7 @@ part proofs/advice
 import json { Json }
 import ./collation { Collation, doubts_agree }
 import ./lineage { Lineage, Member }
-import ./meaning { line_of }
+import ./meaning { line_to_explain }
 import ./missing_teachers { MissingTeacher }
 import ./readings { Reading, readings_at, runs_are_lines }
 import ./settling
@@ -24,12 +24,12 @@ pub Advice is Json
 // Whether two of the line's best explanations give this person different wordings.
 spec fn could_help(poem: Lineage, readings: [Reading], line: Int, person_id: Int) -> Bool {
   opaque
-  heard = line_of(poem, readings_at(readings, line))
+  heard = line_to_explain(poem, readings_at(readings, line))
   any person, member in heard.people { member.id == person_id and heard.varies(person) }
 }
 
 spec fn has_nobody_to_ask(poem: Lineage, readings: [Reading], line: Int) -> Bool {
-  line_of(poem, readings_at(readings, line)).has_tie() and every member in poem.members {
+  line_to_explain(poem, readings_at(readings, line)).has_tie() and every member in poem.members {
     member.status != :living or not could_help(poem, readings, line, member.id)
   }
 }
@@ -82,7 +82,7 @@ pub fn whom_to_ask(poem: Lineage, readings: [Reading]) -> Advice {
 
     line = same_line[0].line
     collated = collation.collate(poem, same_line)
-    prove collated.line == line_of(poem, readings_at(readings, line))
+    prove collated.line == line_to_explain(poem, readings_at(readings, line))
     prove lines[..at + 1] == lines[..at] + [line]
     prove every id: Int {
       could_help(poem, readings, line, id) == is_in_doubt(collated, collated.ids.size, id)

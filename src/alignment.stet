@@ -26,7 +26,7 @@ type Omissions = List<LineNumber> where it.size <= max_lines
 data Alignment is Json { lines: Placements, left_out: Omissions = [], is_complete: Bool = false }
 
 // A placed line has its `position` in the recording, and an omission its `place` in `left_out`.
-data Reading is Row {
+data StoredReading is Row {
   poem_id: Int,
   line: LineNumber,
   reciter_id: Int,
@@ -35,8 +35,13 @@ data Reading is Row {
   place: Int?,
 }
 
-fn Reading.new(recording: Recording, line: LineNumber, position: Int?, place: Int?) -> Reading {
-  Reading {
+fn StoredReading.new(
+  recording: Recording,
+  line: LineNumber,
+  position: Int?,
+  place: Int?,
+) -> StoredReading {
+  StoredReading {
     poem_id: recording.poem_id,
     line,
     reciter_id: recording.reciter_id,
@@ -46,7 +51,7 @@ fn Reading.new(recording: Recording, line: LineNumber, position: Int?, place: In
   }
 }
 
-fn Alignment.readings(self, recording: Recording) -> List<Reading> {
+fn Alignment.readings(self, recording: Recording) -> List<StoredReading> {
   if @lines.size != recording.line_count {
     fail error.bad_request(
       "`lines` needs one item for each of the {recording.line_count} recorded lines."
@@ -57,10 +62,10 @@ fn Alignment.readings(self, recording: Recording) -> List<Reading> {
     fail error.bad_request("A complete recording has to have a line placed.")
   }
 
-  var readings = List<Reading>()
-  for at, line in @left_out { readings.push(Reading(recording, line, none, at + 1)) }
+  var readings = List<StoredReading>()
+  for at, line in @left_out { readings.push(StoredReading(recording, line, none, at + 1)) }
   for at, placement in @lines {
-    if placement is some(line) { readings.push(Reading(recording, line, at + 1, none)) }
+    if placement is some(line) { readings.push(StoredReading(recording, line, at + 1, none)) }
   }
 
   if Set.of(readings.map(reading => reading.line)).size != readings.size {
@@ -82,7 +87,7 @@ fn put_alignment(by: Curator, edit tx: Tx, id: Int, alignment: Alignment) {
   rows = access.readings_to_write(by)
   tx.execute("delete from {rows} where recording_id = {id}")
 
-  clash = tx.one<Reading>("""
+  clash = tx.one<StoredReading>("""
     select * from {rows}
     where poem_id = {recording.poem_id} and reciter_id = {recording.reciter_id}
       and line = any({readings.map(reading => Int(reading.line))})
@@ -138,7 +143,7 @@ pub fn load_waiting(by: Listener, edit tx: Tx, poem_id: Int, reciter_id: Int) ->
 fn show_alignment(by: Listener, edit tx: Tx, id: Int) -> Alignment {
   recording = recordings.find(by, edit tx, id)
   var lines = List<LineNumber?>.filled(recording.line_count, none), left_out = List<LineNumber>()
-  readings = tx.all<Reading>(
+  readings = tx.all<StoredReading>(
     "select * from {access.readings(by)} where recording_id = {id} order by place, line"
   )
   for reading in readings {

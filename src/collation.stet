@@ -2,7 +2,7 @@
 part proofs/collation
 
 import ./lineage { Lineage, is_tree_of }
-import ./meaning { Line, line_of }
+import ./meaning { Line, line_to_explain }
 import ./parsimony { Evidence, changes, is_explanation, taught_to }
 import ./readings { Reading, WordingId, is_heard }
 import ./tree { head, marks_are_kept }
@@ -108,7 +108,7 @@ fn number_wordings(readings: [Reading]) -> (List<WordingId>, Map<Int, Int>) {
 // Takes the readings of one line, in the order that their wordings are to be numbered.
 pub fn collate(poem: Lineage, readings: [Reading]) -> Collation {
   require not readings.is_empty()
-  claim result.line == line_of(poem, readings) and result.wordings == wordings_of(readings)
+  claim result.line == line_to_explain(poem, readings) and result.wordings == wordings_of(readings)
 
   (wordings, recorded) = number_wordings(readings)
   are_heard = poem.members.map(member => recorded.has(member.id))
@@ -128,7 +128,7 @@ pub fn collate(poem: Lineage, readings: [Reading]) -> Collation {
   }
 
   proof marks_are_kept(evidence.tree.teachers, places, poem.tree.teachers, are_heard)
-  spec line = line_of(poem, readings)
+  spec line = line_to_explain(poem, readings)
   Collation { line: proof_only(line), wordings, ids, findings: uncertainty.findings(evidence) }
 }
 

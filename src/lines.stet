@@ -58,7 +58,7 @@ fn show_line(by: Listener, request: http.Request, poem_id: Int, line: LineNumber
   })
 
   if transcript.spelled.is_empty() { fail error.not_found() }
-  request.compute(() => report.of_line(poem, line, transcript.readings()))
+  request.compute(() => report.in_full(poem, line, transcript.readings()))
 }
 
 fn whom_to_ask(by: Curator, request: http.Request, poem_id: Int) -> Advice {
@@ -82,7 +82,8 @@ fn find_version(by: Listener, request: http.Request, poem_id: Int, person_id: In
     (carriers, named, waiting, load_all_lines(by, edit tx, poem_id))
   })
 
-  lines = request.compute(() => Frozen.of(version.lines_of(poem, person_id, transcript.readings())))
+  lines =
+    request.compute(() => Frozen.of(version.items_for(poem, person_id, transcript.readings())))
   Version { person, waiting_recording_ids, lines }
 }
 

@@ -222,7 +222,7 @@ fn PlainPoem.check_replies(self, curator: TestClient) {
     if same.is_empty() {
       expect reply.status() == 404
     } else {
-      expect reply.body == json.encode(report.of_line(carriers, line, same))
+      expect reply.body == json.encode(report.in_full(carriers, line, same))
       summaries.push(report.summary(carriers, line, same))
     }
   }

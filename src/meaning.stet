@@ -7,7 +7,7 @@ import ./tree { is_in_marked_chain }
 // One line's readings, and everyone in a chain that has one of them.
 pub spec data Line { people: List<Member>, readings: List<Reading> }
 
-pub spec fn line_of(poem: Lineage, readings: [Reading]) -> Line {
+pub spec fn line_to_explain(poem: Lineage, readings: [Reading]) -> Line {
   are_heard = poem.members.map(member => is_heard(readings, member.id))
   places = range_list(0, poem.members.size)
     .filter(person => is_in_marked_chain(poem.tree.teachers, are_heard, person))

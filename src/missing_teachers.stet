@@ -84,7 +84,7 @@ fn sides_of_each_line(poem: Lineage, readings: [Reading]) -> List<Sides> {
   found
 }
 
-fn lines_of(id: Int, each_line: [Sides]) -> List<Int> {
+fn lines_headed_by(id: Int, each_line: [Sides]) -> List<Int> {
   claim every line: Int {
     result.has(line) == any sides in each_line { sides.line == line and sides.head_ids.has(id) }
   }
@@ -105,8 +105,11 @@ pub fn find(poem: Lineage, readings: [Reading]) -> List<MissingTeacher> {
     }
   }
 
-  everyone =
-    poem.members.map(person => MissingTeacher { person, lines: lines_of(person.id, each_line) })
+  everyone = poem.members.map(person => MissingTeacher {
+    person,
+    lines: lines_headed_by(person.id, each_line),
+  })
+
   missing = everyone.filter(one => one.person.id != poem.poem.poet_id and one.lines.size > 0)
   missing.sorted_by(one => (-one.lines.size, one.person.id))
 }

@@ -38,7 +38,8 @@ data NewRecording is Json {
   note: Note = "",
 }
 
-data RecordedLine is Row { recording_id: Int, position: Int, text: Text }
+pub data RecordedLine { recording_id: Int, position: Int, text: Text }
+pub RecordedLine is Row
 
 fn add_recording(by: Contributor, edit tx: Tx, poem_id: Int, new: NewRecording) -> Created<Added> {
   // The database lets no link be edited, so it would take this call to change one.

@@ -22,7 +22,7 @@ fn set_up() -> scenarios.TestClient {
   ayaan
 }
 
-fn lines_of(by: scenarios.TestClient, id: Int) -> List<Text> {
+fn recorded_lines(by: scenarios.TestClient, id: Int) -> List<Text> {
   json.decode<List<Text>>(by.get("/recordings/{id}").json_at("lines"))
 }
 
@@ -43,7 +43,7 @@ test "a wording is kept letter for letter" {
     id = added(record(ayaan, 1, 1, lines))
     scenarios.kill()
     scenarios.start([])
-    expect lines_of(ayaan, id) == lines
+    expect recorded_lines(ayaan, id) == lines
   })
 }
 
@@ -74,7 +74,7 @@ test "the database itself refuses to alter a recording" {
       _ = db.execute("update recording set is_withdrawn = true")
     }
 
-    expect lines_of(ayaan, id) == ["kow", "laba"]
+    expect recorded_lines(ayaan, id) == ["kow", "laba"]
   })
 }
 
@@ -97,7 +97,7 @@ test "a recording is withdrawn by its contributor or a curator, and can still be
       expect bile.post("/recordings/{id}/withdraw", "").status() == 403
       expect by.post("/recordings/{id}/withdraw", "").status() == 204
       expect bile.get("/recordings/{id}").json_at("is_withdrawn") == "true"
-      expect lines_of(bile, id) == ["kow"]
+      expect recorded_lines(bile, id) == ["kow"]
     }
   })
 }
@@ -106,7 +106,7 @@ test "a retry doesn't add a recording twice, even if a reply is lost" {
   with_server(() => {
     ayaan = set_up().with_header("idempotency-key", "k")
     _ = simulate(only: [:lost_reply], () => record(ayaan, 1, 1, ["kow", "laba"]))
-    expect lines_of(ayaan, added(record(ayaan, 1, 1, ["kow", "laba"]))) == ["kow", "laba"]
+    expect recorded_lines(ayaan, added(record(ayaan, 1, 1, ["kow", "laba"]))) == ["kow", "laba"]
     expect ayaan.get("/poems/1/recordings").int_at("items.size") == 1
   })
 }

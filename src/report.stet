@@ -8,7 +8,7 @@ import ./collation {
   spreads_from_recordings, teachers_agree, wordings_of,
 }
 import ./lineage { Lineage }
-import ./meaning { Line, line_of }
+import ./meaning { Line, line_to_explain }
 import ./readings { Reading, WordingId }
 import ./uncertainty { Certainty }
 
@@ -55,8 +55,8 @@ pub data Report {
 
 pub Report is Json
 
-pub fn of_line(poem: Lineage, line: Int, readings: [Reading]) -> Report {
-  spec heard = line_of(poem, readings)
+pub fn in_full(poem: Lineage, line: Int, readings: [Reading]) -> Report {
+  spec heard = line_to_explain(poem, readings)
   spec ids = wordings_of(readings)
   claim result.line == line and result.chain_count == heard.chain_count()
   claim heard.needs(result.fewest_changes)
@@ -258,7 +258,7 @@ pub data Summary {
 pub Summary is Json
 
 pub fn summary(poem: Lineage, line: Int, readings: [Reading]) -> Summary {
-  spec heard = line_of(poem, readings)
+  spec heard = line_to_explain(poem, readings)
   spec ids = wordings_of(readings)
   claim result.line == line and result.chain_count == heard.chain_count()
   claim heard.needs(result.fewest_changes)

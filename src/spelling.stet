@@ -10,6 +10,7 @@ import ./access { Curator, Listener }
 import ./alignment { LineNumber }
 import ./matching { Group, Habit }
 import ./poems
+import ./recordings { RecordedLine }
 
 pub fn add_routes(edit router: http.Router<Text>) {
   router.change("PUT /poems/:poem_id/spelling", put_ignored)
@@ -64,8 +65,6 @@ fn Same.check(self) {
 
   if Set.of(texts).size != texts.size { fail error.bad_request("A text can only be listed once.") }
 }
-
-data RecordedLine is Row { recording_id: Int, position: Int, text: Text }
 
 // Returns the recorded lines that are present readings of this line, or already in its groups.
 fn load_groupable(by: Listener, edit tx: Tx, poem_id: Int, line: Int) -> List<RecordedLine> {

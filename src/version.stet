@@ -3,7 +3,7 @@ import format { Flat }
 import json { Json }
 import ./collation { Collation, doubts_agree, only_recorded_wordings_are_best }
 import ./lineage { Lineage }
-import ./meaning { Line, line_of }
+import ./meaning { Line, line_to_explain }
 import ./readings { Reading, WordingId, is_heard, readings_at, runs_are_lines, runs_ascend }
 import ./report { is_text_of }
 
@@ -107,7 +107,7 @@ spec fn is_well_inferred(basis: Basis, person_id: Int, poem: Lineage, line: Line
 }
 
 // Takes all of a poem's readings, in order of line.
-pub fn lines_of(poem: Lineage, person_id: Int, readings: [Reading]) -> List<Item> {
+pub fn items_for(poem: Lineage, person_id: Int, readings: [Reading]) -> List<Item> {
   require every at in 1..readings.size { readings[at - 1].line <= readings[at].line }
 
   // There's one item for each line that has a reading, in ascending order.
@@ -119,7 +119,7 @@ pub fn lines_of(poem: Lineage, person_id: Int, readings: [Reading]) -> List<Item
   claim every item in result {
     same_line = readings_at(readings, item.line)
     is_honest(item.basis.value, person_id, same_line)
-      and is_well_inferred(item.basis.value, person_id, poem, line_of(poem, same_line))
+      and is_well_inferred(item.basis.value, person_id, poem, line_to_explain(poem, same_line))
   }
 
   proof runs_are_lines(readings)
@@ -134,7 +134,7 @@ pub fn lines_of(poem: Lineage, person_id: Int, readings: [Reading]) -> List<Item
 fn basis(poem: Lineage, head_of: Map<Int, Int>, person_id: Int, same_line: [Reading]) -> Basis {
   proved require every id, head_id in head_of { poem.head_id(id) == head_id }
   claim is_honest(result, person_id, same_line)
-  claim is_well_inferred(result, person_id, poem, line_of(poem, same_line))
+  claim is_well_inferred(result, person_id, poem, line_to_explain(poem, same_line))
 
   if same_line.first_where(reading => reading.reciter_id == person_id) is some(own) {
     text = own.text else return :left_out(LeftOut { recording_id: own.recording_id })

@@ -209,8 +209,8 @@ item, unless a rule above does.
 
 The claims are on `matching.compare_line`, `omissions.add_to`, `report.in_full`, `report.summary`,
 `version.items_for`, `advice.whom_to_ask`, `lineage.arrange` and `recordings.add_recording`. Their terms
-are defined beside them, and in src/meaning.stet, src/matching_terms.stet, src/report_terms.stet and
-src/missing_teachers.stet.
+are defined beside them, and in src/meaning.stet, src/matching_terms.stet, src/report_terms.stet,
+src/version_terms.stet and src/missing_teachers.stet.
 
 **Checked on every call,** which fails with 500 otherwise: everyone who was loaded is in the tree, and
 the readings for a version or for whom to ask are in order of line. Before anything is inferred about a

@@ -20,6 +20,7 @@ import ./recordings
 import ./spelling
 import ./teaching
 import ./poems
+import ./version
 import ./wire
 
 fn add_routes(edit router: http.Router<Text>) {
@@ -32,6 +33,7 @@ fn add_routes(edit router: http.Router<Text>) {
   spelling.add_routes(edit router)
   lineage.add_routes(edit router)
   lines.add_routes(edit router)
+  version.add_routes(edit router)
   router.health("/healthz", () => true)
 }
 

@@ -1,11 +1,29 @@
 // The whole poem as one person had it. Only their own reading is ever called `text`.
+part version_terms
+
+import error
 import format { Flat }
 import json { Json }
+import tasks
+import server/db
+import server/http
+import server/verbs { Verbs }
+import ./access { Listener }
+import ./alignment
 import ./collation { Collation, doubts_agree, only_recorded_wordings_are_best }
 import ./lineage { Lineage }
 import ./meaning { Line, line_to_explain }
 import ./readings { Reading, WordingId, is_heard, readings_at, runs_are_lines, runs_ascend }
 import ./report { is_text_of }
+import ./transcripts
+
+pub fn add_routes(edit router: http.Router<Text>) {
+  // The largest poem loads 200 MB of text, and a version in which it all ties copies half of that.
+  // A stream's `compute` can't run past the CPU limit as a read's can, so that's raised too.
+  router.with(http.Options { memory: 512 << 20, cpu: 30s }, group => {
+    group.stream("GET /poems/:poem_id/people/:person_id/version", send_version)
+  })
+}
 
 data Recorded { text: Text, recording_id: Int }
 data LeftOut { recording_id: Int }
@@ -22,92 +40,54 @@ data Inferred {
 type Basis = recorded(Recorded) | left_out(LeftOut) | inferred(Inferred) | unknown
 Basis is Json { tag = :member("basis") }
 
-pub data Item { line: Int, basis: Flat<Basis> }
-pub Item is Json
+data Item is Json { line: Int, basis: Flat<Basis> }
 
-// A person is only quoted from their own reading, and a reading is never replaced by a guess.
-spec fn is_honest(basis: Basis, person_id: Int, same_line: [Reading]) -> Bool {
-  match basis {
-    :recorded(said) => any reading in same_line {
-      reading.reciter_id == person_id
-        and reading.recording_id == said.recording_id
-        and reading.text == said.text
-    }
-    :left_out(gap) => any reading in same_line {
-      reading.reciter_id == person_id
-        and reading.recording_id == gap.recording_id
-        and reading.text is none
-    }
-    :inferred(_) | :unknown => not is_heard(same_line, person_id)
-  }
-}
+data Named is Json { id: Int, name: Text }
+data Version { person: Named, waiting_recording_ids: List<Int>, lines: Frozen<List<Item>> }
 
-// Whether these are the texts of just the wordings that a best explanation gives this person.
-spec fn are_possible(texts: [Text?], line: Line, person: Int) -> Bool {
-  (every text in texts {
-    any id: WordingId {
-      line.may_have(person, id) and is_text_of(text, id, line.readings)
-    }
+// ## The route
+
+fn find_version(by: Listener, request: http.Request, poem_id: Int, person_id: Int) -> Version {
+  (poem, person, waiting_recording_ids, transcript) = db.snapshot(tx => {
+    carriers = lineage.load(by, edit tx, poem_id)
+    found =
+      carriers.members.first_where(member => member.id == person_id) else fail error.not_found()
+    named = Named { id: found.id, name: found.name }
+    waiting = alignment.load_waiting(by, edit tx, poem_id, person_id)
+    (carriers, named, waiting, transcripts.load_all_lines(by, edit tx, poem_id))
   })
-    and every id: WordingId {
-      if line.may_have(person, id) {
-        any text in texts { is_text_of(text, id, line.readings) }
-      }
+
+  lines = request.compute(() => Frozen.of(items_for(poem, person_id, transcript.readings())))
+  Version { person, waiting_recording_ids, lines }
+}
+
+// The largest version is 600 MB of JSON, so it's written a line at a time. It's all worked out
+// first, so a slow reader doesn't hold up the database.
+fn send_version(
+  by: Listener,
+  edit out: http.Stream,
+  request: http.Request,
+  poem_id: Int,
+  person_id: Int,
+) {
+  // A stream has no time limit of its own, so this has that of any other read.
+  found = tasks.limit_waits(30s, () => find_version(by, request, poem_id, person_id))
+  out.send_with(http.json(200, ""), to => {
+    to.add(`{"person":` + json.encode(found.person))
+    to.add(`,"waiting_recording_ids":` + json.encode(found.waiting_recording_ids) + `,"lines":[`)
+    for at, item in found.lines {
+      if at > 0 { to.add(",") }
+      to.add(json.encode(item))
     }
+
+    to.add("]}")
+  })
 }
 
-// A text is called likely just if all of the best explanations give them its wording.
-spec fn is_fair(guess: Inferred, line: Line, person: Int) -> Bool {
-  if line.varies(person) {
-    guess.likely_text is none
-      and guess.possible_texts is some(texts)
-      and are_possible(texts, line, person)
-  } else {
-    guess.possible_texts is none
-      and guess.likely_text is some(text)
-      and are_possible([text], line, person)
-  }
-}
-
-// Whether this reading is from another chain, and no best explanation gives this person its
-// wording.
-spec fn is_rival(reading: Reading, poem: Lineage, line: Line, person: Int) -> Bool {
-  line.people.get(person) is some(member)
-    and poem.head_id(reading.reciter_id) != poem.head_id(member.id)
-    and not line.may_have(person, reading.wording)
-}
-
-// Whether these are the texts of just those readings' wordings, and none if there aren't any.
-spec fn are_rivals(listed: List<Text?>?, poem: Lineage, line: Line, person: Int) -> Bool {
-  texts = listed
-    else return every reading in line.readings { not is_rival(reading, poem, line, person) }
-  texts.size > 0
-    and (every text in texts {
-      any reading in line.readings {
-        is_rival(reading, poem, line, person) and is_text_of(text, reading.wording, line.readings)
-      }
-    })
-    and every reading in line.readings {
-      if is_rival(reading, poem, line, person) {
-        any text in texts { is_text_of(text, reading.wording, line.readings) }
-      }
-    }
-}
-
-spec fn is_well_inferred(basis: Basis, person_id: Int, poem: Lineage, line: Line) -> Bool {
-  match basis {
-    :recorded(_) | :left_out(_) => true
-    :unknown => every member in line.people { member.id != person_id }
-    :inferred(guess) => any person, member in line.people {
-      member.id == person_id
-        and is_fair(guess, line, person)
-        and are_rivals(guess.other_chain_texts, poem, line, person)
-    }
-  }
-}
+// ## Working out the lines
 
 // Takes all of a poem's readings, in order of line.
-pub fn items_for(poem: Lineage, person_id: Int, readings: [Reading]) -> List<Item> {
+fn items_for(poem: Lineage, person_id: Int, readings: [Reading]) -> List<Item> {
   require every at in 1..readings.size { readings[at - 1].line <= readings[at].line }
 
   // There's one item for each line that has a reading, in ascending order.

@@ -22,8 +22,10 @@ pub type Lineage {
   pub readonly poem: Poem,
   pub readonly tree: Tree,
   pub readonly members: List<Member>,
+  head_ids: Map<Int, Int>,  // by the member's id
 }
   claim is_tree_of(@tree.teachers, @members)
+  claim every id, head_id in @head_ids { head_id_among(@tree.teachers, @members, id) == head_id }
 
 // Whether the members are in the tree's order, each just once, and it has just their own links.
 pub spec fn is_tree_of(teachers: [Int?], members: [Member]) -> Bool {
@@ -48,21 +50,31 @@ pub fn arrange(poem: Poem, members: [Member]) -> Lineage? {
   by_id = Map.of(members, member => (member.id, member))
   if by_id.size != members.size { return none }
   (arranged, ids) = try tree.arrange(Map.of(members, member => (member.id, member.teacher_id)))
-  Lineage { poem, tree: arranged, members: ids.map(id => by_id[id]) }
+  in_order = ids.map(id => by_id[id])
+  Lineage { poem, tree: arranged, members: in_order, head_ids: find_head_ids(arranged, in_order) }
 }
 
-pub spec fn Lineage.head_id(self, id: Int) -> Int? {
-  person = try @members.find_where(member => member.id == id)
-  @members.get(tree.head(@tree.teachers, person))?.id
+spec fn head_id_among(teachers: [Int?], members: [Member], id: Int) -> Int? {
+  person = try members.find_where(member => member.id == id)
+  members.get(tree.head(teachers, person))?.id
 }
 
-// Returns the id of the head of each member's chain, by the member's id.
-pub fn Lineage.head_ids(self) -> Map<Int, Int> {
-  claim every id, head_id in result { @head_id(id) == head_id }
+fn find_head_ids(arranged: Tree, members: [Member]) -> Map<Int, Int> {
+  proved require is_tree_of(arranged.teachers, members)
+  claim every id, head_id in result { head_id_among(arranged.teachers, members, id) == head_id }
 
   var head_ids = Map<Int, Int>()
-  for person, at in @tree.heads() { head_ids[@members[person].id] = @members[at].id }
+  for person, at in arranged.heads() { head_ids[members[person].id] = members[at].id }
   head_ids
+}
+
+pub spec fn Lineage.head_id(self, id: Int) -> Int? { head_id_among(@tree.teachers, @members, id) }
+
+// Takes a member's id, and returns that of the head of their chain.
+pub fn Lineage.head_of(self, id: Int) -> Int {
+  claim @head_id(id) == result
+
+  @head_ids[id]
 }
 
 pub fn load(by: Listener, edit tx: Tx, poem_id: Int) -> Lineage {

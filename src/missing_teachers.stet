@@ -44,11 +44,10 @@ pub spec fn are_listed(listed: [MissingTeacher], poem: Lineage, readings: [Readi
 }
 
 // Returns the ids of the heads of the chains that have a reading of this line, if it's split.
-fn heads_if_split(poem: Lineage, head_of: Map<Int, Int>, same_line: [Reading]) -> Set<Int> {
-  proved require every id, head_id in head_of { poem.head_id(id) == head_id }
+fn heads_if_split(poem: Lineage, same_line: [Reading]) -> Set<Int> {
   claim every id: Int { result.has(id) == heads_a_side(poem, same_line, id) }
 
-  head_ids = same_line.map(reading => head_of[reading.reciter_id])
+  head_ids = same_line.map(reading => poem.head_of(reading.reciter_id))
   has_two_chains = head_ids.any(id => id != head_ids[0])
   has_two_wordings = same_line.any(reading => reading.wording != same_line[0].wording)
   prove every at, reading in same_line { poem.head_id(reading.reciter_id) == head_ids[at] }
@@ -71,13 +70,12 @@ fn sides_of_each_line(poem: Lineage, readings: [Reading]) -> List<Sides> {
   }
 
   proof runs_are_lines(readings)
-  head_of = poem.head_ids()
   runs = readings.chunks_by(reading => reading.line)
   var found = List<Sides>()
   for at, same_line in runs {
     invariant found.size == at and every place, sides in found { sides.line == runs[place][0].line }
 
-    head_ids = heads_if_split(poem, head_of, same_line)
+    head_ids = heads_if_split(poem, same_line)
     found.push(Sides { line: same_line[0].line, head_ids })
   }
 

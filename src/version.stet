@@ -104,15 +104,13 @@ fn items_for(poem: Lineage, person_id: Int, readings: [Reading]) -> List<Item> {
 
   proof runs_are_lines(readings)
   proof runs_ascend(readings)
-  head_of = poem.head_ids()
   readings.chunks_by(reading => reading.line).map(same_line => Item {
     line: same_line[0].line,
-    basis: Flat(basis(poem, head_of, person_id, same_line)),
+    basis: Flat(basis(poem, person_id, same_line)),
   })
 }
 
-fn basis(poem: Lineage, head_of: Map<Int, Int>, person_id: Int, same_line: [Reading]) -> Basis {
-  proved require every id, head_id in head_of { poem.head_id(id) == head_id }
+fn basis(poem: Lineage, person_id: Int, same_line: [Reading]) -> Basis {
   claim is_honest(result, person_id, same_line)
   claim is_well_inferred(result, person_id, poem, line_to_explain(poem, same_line))
 
@@ -123,42 +121,59 @@ fn basis(poem: Lineage, head_of: Map<Int, Int>, person_id: Int, same_line: [Read
 
   collated = collation.collate(poem, same_line)
   person = collated.ids.find(person_id) else return :unknown
-  var guess = infer(collated, person, same_line)
-  guess.other_chain_texts = other_chain_texts(poem, head_of, collated, person, same_line)
-  :inferred(guess)
+  :inferred(infer(poem, collated, person, same_line))
 }
 
-fn infer(collated: Collation, person: Int, same_line: [Reading]) -> Inferred {
+fn infer(poem: Lineage, collated: Collation, person: Int, same_line: [Reading]) -> Inferred {
   proved require 0 <= person < collated.ids.size and collated.line.readings == same_line
   claim is_fair(result, collated.line, person)
+  claim are_rivals(result.other_chain_texts, poem, collated.line, person)
 
   proof only_recorded_wordings_are_best(collated)
   proof doubts_agree(collated)
-  texts =
-    collated.possible_wordings(person).map(at => report.text_of(collated.wordings[at], same_line))
+  possible = collated.possible_wordings(person).map(at => collated.wordings[at])
+  texts = possible.map(id => report.text_of(id, same_line))
   prove are_possible(texts, collated.line, person)
-  if collated.findings.is_in_doubt(person) { return Inferred { possible_texts: texts } }
+  other_chain_texts = rival_texts(poem, collated, person, possible, same_line)
+  if collated.findings.is_in_doubt(person) {
+    return Inferred { possible_texts: texts, other_chain_texts }
+  }
+
   [only] = texts else panic("someone who isn't in doubt has one possible wording")
-  Inferred { likely_text: some(only) }
+  Inferred { likely_text: some(only), other_chain_texts }
 }
 
-fn other_chain_texts(
+// Returns the texts of the wordings that other chains have, apart from this person's possible ones.
+fn rival_texts(
   poem: Lineage,
-  head_of: Map<Int, Int>,
   collated: Collation,
   person: Int,
+  possible: [WordingId],
   same_line: [Reading],
 ) -> List<Text?>? {
-  proved require every id, head_id in head_of { poem.head_id(id) == head_id }
   proved require 0 <= person < collated.ids.size and collated.line.readings == same_line
+  proved require every id in collated.wordings {
+    possible.has(id) == collated.line.may_have(person, id)
+  }
+
   claim are_rivals(result, poem, collated.line, person)
 
-  own_head = head_of[collated.ids[person]]
-  elsewhere = same_line.filter(reading => head_of[reading.reciter_id] != own_head)
-  possible = collated.possible_wordings(person).map(at => collated.wordings[at])
+  own_head = poem.head_of(collated.ids[person])
+  elsewhere = same_line.filter(reading => poem.head_of(reading.reciter_id) != own_head)
   rivals = collated.wordings.filter(id => {
     elsewhere.any(reading => reading.wording == id) and not possible.has(id)
   })
+
+  prove every reading in same_line {
+    is_rival(reading, poem, collated.line, person)
+      == (elsewhere.has(reading) and not possible.has(reading.wording))
+  }
+
+  prove every id in rivals {
+    any reading in same_line {
+      reading.wording == id and is_rival(reading, poem, collated.line, person)
+    }
+  }
 
   if rivals.is_empty() { return none }
   rivals.map(id => report.text_of(id, same_line))

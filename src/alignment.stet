@@ -25,6 +25,29 @@ type Omissions = List<LineNumber> where it.size <= max_lines
 // any other line.
 data Alignment is Json { lines: Placements, left_out: Omissions = [], is_complete: Bool = false }
 
+fn Alignment.named_lines(self) -> List<Int> {
+  @lines.filter_map(placement => placement.map(line => Int(line)))
+    + @left_out.map(line => Int(line))
+}
+
+// Fails with 400 unless this could be that recording's alignment.
+fn Alignment.check_fits(self, recording: Recording) {
+  if @lines.size != recording.line_count {
+    fail error.bad_request(
+      "`lines` needs one item for each of the {recording.line_count} recorded lines."
+    )
+  }
+
+  if @is_complete and @lines.all(placement => placement is none) {
+    fail error.bad_request("A complete recording has to have a line placed.")
+  }
+
+  named = @named_lines()
+  if Set.of(named).size != named.size {
+    fail error.bad_request("A line of the poem can only be named once.")
+  }
+}
+
 // A placed line has its `position` in the recording, and an omission its `place` in `left_out`.
 data StoredReading is Row {
   poem_id: Int,
@@ -38,8 +61,8 @@ data StoredReading is Row {
 fn StoredReading.new(
   recording: Recording,
   line: LineNumber,
-  position: Int?,
-  place: Int?,
+  position: Int? = none,
+  place: Int? = none,
 ) -> StoredReading {
   StoredReading {
     poem_id: recording.poem_id,
@@ -51,28 +74,14 @@ fn StoredReading.new(
   }
 }
 
-fn Alignment.readings(self, recording: Recording) -> List<StoredReading> {
-  if @lines.size != recording.line_count {
-    fail error.bad_request(
-      "`lines` needs one item for each of the {recording.line_count} recorded lines."
-    )
-  }
-
-  if @is_complete and @lines.all(placement => placement is none) {
-    fail error.bad_request("A complete recording has to have a line placed.")
-  }
-
-  var readings = List<StoredReading>()
-  for at, line in @left_out { readings.push(StoredReading(recording, line, none, at + 1)) }
+fn Alignment.to_rows(self, recording: Recording) -> List<StoredReading> {
+  var rows = List<StoredReading>()
+  for at, line in @left_out { rows.push(StoredReading(recording, line, place: at + 1)) }
   for at, placement in @lines {
-    if placement is some(line) { readings.push(StoredReading(recording, line, at + 1, none)) }
+    if placement is some(line) { rows.push(StoredReading(recording, line, position: at + 1)) }
   }
 
-  if Set.of(readings.map(reading => reading.line)).size != readings.size {
-    fail error.bad_request("A line of the poem can only be named once.")
-  }
-
-  readings
+  rows
 }
 
 // Replaces the recording's whole alignment.
@@ -82,15 +91,36 @@ fn put_alignment(by: Curator, edit tx: Tx, id: Int, alignment: Alignment) {
     fail error.conflict("That recording was withdrawn.", code: "withdrawn")
   }
 
-  readings = alignment.readings(recording)
-  set_complete(by, edit tx, recording, alignment.is_complete)
-  rows = access.readings_to_write(by)
-  tx.execute("delete from {rows} where recording_id = {id}")
+  alignment.check_fits(recording)
 
-  clash = tx.one<StoredReading>("""
-    select * from {rows}
+  // A second complete recording gets `already_complete` even if it also names a line that's taken,
+  // so these two checks have to stay in this order.
+  if alignment.is_complete { check_no_other_is_complete(by.caller, edit tx, recording) }
+  check_no_line_is_taken(by.caller, edit tx, recording, alignment.named_lines())
+
+  save(by, edit tx, recording, alignment)
+}
+
+fn check_no_other_is_complete(by: Listener, edit tx: Tx, recording: Recording) {
+  other = tx.one<Int>("""
+    select recording_id from {access.complete_recordings(by)}
     where poem_id = {recording.poem_id} and reciter_id = {recording.reciter_id}
-      and line = any({readings.map(reading => Int(reading.line))})
+      and recording_id <> {recording.id}
+    """)
+  if other is some(other_id) {
+    fail error.conflict(
+      "Recording {other_id} is already this reciter's complete one.",
+      code: "already_complete",
+    )
+  }
+}
+
+// Only one of a reciter's recordings may name each line.
+fn check_no_line_is_taken(by: Listener, edit tx: Tx, recording: Recording, lines: [Int]) {
+  clash = tx.one<StoredReading>("""
+    select * from {access.readings(by)}
+    where poem_id = {recording.poem_id} and reciter_id = {recording.reciter_id}
+      and recording_id <> {recording.id} and line = any({lines})
     order by line limit 1
     """)
   if clash is some(other) {
@@ -99,30 +129,21 @@ fn put_alignment(by: Curator, edit tx: Tx, id: Int, alignment: Alignment) {
       code: "line_taken",
     )
   }
-
-  _ = tx.insert_all(rows, readings)
 }
 
-fn set_complete(by: Curator, edit tx: Tx, recording: Recording, is_complete: Bool) {
-  rows = access.complete_recordings_to_write(by)
-  tx.execute("delete from {rows} where recording_id = {recording.id}")
-  if not is_complete { return }
-
-  other = tx.one<Int>("""
-    select recording_id from {rows}
-    where poem_id = {recording.poem_id} and reciter_id = {recording.reciter_id}
-    """)
-  if other is some(other_id) {
-    fail error.conflict(
-      "Recording {other_id} is already this reciter's complete one.",
-      code: "already_complete",
-    )
+fn save(by: Curator, edit tx: Tx, recording: Recording, alignment: Alignment) {
+  complete = access.complete_recordings_to_write(by)
+  tx.execute("delete from {complete} where recording_id = {recording.id}")
+  if alignment.is_complete {
+    tx.execute("""
+      insert into {complete} (poem_id, reciter_id, recording_id)
+      values ({recording.poem_id}, {recording.reciter_id}, {recording.id})
+      """)
   }
 
-  tx.execute("""
-    insert into {rows} (poem_id, reciter_id, recording_id)
-    values ({recording.poem_id}, {recording.reciter_id}, {recording.id})
-    """)
+  readings = access.readings_to_write(by)
+  tx.execute("delete from {readings} where recording_id = {recording.id}")
+  _ = tx.insert_all(readings, alignment.to_rows(recording))
 }
 
 pub fn load_complete(by: Listener, edit tx: Tx, poem_id: Int) -> List<Complete> {

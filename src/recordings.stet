@@ -42,8 +42,8 @@ pub data RecordedLine { recording_id: Int, position: Int, text: Text }
 pub RecordedLine is Row
 
 fn add_recording(by: Contributor, edit tx: Tx, poem_id: Int, new: NewRecording) -> Created<Added> {
-  // The database lets no link be edited, so it would take this call to change one.
-  claim teaching.delete_link never called
+  // The database lets no link be edited, and every deletion of one goes through this call.
+  claim teaching.delete_without_barring never called
 
   _ = poems.find(by.caller, edit tx, poem_id)
   people.check_named(by.caller, edit tx, "reciter_id", new.reciter_id)

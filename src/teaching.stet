@@ -11,7 +11,7 @@ import ./wire
 
 pub fn add_routes(edit router: http.Router<Text>) {
   router.change("PUT /poems/:poem_id/people/:learner_id/teacher", put_teacher)
-  router.change("DELETE /poems/:poem_id/people/:learner_id/teacher", remove_teacher)
+  router.change("DELETE /poems/:poem_id/people/:learner_id/teacher", delete_teacher)
 }
 
 fn teacher_of(by: Listener, edit tx: Tx, poem_id: Int, learner_id: Int) -> Int? {
@@ -27,18 +27,25 @@ fn put_teacher(by: Contributor, edit tx: Tx, poem_id: Int, learner_id: Int, new:
   _ = poems.find(by.caller, edit tx, poem_id)
   _ = people.find(by.caller, edit tx, learner_id)
   people.check_named(by.caller, edit tx, "teacher_id", new.teacher_id)
-  if teacher_of(by.caller, edit tx, poem_id, learner_id) is some(known) {
-    if known != new.teacher_id {
-      remove_teacher(by, edit tx, poem_id, learner_id)
-    } else if access.may_confirm_links(by) {
-      // A link can't be edited, so it's entered afresh as theirs.
-      _ = delete_link(by, edit tx, poem_id, learner_id)
-    } else {
-      return
-    }
+  match teacher_of(by.caller, edit tx, poem_id, learner_id) {
+    none => add_link(by, edit tx, poem_id, learner_id, new.teacher_id)
+    some(known) if known != new.teacher_id =>
+      replace_link(by, edit tx, poem_id, learner_id, new.teacher_id)
+    some(known) if access.may_confirm_links(by) =>
+      confirm_link(by, edit tx, poem_id, learner_id, known)
+    some(_) => {}  // A contributor who repeats a link leaves it as it is.
   }
+}
 
-  add_link(by, edit tx, poem_id, learner_id, new.teacher_id)
+fn replace_link(by: Contributor, edit tx: Tx, poem_id: Int, learner_id: Int, teacher_id: Int) {
+  delete_and_bar_if_curator(by, edit tx, poem_id, learner_id)
+  add_link(by, edit tx, poem_id, learner_id, teacher_id)
+}
+
+// Makes the link the caller's. A link can't be edited, so it's entered afresh.
+fn confirm_link(by: Contributor, edit tx: Tx, poem_id: Int, learner_id: Int, teacher_id: Int) {
+  _ = delete_without_barring(by, edit tx, poem_id, learner_id)
+  add_link(by, edit tx, poem_id, learner_id, teacher_id)
 }
 
 // Adds the link if they have no teacher, and fails if they have another.
@@ -79,15 +86,20 @@ fn add_link(by: Contributor, edit tx: Tx, poem_id: Int, learner_id: Int, teacher
     """)
 }
 
-fn remove_teacher(by: Contributor, edit tx: Tx, poem_id: Int, learner_id: Int) {
+fn delete_teacher(by: Contributor, edit tx: Tx, poem_id: Int, learner_id: Int) {
   _ = error.found(teacher_of(by.caller, edit tx, poem_id, learner_id))
-  teacher_id = delete_link(by, edit tx, poem_id, learner_id)
+  delete_and_bar_if_curator(by, edit tx, poem_id, learner_id)
+}
+
+// Once a curator has taken a link away, only a curator can put it back.
+fn delete_and_bar_if_curator(by: Contributor, edit tx: Tx, poem_id: Int, learner_id: Int) {
+  teacher_id = delete_without_barring(by, edit tx, poem_id, learner_id)
   access.overrule_if_curator(by, edit tx, poem_id, learner_id, teacher_id)
 }
 
 // Returns the teacher that they had. `add_recording`'s claim relies on nothing else deleting a
 // link.
-pub fn delete_link(by: Contributor, edit tx: Tx, poem_id: Int, learner_id: Int) -> Int {
+pub fn delete_without_barring(by: Contributor, edit tx: Tx, poem_id: Int, learner_id: Int) -> Int {
   tx.execute_one<Int>("""
     delete from {access.teachings_to_write(by)}
     where poem_id = {poem_id} and learner_id = {learner_id} returning teacher_id

@@ -3,8 +3,8 @@ import keys
 import random
 import server/scenarios { Reply, TestClient }
 import ./scenes {
-  account, added, line_up, new_person, new_poem, record, record_with_teacher, refusal_of, roob,
-  teach, test_keys, with_server,
+  account, added, line_up, new_person, new_poem, record, refusal_of, roob, teach, test_keys,
+  with_server,
 }
 
 with scenarios
@@ -68,7 +68,7 @@ test "someone else's recording holds the teacher that it named, whatever becomes
   with_server(() => {
     (ayaan, idil, hodan) = with_no_poet()
     expect teach(ayaan, 1, 1, 2).status() == 204
-    _ = added(record_with_teacher(idil, 1, 2, 1, ["a"]))
+    _ = added(record(idil, 1, 2, ["a"], teacher_id: 1))
     expect is_in_use(ayaan.patch("/people/1", `{"name":"Faarax"}`))
     expect ayaan.patch("/people/1", `{"status":"unknown"}`).status() == 204
 
@@ -87,7 +87,7 @@ test "someone else's recording holds the teacher that it named, whatever becomes
 test "a contributor's own recording holds the teacher that it named once it's lined up" {
   with_server(() => {
     (ayaan, _, hodan) = with_no_poet()
-    _ = added(record_with_teacher(ayaan, 1, 2, 1, ["a"]))
+    _ = added(record(ayaan, 1, 2, ["a"], teacher_id: 1))
     expect ayaan.patch("/people/1", `{"name":"Warsame Cali"}`).status() == 204
     expect line_up(hodan, 1, `{"lines":[1]}`).status() == 204
     expect is_in_use(ayaan.patch("/people/1", `{"name":"Faarax"}`))
@@ -198,7 +198,7 @@ fn Archive.work_at_random(edit self, edit rng: random.Rng, clients: [TestClient]
         @links.get((poem_id, id))?.teacher_id else other_id
       }
 
-      reply = record_with_teacher(client, poem_id, id, teacher_id, ["a"])
+      reply = record(client, poem_id, id, ["a"], teacher_id)
       if teacher_id is not none and reply.status() is 403 | 409 { return }
       var person_ids: List<Int> = [id]
       if teacher_id is some(named) {

@@ -15,7 +15,7 @@ import ./poems { Poem }
 import ./readings { Reading, Spelled }
 import ./report
 import ./scenes {
-  account, added, line_up, new_person, new_poem, record_with_teacher, teach, test_keys, with_server,
+  account, added, line_up, new_person, new_poem, record, teach, test_keys, with_server,
 }
 
 with scenarios
@@ -350,7 +350,7 @@ fn PlainPoem.edit_at_random(edit self, edit rng: random.Rng, clients: [TestClien
       else => none
     }
 
-    reply = record_with_teacher(client, @id, id, teacher_id, lines)
+    reply = record(client, @id, id, lines, teacher_id)
     expect reply.status() == @link_by_recording(by, teacher_id, id)
     if reply.status() != 201 { return }
     recording_id = added(reply)

@@ -46,20 +46,20 @@ pub fn teach(by: TestClient, poem_id: Int, teacher_id: Int, learner_id: Int) -> 
   by.put("/poems/{poem_id}/people/{learner_id}/teacher", body)
 }
 
-pub fn record(by: TestClient, poem_id: Int, reciter_id: Int, lines: List<Text>) -> Reply {
-  body = json.object().put("reciter_id", reciter_id).put("lines", lines).finish()
-  by.post("/poems/{poem_id}/recordings", body)
+pub fn unlink(by: TestClient, poem_id: Int, learner_id: Int) -> Reply {
+  by.delete("/poems/{poem_id}/people/{learner_id}/teacher")
 }
 
-pub fn record_with_teacher(
+pub fn record(
   by: TestClient,
   poem_id: Int,
   reciter_id: Int,
-  teacher_id: Int?,
   lines: List<Text>,
+  teacher_id: Int? = none,
 ) -> Reply {
-  body = json.object().put("reciter_id", reciter_id).put("teacher_id", teacher_id)
-  by.post("/poems/{poem_id}/recordings", body.put("lines", lines).finish())
+  var body = json.object().put("reciter_id", reciter_id).put("lines", lines)
+  if teacher_id is some(id) { body = body.put("teacher_id", id) }
+  by.post("/poems/{poem_id}/recordings", body.finish())
 }
 
 pub fn line_up(by: TestClient, recording_id: Int, alignment: Str) -> Reply {

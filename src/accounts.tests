@@ -4,8 +4,7 @@ import sql
 import server/db
 import server/scenarios { TestClient, anonymous }
 import server/test_db
-import ./database { Migrations }
-import ./main
+import ./cast { with_old_data }
 import ./scenes { account, admin, test_keys, with_server, with_token }
 
 with scenarios
@@ -66,13 +65,13 @@ test "of all the tokens that an account has had, just the newest works" {
 test "an upgrade ends a token that was stored for the first admin, and no other" {
   inserts: List<Sql> = [
     "update account set token_hash = sha256('stored for the admin') where id = 1",
-    "insert into account (name, role, token_hash) values ('hodan', 'admin', sha256('for hodan'))",
+    "insert into account (name, role, token_hash) values ('second', 'admin', sha256('for another'))",
   ]
 
-  // These are the migrations before `first_admin_has_no_stored_token`.
-  test_db.run(main.main, Migrations.steps[..21], inserts: inserts, () => {
+  // This is the last release that could store one.
+  with_old_data(next_migration: "first_admin_has_no_stored_token", inserts, () => {
     expect with_token("stored", "stored for the admin").get("/poems").status() == 401
-    expect with_token("hodan", "for hodan").get("/poems").status() == 200
+    expect with_token("second", "for another").get("/poems").status() == 200
     expect admin().get("/poems").status() == 200
     with db.Pool = db.new_pool(), db.Db = test_db.of_scene() {
       expect db.execute("update account set token_hash = sha256('again') where id = 1") fails _

@@ -1,14 +1,12 @@
 import keys
 import tasks
-import server/db { Schema }
+import server/db
 import server/scenarios
 import server/test_db
 import ./cast {
-  asli, ayaan, bile, entries, hear, hodan, roob, teach_pupils, unknown_id, version_of, warsame,
-  with_roob,
+  asli, ayaan, ayaan_account, bile, entries, hear, hodan, liban, roob, teach_pupils, unknown_id,
+  version_of, warsame, with_old_data, with_roob,
 }
-import ./database { Migrations }
-import ./main
 import ./scenes { added, line_up, record, refusal_of, test_keys }
 
 with scenarios
@@ -219,16 +217,15 @@ test "the database itself keeps a reciter to one complete recording, which has a
 
 test "an alignment that was saved before any could be complete isn't" {
   inserts: List<Sql> = [
-    "insert into person (name, status, entered_by) values ('Asli', 'living', 1)",
-    "insert into poem (title, entered_by) values ('Roob', 1)",
-    "insert into recording values (1, 1, 1, '', 1, 1)",
+    "insert into recording values (1, {roob}, {asli}, '', 1, {ayaan_account})",
     "insert into recorded_line values (1, 1, 'kow')",
-    "insert into reading values (1, 3, 1, 1, null), (1, 2, 1, 1, null), (1, 1, 1, 1, 1)",
+    "insert into reading values ({roob}, 3, {asli}, 1, null), ({roob}, 2, {asli}, 1, null)",
+    "insert into reading values ({roob}, 1, {asli}, 1, 1)",
   ]
 
-  // These are the migrations of the last release that took every recording for a fragment.
-  test_db.run(main.main, Migrations.steps[..27], inserts: inserts, () => {
-    expect scenes.admin().get("/recordings/1/alignment").body
+  // This is the last release that took every recording for a fragment.
+  with_old_data(next_migration: "create table complete_recording", inserts, () => {
+    expect liban.get("/recordings/1/alignment").body
       == `{"lines":[1],"left_out":[2,3],"is_complete":false}`
   })
 }

@@ -63,17 +63,49 @@ pub fn with_roob(scene: fn()) {
   test_db.run(main.main, Migrations.steps, inserts: [add_accounts, add_people, add_roob], scene)
 }
 
-// ## Steps that Hodan takes for Roob
+// Like `with_roob`, on data that an older release saved, which the server then migrates. That
+// release had the migrations before the one that contains `next_migration`, and `inserts` add to
+// its data.
+pub fn with_old_data(next_migration: Str, inserts: List<Sql>, scene: fn()) {
+  count = Migrations.steps.find_where(step => {
+    step.statement().text_if_constant() is some(text) and text.contains(next_migration)
+  }) else panic("no migration contains that")
+
+  saved = [add_accounts, add_people, add_roob] + inserts
+  test_db.run(main.main, Migrations.steps[..count], inserts: saved, scene)
+}
+
+// ## Steps in the story of Roob
+// Unless a step says who takes it, Hodan does.
+
+pub const pupils = [asli, bile, cali]
 
 // Warsame taught Asli, Bile and Cali.
 pub fn teach_pupils() {
-  for pupil in [asli, bile, cali] { expect teach(hodan, roob, warsame, pupil).status() == 204 }
+  for pupil in pupils { expect teach(hodan, roob, warsame, pupil).status() == 204 }
 }
 
 // Adds a recording, and lines it up. Recordings are numbered from 1, in the order that they're
 // sent.
 pub fn hear(reciter_id: Int, lines: List<Text>, alignment: Str) {
   expect line_up(hodan, added(record(hodan, roob, reciter_id, lines)), alignment).status() == 204
+}
+
+// Records Asli, then Bile and then Cali, for as many texts as there are. Each is lined up as
+// line 1.
+pub fn hear_pupils(texts: List<Text>) {
+  for at, text in texts { hear(pupils[at], [text], `{"lines":[1]}`) }
+}
+
+// Sets what Roob ignores.
+pub fn ignore(habits: List<Text>) {
+  body = json.object().put("ignore", habits).finish()
+  expect hodan.put("/poems/{roob}/spelling", body).status() == 204
+}
+
+// Replaces the groups of one of its lines.
+pub fn group(by: TestClient, line: Int, same: List<List<Text>>) -> Reply {
+  by.put("/poems/{roob}/lines/{line}/spellings", json.object().put("same", same).finish())
 }
 
 // Returns the version of Roob that someone had.

@@ -1,13 +1,14 @@
 import json
 import keys
 import tasks
-import server/db { Schema }
+import server/db
 import server/scenarios
 import server/test_db
-import ./cast { asli, ayaan, bile, cali, hodan, idil, roob, unknown_id, warsame, with_roob }
-import ./database { Migrations }
-import ./main
-import ./scenes { added, admin, record, refusal_of, teach, test_keys }
+import ./cast {
+  asli, ayaan, ayaan_account, bile, cali, hodan, idil, roob, unknown_id, warsame, with_old_data,
+  with_roob,
+}
+import ./scenes { added, record, refusal_of, teach, test_keys }
 
 with scenarios
 with Keys, keys.KeyChecks = test_keys()
@@ -159,17 +160,14 @@ test "of recordings that are sent at once with different teachers, just one is s
 
 test "a recording that was saved before teachers were kept has none, even if its reciter does" {
   inserts: List<Sql> = [
-    "insert into person values (1, 'Warsame', 'deceased', 1), (2, 'Asli', 'living', 1)",
-    "insert into poem (title, entered_by) values ('Roob', 1)",
-    "insert into teaching values (1, 2, 1, 1)",
-    "insert into recording values (1, 1, 2, '', 1, 1)",
+    "insert into teaching values ({roob}, {asli}, {warsame}, {ayaan_account})",
+    "insert into recording values (1, {roob}, {asli}, '', 1, {ayaan_account})",
     "insert into recorded_line values (1, 1, 'kow')",
   ]
 
-  // These are the migrations of the last release that only kept the link.
-  test_db.run(main.main, Migrations.steps[..27], inserts: inserts, () => {
-    admin = scenes.admin()
-    expect admin.get("/recordings/1").json_at("teacher_id") == "null"
-    expect admin.post("/recordings/1/withdraw", "").status() == 204
+  // This is the last release that only kept the link.
+  with_old_data(next_migration: "create table complete_recording", inserts, () => {
+    expect ayaan.get("/recordings/1").json_at("teacher_id") == "null"
+    expect ayaan.post("/recordings/1/withdraw", "").status() == 204
   })
 }

@@ -2,16 +2,16 @@ import keys
 import random
 import server/scenarios
 import server/test_db
+import ./cast { ayaan, ayaan_account, roob, warsame, with_old_data, with_roob }
 import ./database { Migrations }
 import ./main
-import ./scenes { added, admin, roob, test_keys, with_server }
+import ./scenes { added, admin, test_keys }
 
 with scenarios
 with Keys, keys.KeyChecks = test_keys()
 
 test "a name of only white space is refused, and no other is trimmed" {
-  with_server(() => {
-    (ayaan, _, _) = roob()
+  with_roob(() => {
     person = ayaan.post("/people", `{"name":" "}`)
     expect person.status() == 400 and person.text_at("field") == "name"
     poem = ayaan.post("/poems", `{"title":"\t\u00a0"}`)
@@ -25,15 +25,14 @@ test "a name of only white space is refused, and no other is trimmed" {
 }
 
 test "an invisible name is refused, and a mark beside other text is kept" {
-  with_server(() => {
-    _ = roob()
+  with_roob(() => {
     for (path, field, name) in [
       ("/people", "name", "\u{200e}"),
       ("/accounts", "name", "\u{ad}"),
-      ("/people/1", "name", "\u{7}"),
+      ("/people/{warsame}", "name", "\u{7}"),
       ("/poems", "title", " \u{200f}"),
       ("/people", "name", "\u{0}"),
-      ("/poems/1", "title", "\u{0}"),
+      ("/poems/{roob}", "title", "\u{0}"),
     ] {
       refusal = send_name(path, field, name)
       expect refusal.status() == 400 and refusal.text_at("field") == field
@@ -72,16 +71,15 @@ test "each route that takes a name refuses what's unseen alone, and keeps it aro
   var rng = random.new(1)
   marks = "\u{1}\u{1f}\u{7f}\u{9f}\u{ad}\u{61c}\u{200e}\u{200f}\u{202a}\u{202e}\u{2061}\u{2069}"
   spaces = "{white_space}\u{200b}\u{feff}{marks}".char_list()
-  with_server(() => {
-    _ = roob()
+  with_roob(() => {
     for space in spaces {
       blank = "{space}" + "{spaces[rng.below(spaces.size)]}".repeat(rng.below(3))
       for (path, field) in [
         ("/accounts", "name"),
         ("/people", "name"),
-        ("/people/1", "name"),
+        ("/people/{warsame}", "name"),
         ("/poems", "title"),
-        ("/poems/1", "title"),
+        ("/poems/{roob}", "title"),
       ] {
         before = stored_names()
         refusal = send_name(path, field, blank)
@@ -114,21 +112,20 @@ fn stored_names() -> List<List<Text?>> {
 
 test "a blank name that's already stored still opens, and can be kept or corrected" {
   inserts: List<Sql> = [
-    "insert into account (name, role, token_hash) values (' ', 'contributor', sha256('for ayaan'))",
-    "insert into person (name, status, entered_by) values (' ', 'living', 2)",
-    "insert into poem (title, entered_by) values (' ', 2)",
+    "update account set name = ' ' where id = {ayaan_account}",
+    "update person set name = ' ' where id = {warsame}",
+    "update poem set title = ' ', poet_id = null where id = {roob}",
   ]
 
-  // These are the migrations of the last release that took a blank name.
-  test_db.run(main.main, Migrations.steps[..22], inserts: inserts, () => {
-    ayaan = scenes.with_token("ayaan", "for ayaan")
-    expect ayaan.patch("/people/1", `{"status":"deceased"}`).status() == 204
-    expect ayaan.patch("/poems/1", `{"poet_id":1}`).status() == 204
-    expect ayaan.get("/people/1").body == `{"id":1,"name":" ","status":"deceased"}`
-    expect ayaan.get("/poems/1/people").json_at("poem")
+  // This is the last release that took a blank name.
+  with_old_data(next_migration: "create index recording_by_reciter", inserts, () => {
+    expect ayaan.patch("/people/{warsame}", `{"status":"deceased"}`).status() == 204
+    expect ayaan.patch("/poems/{roob}", `{"poet_id":1}`).status() == 204
+    expect ayaan.get("/people/{warsame}").body == `{"id":1,"name":" ","status":"deceased"}`
+    expect ayaan.get("/poems/{roob}/people").json_at("poem")
       == `{"id":1,"title":" ","poet_id":1,"poet":" "}`
 
-    for (path, field) in [("/people/1", "name"), ("/poems/1", "title")] {
+    for (path, field) in [("/people/{warsame}", "name"), ("/poems/{roob}", "title")] {
       for (name, status) in [(" ", 204), ("  ", 400), ("Asli", 204), (" ", 400)] {
         expect ayaan.patch(path, json.object().put(field, name).finish()).status() == status
       }
@@ -145,7 +142,7 @@ test "an invisible name that's already stored can be kept or corrected" {
   ]
 
   test_db.run(main.main, Migrations.steps, inserts: inserts, () => {
-    for (path, field) in [("/people/1", "name"), ("/poems/1", "title")] {
+    for (path, field) in [("/people/{warsame}", "name"), ("/poems/{roob}", "title")] {
       expect admin().get(path).text_at(field) == "\u{200e}"
       for (name, status) in [
         ("\u{200e}", 204),

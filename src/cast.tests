@@ -97,6 +97,21 @@ pub fn hear_pupils(texts: List<Text>) {
   for at, text in texts { hear(pupils[at], [text], `{"lines":[1]}`) }
 }
 
+// Gives Roob this tree. Asli, Bile and Deeqa have recordings 1 to 3, lined up as lines 1 to 3.
+//
+//     Warsame ─┬─ Cali ─┬─ Asli    kow  LABA  saddex
+//              │        ├─ Bile    kow  LABA  (left out)
+//              │        └─ Faarax
+//              ├─ Deeqa            kow  laba  saddex
+//              └─ Guuleed
+pub fn add_family() {
+  for pupil in [cali, deeqa, guuleed] { expect teach(hodan, roob, warsame, pupil).status() == 204 }
+  for pupil in [asli, bile, faarax] { expect teach(hodan, roob, cali, pupil).status() == 204 }
+  hear(asli, ["kow", "LABA", "saddex"], `{"lines":[1,2,3]}`)
+  hear(bile, ["kow", "LABA"], `{"lines":[1,2],"left_out":[3]}`)
+  hear(deeqa, ["kow", "laba", "saddex"], `{"lines":[1,2,3]}`)
+}
+
 // Sets what Roob ignores.
 pub fn ignore(habits: List<Text>) {
   body = json.object().put("ignore", habits).finish()

@@ -66,29 +66,6 @@ pub fn line_up(by: TestClient, recording_id: Int, alignment: Str) -> Reply {
   by.put("/recordings/{recording_id}/alignment", alignment)
 }
 
-// Adds poem 1, with these people, as the curator who is returned. Recordings 1 to 3 are of people
-// 3 to 5, and their lines are the poem's 1 to 3.
-//
-//     1 Warsame, the poet ─┬─ 2 Cali ─┬─ 3 Asli    kow  LABA  saddex
-//                          │          ├─ 4 Bile    kow  LABA  (left out)
-//                          │          └─ 6 Faarax, living
-//                          ├─ 5 Deeqa              kow  laba  saddex
-//                          └─ 7 Guuleed, living
-pub fn family() -> TestClient {
-  hodan = account("hodan", "curator")
-  for name in ["Warsame", "Cali", "Asli", "Bile", "Deeqa"] { _ = new_person(hodan, name) }
-  for name in ["Faarax", "Guuleed"] { _ = new_person(hodan, name, "living") }
-  _ = new_poem(hodan, 1)
-  for (teacher, learner) in [(1, 2), (2, 3), (2, 4), (2, 6), (1, 5), (1, 7)] {
-    expect teach(hodan, 1, teacher, learner).status() == 204
-  }
-
-  hear(hodan, 3, ["kow", "LABA", "saddex"], `{"lines":[1,2,3]}`)
-  hear(hodan, 4, ["kow", "LABA"], `{"lines":[1,2],"left_out":[3]}`)
-  hear(hodan, 5, ["kow", "laba", "saddex"], `{"lines":[1,2,3]}`)
-  hodan
-}
-
 // Records a reciter of poem 1, and lines that up.
 pub fn hear(curator: TestClient, reciter_id: Int, lines: List<Text>, alignment: Str) {
   expect line_up(curator, added(record(curator, 1, reciter_id, lines)), alignment).status() == 204

@@ -16,6 +16,19 @@ pub const idil = with_token("idil", "for idil")     // another contributor
 pub const hodan = with_token("hodan", "for hodan")  // a curator
 pub const liban = with_token("liban", "for liban")  // a listener
 
+// Those who may write, as a model knows them.
+pub type Caller = ayaan | idil | hodan
+
+pub fn Caller.client(self) -> TestClient {
+  match self {
+    :ayaan => ayaan
+    :idil => idil
+    :hodan => hodan
+  }
+}
+
+pub fn Caller.is_curator(self) -> Bool { self == :hodan }
+
 // Account 1 is the admin's.
 pub const ayaan_account = 2
 pub const hodan_account = 4

@@ -1,10 +1,12 @@
 import json
 import keys
 import random
-import server/scenarios { Reply, TestClient }
+import server/scenarios { Reply }
+import ./cast {
+  Caller, asli, ayaan, bile, cali, hodan, idil, roob, warsame, with_accounts, with_roob,
+}
 import ./scenes {
-  account, added, line_up, new_person, new_poem, record, refusal_of, roob, teach, test_keys,
-  with_server,
+  added, line_up, new_person, new_poem, record, refusal_of, teach, test_keys, unlink,
 }
 
 with scenarios
@@ -13,89 +15,84 @@ with Keys, keys.KeyChecks = test_keys()
 fn is_in_use(reply: Reply) -> Bool { refusal_of(reply) is some((403, "in_use")) }
 
 test "a curator's recording stays under its names, even once it's withdrawn" {
-  with_server(() => {
-    (ayaan, _, hodan) = roob()
-    _ = added(record(hodan, 1, 2, ["a"]))
+  with_roob(() => {
+    _ = added(record(hodan, roob, asli, ["a"]))
     for _ in 0..2 {
-      expect is_in_use(ayaan.patch("/people/2", `{"name":"Bile"}`))
-      expect is_in_use(ayaan.patch("/poems/1", `{"title":"Geel"}`))
-      expect is_in_use(ayaan.patch("/poems/1", `{"poet_id":null}`))
+      expect is_in_use(ayaan.patch("/people/{asli}", `{"name":"Bile"}`))
+      expect is_in_use(ayaan.patch("/poems/{roob}", `{"title":"Geel"}`))
+      expect is_in_use(ayaan.patch("/poems/{roob}", `{"poet_id":null}`))
 
       // Renaming the poet would show it as another poet's too.
-      expect is_in_use(ayaan.patch("/people/1", `{"name":"Cali"}`))
+      expect is_in_use(ayaan.patch("/people/{warsame}", `{"name":"Cali"}`))
       expect hodan.post("/recordings/1/withdraw", "").status() == 204
     }
   })
 }
 
 test "once a recording is lined up, only a curator changes its reciter's name or its poet" {
-  with_server(() => {
-    (ayaan, _, hodan) = roob()
-    _ = added(record(ayaan, 1, 2, ["a"]))
-    expect ayaan.patch("/people/2", `{"name":"Asli Nuur"}`).status() == 204
+  with_roob(() => {
+    _ = added(record(ayaan, roob, asli, ["a"]))
+    expect ayaan.patch("/people/{asli}", `{"name":"Asli Nuur"}`).status() == 204
     expect line_up(hodan, 1, `{"lines":[1]}`).status() == 204
-    expect is_in_use(ayaan.patch("/people/2", `{"name":"Bile","status":"deceased"}`))
-    expect ayaan.get("/people/2").body == `{"id":2,"name":"Asli Nuur","status":"living"}`
-    expect ayaan.patch("/people/2", `{"name":"Asli Nuur","status":"deceased"}`).status() == 204
-    expect is_in_use(ayaan.patch("/poems/1", `{"poet_id":4}`))
-    expect ayaan.patch("/poems/1", `{"title":"Roob","poet_id":1}`).status() == 204
-    expect hodan.patch("/people/2", `{"name":"Asli Cali"}`).status() == 204
-    expect ayaan.get("/people/2").body == `{"id":2,"name":"Asli Cali","status":"deceased"}`
+    expect is_in_use(ayaan.patch("/people/{asli}", `{"name":"Bile","status":"deceased"}`))
+    expect ayaan.get("/people/{asli}").body == `{"id":2,"name":"Asli Nuur","status":"living"}`
+    expect ayaan.patch("/people/{asli}", `{"name":"Asli Nuur","status":"deceased"}`).status() == 204
+    expect is_in_use(ayaan.patch("/poems/{roob}", json.object().put("poet_id", cali).finish()))
+    expect ayaan.patch("/poems/{roob}", `{"title":"Roob","poet_id":1}`).status() == 204
+    expect hodan.patch("/people/{asli}", `{"name":"Asli Cali"}`).status() == 204
+    expect ayaan.get("/people/{asli}").body == `{"id":2,"name":"Asli Cali","status":"deceased"}`
   })
 }
 
 test "someone else's link holds both of its people and its poem, for as long as it stands" {
-  with_server(() => {
-    (ayaan, idil, _) = roob()
-    expect teach(idil, 1, 4, 3).status() == 204
-    expect is_in_use(ayaan.patch("/people/3", `{"name":"Xasan"}`))
-    expect is_in_use(ayaan.patch("/people/4", `{"name":"Xasan"}`))
-    expect is_in_use(ayaan.patch("/poems/1", `{"title":"Geel"}`))
-    expect ayaan.patch("/people/2", `{"name":"Asli Nuur"}`).status() == 204
-    expect idil.delete("/poems/1/people/3/teacher").status() == 204
-    expect ayaan.patch("/people/4", `{"name":"Xasan"}`).status() == 204
+  with_roob(() => {
+    expect teach(idil, roob, cali, bile).status() == 204
+    expect is_in_use(ayaan.patch("/people/{bile}", `{"name":"Xasan"}`))
+    expect is_in_use(ayaan.patch("/people/{cali}", `{"name":"Xasan"}`))
+    expect is_in_use(ayaan.patch("/poems/{roob}", `{"title":"Geel"}`))
+    expect ayaan.patch("/people/{asli}", `{"name":"Asli Nuur"}`).status() == 204
+    expect unlink(idil, roob, bile).status() == 204
+    expect ayaan.patch("/people/{cali}", `{"name":"Xasan"}`).status() == 204
   })
 }
 
-// Like `roob`, but poem 1 has no poet, so it doesn't put Warsame in use.
-fn with_no_poet() -> (TestClient, TestClient, TestClient) {
-  (ayaan, idil, hodan) = roob()
-  expect ayaan.patch("/poems/1", `{"poet_id":null}`).status() == 204
-  (ayaan, idil, hodan)
+// With no poet, Roob doesn't put Warsame in use.
+fn forget_the_poet() {
+  expect ayaan.patch("/poems/{roob}", `{"poet_id":null}`).status() == 204
 }
 
 test "someone else's recording holds the teacher that it named, whatever becomes of the link" {
-  with_server(() => {
-    (ayaan, idil, hodan) = with_no_poet()
-    expect teach(ayaan, 1, 1, 2).status() == 204
-    _ = added(record(idil, 1, 2, ["a"], teacher_id: 1))
-    expect is_in_use(ayaan.patch("/people/1", `{"name":"Faarax"}`))
-    expect ayaan.patch("/people/1", `{"status":"unknown"}`).status() == 204
+  with_roob(() => {
+    forget_the_poet()
+    expect teach(ayaan, roob, warsame, asli).status() == 204
+    _ = added(record(idil, roob, asli, ["a"], teacher_id: warsame))
+    expect is_in_use(ayaan.patch("/people/{warsame}", `{"name":"Faarax"}`))
+    expect ayaan.patch("/people/{warsame}", `{"status":"unknown"}`).status() == 204
 
-    expect ayaan.delete("/poems/1/people/2/teacher").status() == 204
-    expect ayaan.get("/poems/1/people").json_at("people")
+    expect unlink(ayaan, roob, asli).status() == 204
+    expect ayaan.get("/poems/{roob}/people").json_at("people")
       == `[{"id":2,"name":"Asli","status":"living","teacher_id":null,"recording_ids":[1]}]`
-    expect ayaan.get("/recordings/1").int_at("teacher_id") == 1
-    expect ayaan.get("/poems/1/recordings").int_at("items.0.teacher_id") == 1
+    expect ayaan.get("/recordings/1").int_at("teacher_id") == warsame
+    expect ayaan.get("/poems/{roob}/recordings").int_at("items.0.teacher_id") == warsame
 
     expect idil.post("/recordings/1/withdraw", "").status() == 204
-    expect is_in_use(ayaan.patch("/people/1", `{"name":"Faarax"}`))
-    expect hodan.patch("/people/1", `{"name":"Faarax"}`).status() == 204
+    expect is_in_use(ayaan.patch("/people/{warsame}", `{"name":"Faarax"}`))
+    expect hodan.patch("/people/{warsame}", `{"name":"Faarax"}`).status() == 204
   })
 }
 
 test "a contributor's own recording holds the teacher that it named once it's lined up" {
-  with_server(() => {
-    (ayaan, _, hodan) = with_no_poet()
-    _ = added(record(ayaan, 1, 2, ["a"], teacher_id: 1))
-    expect ayaan.patch("/people/1", `{"name":"Warsame Cali"}`).status() == 204
+  with_roob(() => {
+    forget_the_poet()
+    _ = added(record(ayaan, roob, asli, ["a"], teacher_id: warsame))
+    expect ayaan.patch("/people/{warsame}", `{"name":"Warsame Cali"}`).status() == 204
     expect line_up(hodan, 1, `{"lines":[1]}`).status() == 204
-    expect is_in_use(ayaan.patch("/people/1", `{"name":"Faarax"}`))
+    expect is_in_use(ayaan.patch("/people/{warsame}", `{"name":"Faarax"}`))
 
     // Asli has a teacher by now, but this one doesn't name him.
-    _ = added(record(ayaan, 1, 2, ["b"]))
+    _ = added(record(ayaan, roob, asli, ["b"]))
     expect ayaan.get("/recordings/2").json_at("teacher_id") == "null"
-    expect ayaan.get("/poems/1/recordings").json_at("items.1.teacher_id") == "null"
+    expect ayaan.get("/poems/{roob}/recordings").json_at("items.1.teacher_id") == "null"
   })
 }
 
@@ -103,7 +100,6 @@ test "a contributor's own recording holds the teacher that it named once it's li
 // This model has no notion of being in use. It works out the names that each piece of work is shown
 // under, and refuses a contributor's correction just if that changes them for someone else's.
 
-type Caller = ayaan | idil | curator
 type Person { by: Caller, name: Text }
 type Poem { by: Caller, title: Text, poet_id: Int? }
 
@@ -145,9 +141,9 @@ fn Archive.labels_on_others_work(self, by: Caller) -> List<Text> {
 
 // Checks the reply to a correction of `owner`'s entry, and adopts `after` if that's allowed.
 fn Archive.correct(edit self, by: Caller, owner: Caller, take after: Archive, reply: Reply) {
-  if by != :curator and by != owner {
+  if not by.is_curator() and by != owner {
     expect refusal_of(reply) is some((403, "not_yours"))
-  } else if by != :curator and after.labels_on_others_work(by) != @labels_on_others_work(by) {
+  } else if not by.is_curator() and after.labels_on_others_work(by) != @labels_on_others_work(by) {
     expect is_in_use(reply)
   } else if after.poems.any((id, poem) => poem.poet_id is some(poet) and @links.has((id, poet))) {
     expect reply.status() == 409 and reply.contains("A poet can't have a teacher")
@@ -158,15 +154,15 @@ fn Archive.correct(edit self, by: Caller, owner: Caller, take after: Archive, re
 }
 
 // A third of the time, a name or a title is sent as it already stands.
-fn Archive.correct_at_random(edit self, edit rng: random.Rng, by: Caller, client: TestClient) {
+fn Archive.correct_at_random(edit self, edit rng: random.Rng, by: Caller) {
   var after = copy self
   (id, poem_id) = (1 + rng.below(@people.size), 1 + rng.below(@poems.size))
   (kind, name) = (rng.below(5), "Name {rng.below(3)}")
   if kind < 3 {
     after.people[id] = Person { by, name }
-    reply = client.patch("/people/{id}", json.object().put("name", name).finish())
+    reply = by.client().patch("/people/{id}", json.object().put("name", name).finish())
     @correct(by, @people[id].by, after, reply)
-    expect client.get("/people/{id}").text_at("name") == @people[id].name
+    expect by.client().get("/people/{id}").text_at("name") == @people[id].name
   } else {
     var poem = Poem { ..@poems[poem_id], by }
     if kind == 3 {
@@ -177,19 +173,18 @@ fn Archive.correct_at_random(edit self, edit rng: random.Rng, by: Caller, client
 
     after.poems[poem_id] = poem
     body = json.object().put("title", poem.title).put("poet_id", poem.poet_id).finish()
-    @correct(by, @poems[poem_id].by, after, client.patch("/poems/{poem_id}", body))
-    shown = client.get("/poems/{poem_id}")
+    @correct(by, @poems[poem_id].by, after, by.client().patch("/poems/{poem_id}", body))
+    shown = by.client().get("/poems/{poem_id}")
     expect shown.text_at("title") == @poems[poem_id].title
     expect shown.json_at("poet_id") == json.encode(@poems[poem_id].poet_id)
   }
 }
 
 // Adds some work or takes some away. main.tests checks which of these requests are refused.
-fn Archive.work_at_random(edit self, edit rng: random.Rng, clients: [TestClient]) {
+fn Archive.work_at_random(edit self, edit rng: random.Rng) {
   (id, other_id) = (1 + rng.below(@people.size), 1 + rng.below(@people.size))
   poem_id = 1 + rng.below(@poems.size)
   by = if rng.below(2) == 0 { @poems[poem_id].by } else { Caller.all[rng.below(3)] }
-  (client, curator) = (clients[Int(by)], clients[Int(Caller.curator)])
   match rng.below(7) {
     0 | 1 => {
       teacher_id: Int? = if rng.below(3) == 0 {
@@ -198,7 +193,7 @@ fn Archive.work_at_random(edit self, edit rng: random.Rng, clients: [TestClient]
         @links.get((poem_id, id))?.teacher_id else other_id
       }
 
-      reply = record(client, poem_id, id, ["a"], teacher_id)
+      reply = record(by.client(), poem_id, id, ["a"], teacher_id)
       if teacher_id is not none and reply.status() is 403 | 409 { return }
       var person_ids: List<Int> = [id]
       if teacher_id is some(named) {
@@ -211,21 +206,22 @@ fn Archive.work_at_random(edit self, edit rng: random.Rng, clients: [TestClient]
     2 | 3 => {
       recording_id = rng.choice(@recordings.keys()) else return
       alignment = if id % 2 == 0 { `{"lines":[1]}` } else { `{"lines":[null],"left_out":[1]}` }
-      if line_up(curator, recording_id, alignment).status() == 204 {
+      if line_up(hodan, recording_id, alignment).status() == 204 {
         @recordings[recording_id].is_lined_up = true
       }
     }
     4 => {
       recording_id = rng.choice(@recordings.keys()) else return
-      expect curator.post("/recordings/{recording_id}/withdraw", "").status() == 204
+      expect hodan.post("/recordings/{recording_id}/withdraw", "").status() == 204
       @recordings[recording_id].is_lined_up = false
     }
-    5 => if not @links.has((poem_id, id)) and teach(client, poem_id, other_id, id).status() == 204 {
+    5 => if not @links.has((poem_id, id))
+        and teach(by.client(), poem_id, other_id, id).status() == 204 {
       @links[(poem_id, id)] = Link { by, teacher_id: other_id }
     }
     else => {
       key = rng.choice(@links.keys()) else return
-      expect curator.delete("/poems/{key.0}/people/{key.1}/teacher").status() == 204
+      expect unlink(hodan, key.0, key.1).status() == 204
       _ = @links.swap_remove(key)
     }
   }
@@ -234,25 +230,23 @@ fn Archive.work_at_random(edit self, edit rng: random.Rng, clients: [TestClient]
 test "a contributor's correction is refused just if it would relabel someone else's work" {
   set_time_limit(120s)
   var rng = random.new(each(1..=6))
-  with_server(() => {
-    clients =
-      Caller.all.map(by => account(by.name, if by == :curator { "curator" } else { "contributor" }))
+  with_accounts(() => {
     var archive = Archive {}
     for at in 0..6 {
       by = Caller.all[at % 2]
-      archive.people[new_person(clients[Int(by)], "Name 0")] = Person { by, name: "Name 0" }
+      archive.people[new_person(by.client(), "Name 0")] = Person { by, name: "Name 0" }
     }
 
     for (by, poet_id) in [(Caller.ayaan, 1), (Caller.idil, 2), (Caller.ayaan, 4)] {
-      archive.poems[new_poem(clients[Int(by)], poet_id)] = Poem { by, title: "Roob", poet_id }
+      archive.poems[new_poem(by.client(), poet_id)] = Poem { by, title: "Roob", poet_id }
     }
 
     for _ in 0..16 {
-      archive.work_at_random(edit rng, clients)
+      archive.work_at_random(edit rng)
       for _ in 0..12 {
         // A curator's correction takes an entry over for good, so those are rare.
-        by = if rng.below(80) == 0 { Caller.curator } else { Caller.all[rng.below(2)] }
-        archive.correct_at_random(edit rng, by, clients[Int(by)])
+        by = if rng.below(80) == 0 { Caller.hodan } else { Caller.all[rng.below(2)] }
+        archive.correct_at_random(edit rng, by)
       }
     }
   })

@@ -4,9 +4,10 @@
 import json
 import keys
 import random
-import server/scenarios { TestClient }
+import server/scenarios
 import server/test_db
 import ./advice
+import ./cast { Caller, group, hodan, ignore, with_accounts }
 import ./lineage { Lineage, Member }
 import ./matching { Habit }
 import ./model
@@ -14,9 +15,7 @@ import ./people { Status }
 import ./poems { Poem }
 import ./readings { Reading, Spelled }
 import ./report
-import ./scenes {
-  account, added, line_up, new_person, new_poem, record, teach, test_keys, with_server,
-}
+import ./scenes { account, added, line_up, new_person, new_poem, record, teach, test_keys, unlink }
 
 with scenarios
 with Keys, keys.KeyChecks = test_keys()
@@ -25,7 +24,6 @@ const person_count = 7
 const line_count = 3
 const texts: List<Text> = ["kow", "Kow", "kow ", "k’ow", "k'ow", "K'ow!"]
 
-type Caller = ayaan | bile | curator
 type Link { teacher_id: Int, entered_by: Caller }
 
 data Alignment is json.Json {
@@ -57,12 +55,12 @@ type PlainPoem {
   groups: Map<Int, List<List<Text>>> = Map(),
 }
 
-fn Caller.may_change(self, entered_by: Caller) -> Bool { self == :curator or self == entered_by }
+fn may_change(by: Caller, entered_by: Caller) -> Bool { by.is_curator() or by == entered_by }
 
 fn PlainPoem.unlink(edit self, by: Caller, learner_id: Int) -> Int {
   link = @links.get(learner_id) else return 404
-  if not by.may_change(link.entered_by) { return 403 }
-  if by == :curator { @overruled.add((link.teacher_id, learner_id)) }
+  if not may_change(by, link.entered_by) { return 403 }
+  if by.is_curator() { @overruled.add((link.teacher_id, learner_id)) }
   _ = @links.swap_remove(learner_id)
   204
 }
@@ -75,14 +73,14 @@ fn PlainPoem.descends_from(self, id: Int, ancestor_id: Int) -> Bool {
 fn PlainPoem.link(edit self, by: Caller, teacher_id: Int, learner_id: Int) -> Int {
   if @links.get(learner_id) is some(known) {
     if known.teacher_id == teacher_id {
-      if by == :curator { @links[learner_id].entered_by = by }
+      if by.is_curator() { @links[learner_id].entered_by = by }
       return 204
     }
 
-    if not by.may_change(known.entered_by) { return 403 }
+    if not may_change(by, known.entered_by) { return 403 }
   }
 
-  if by != :curator and @overruled.has((teacher_id, learner_id)) { return 403 }
+  if not by.is_curator() and @overruled.has((teacher_id, learner_id)) { return 403 }
   if learner_id == @poet_id or @descends_from(teacher_id, learner_id) { return 409 }
   _ = @unlink(by, learner_id)
   @links[learner_id] = Link { teacher_id, entered_by: by }
@@ -101,7 +99,7 @@ fn PlainPoem.link_by_recording(edit self, by: Caller, teacher_id: Int?, reciter_
 }
 
 fn Recording.withdraw(edit self, by: Caller) -> Int {
-  if not by.may_change(@entered_by) { return 403 }
+  if not may_change(by, @entered_by) { return 403 }
   (@is_withdrawn, @alignment) = (true, Alignment {})
   204
 }
@@ -150,7 +148,7 @@ fn PlainPoem.groupable(self, line: Int) -> List<Text> {
 }
 
 fn PlainPoem.group(edit self, by: Caller, line: Int, same: List<List<Text>>) -> Int {
-  if by != :curator { return 403 }
+  if not by.is_curator() { return 403 }
   if not same.all(group => group.all(text => @groupable(line).has(text))) { return 409 }
   @groups[line] = same
   204
@@ -202,11 +200,11 @@ fn PlainPoem.missing_teachers(self) -> List<Untaught> {
   found.sorted_by(one => (-one.lines.size, one.person.id))
 }
 
-fn PlainPoem.check_replies(self, curator: TestClient) {
+fn PlainPoem.check_replies(self) {
   (path, carriers) = ("/poems/{@id}", @lineage())
-  expect curator.get("{path}/people").json_at("people") == json.encode(carriers.members)
+  expect hodan.get("{path}/people").json_at("people") == json.encode(carriers.members)
 
-  expect curator.get("{path}/spelling").json_at("ignore") == json.encode(@ignore)
+  expect hodan.get("{path}/spelling").json_at("ignore") == json.encode(@ignore)
 
   each_line = List.filled_by(line_count, at => @spelled(at + 1))
   var readings = List<Reading>()
@@ -216,9 +214,9 @@ fn PlainPoem.check_replies(self, curator: TestClient) {
 
   var summaries = List<report.Summary>()
   for line in 1..=line_count {
-    expect curator.get("{path}/lines/{line}/spellings").json_at("same")
+    expect hodan.get("{path}/lines/{line}/spellings").json_at("same")
       == json.encode(@groups_of(line))
-    (same, reply) = (readings.filter(one => one.line == line), curator.get("{path}/lines/{line}"))
+    (same, reply) = (readings.filter(one => one.line == line), hodan.get("{path}/lines/{line}"))
     if same.is_empty() {
       expect reply.status() == 404
     } else {
@@ -227,8 +225,8 @@ fn PlainPoem.check_replies(self, curator: TestClient) {
     }
   }
 
-  expect curator.get("{path}/lines").json_at("items") == json.encode(summaries)
-  asked = curator.get("{path}/whom-to-ask")
+  expect hodan.get("{path}/lines").json_at("items") == json.encode(summaries)
+  asked = hodan.get("{path}/whom-to-ask")
   expect asked.body == json.encode(advice.whom_to_ask(carriers, readings))
   expect asked.json_at("missing_teachers") == json.encode(@missing_teachers())
 }
@@ -269,11 +267,11 @@ fn PlainPoem.looked_up(self, line_reply: Str, person_id: Int) -> Text {
   item.finish()
 }
 
-fn PlainPoem.check_versions(self, curator: TestClient) {
+fn PlainPoem.check_versions(self) {
   numbers = Set.of(@recordings.flat_map(one => one.alignment.named())).keys().sorted()
-  line_replies = numbers.map(line => curator.get("/poems/{@id}/lines/{line}").body)
+  line_replies = numbers.map(line => hodan.get("/poems/{@id}/lines/{line}").body)
   for id in 1..=person_count {
-    reply = curator.get("/poems/{@id}/people/{id}/version")
+    reply = hodan.get("/poems/{@id}/people/{id}/version")
     if @lineage().members.any(member => member.id == id) {
       expect reply.int_at("person.id") == id and reply.text_at("person.name") == "Person {id}"
       expect reply.json_at("lines")
@@ -294,11 +292,11 @@ fn PlainPoem.check_versions(self, curator: TestClient) {
   }
 }
 
-fn PlainPoem.check_recordings(self, curator: TestClient) {
-  listed = curator.get("/poems/{@id}/recordings")
+fn PlainPoem.check_recordings(self) {
+  listed = hodan.get("/poems/{@id}/recordings")
   for at, one in @recordings {
     expect listed.json_at("items.{at}.teacher_id") == json.encode(one.teacher_id)
-    expect curator.get("/recordings/{one.id}/alignment").body == json.encode(one.alignment)
+    expect hodan.get("/recordings/{one.id}/alignment").body == json.encode(one.alignment)
   }
 }
 
@@ -324,9 +322,8 @@ fn random_alignment(edit rng: random.Rng) -> Alignment {
   Alignment { lines, left_out, is_complete: rng.below(2) == 0 }
 }
 
-fn PlainPoem.edit_at_random(edit self, edit rng: random.Rng, clients: [TestClient]) {
+fn PlainPoem.edit_at_random(edit self, edit rng: random.Rng) {
   by = Caller.all[rng.below(3)]
-  (client, curator) = (clients[Int(by)], clients[Int(Caller.curator)])
   (id, other_id) = (1 + rng.below(person_count), 1 + rng.below(person_count))
   kind = rng.below(12)
   if kind < 6 {
@@ -339,9 +336,10 @@ fn PlainPoem.edit_at_random(edit self, edit rng: random.Rng, clients: [TestClien
       (other_id, id)
     }
 
-    expect teach(client, @id, teacher_id, learner_id).status() == @link(by, teacher_id, learner_id)
+    expect teach(by.client(), @id, teacher_id, learner_id).status()
+      == @link(by, teacher_id, learner_id)
   } else if kind == 6 {
-    expect client.delete("/poems/{@id}/people/{id}/teacher").status() == @unlink(by, id)
+    expect unlink(by.client(), @id, id).status() == @unlink(by, id)
   } else if kind < 10 or @recordings.is_empty() {
     lines = List.filled_by(2, _ => texts[rng.below(texts.size)])
     teacher_id: Int? = match kind {
@@ -350,7 +348,7 @@ fn PlainPoem.edit_at_random(edit self, edit rng: random.Rng, clients: [TestClien
       else => none
     }
 
-    reply = record(client, @id, id, lines, teacher_id)
+    reply = record(by.client(), @id, id, lines, teacher_id)
     expect reply.status() == @link_by_recording(by, teacher_id, id)
     if reply.status() != 201 { return }
     recording_id = added(reply)
@@ -363,36 +361,36 @@ fn PlainPoem.edit_at_random(edit self, edit rng: random.Rng, clients: [TestClien
     })
 
     alignment = random_alignment(edit rng)
-    expect line_up(curator, recording_id, json.encode(alignment)).status()
+    expect line_up(hodan, recording_id, json.encode(alignment)).status()
       == @line_up(@recordings.size - 1, alignment)
   } else {
     at = rng.below(@recordings.size)
     recording_id = @recordings[at].id
     if kind == 10 {
-      expect client.post("/recordings/{recording_id}/withdraw", "").status()
+      expect by.client().post("/recordings/{recording_id}/withdraw", "").status()
         == @recordings[at].withdraw(by)
     } else {
       alignment = random_alignment(edit rng)
-      expect line_up(curator, recording_id, json.encode(alignment)).status()
+      expect line_up(hodan, recording_id, json.encode(alignment)).status()
         == @line_up(at, alignment)
     }
   }
 }
 
-fn PlainPoem.respell_at_random(edit self, edit rng: random.Rng, clients: [TestClient]) {
-  by = if rng.below(5) == 0 { Caller.ayaan } else { Caller.curator }
-  client = clients[Int(by)]
+fn PlainPoem.respell_at_random(edit self, edit rng: random.Rng) {
+  by = if rng.below(5) == 0 { Caller.ayaan } else { Caller.hodan }
   if rng.below(3) == 0 {
     ignore = model.random_habits(edit rng)
-    expect client.put("/poems/{@id}/spelling", json.object().put("ignore", ignore).finish())
+    expect by.client()
+        .put("/poems/{@id}/spelling", json.object().put("ignore", ignore).finish())
         .status()
-      == if by == :curator { 204 } else { 403 }
-    if by == :curator { @ignore = ignore }
+      == if by.is_curator() { 204 } else { 403 }
+    if by.is_curator() { @ignore = ignore }
   } else {
     line = 1 + rng.below(line_count)
     same = model.random_groups(edit rng, if rng.below(4) == 0 { texts } else { @groupable(line) })
     body = json.object().put("same", same).finish()
-    expect client.put("/poems/{@id}/lines/{line}/spellings", body).status()
+    expect by.client().put("/poems/{@id}/lines/{line}/spellings", body).status()
       == @group(by, line, same)
   }
 }
@@ -400,23 +398,20 @@ fn PlainPoem.respell_at_random(edit self, edit rng: random.Rng, clients: [TestCl
 test "the server agrees with plain lists, on two poems that share their people" {
   set_time_limit(120s)
   var rng = random.new(each(1..=4))
-  with_server(() => {
-    clients =
-      Caller.all.map(by => account(by.name, if by == :curator { "curator" } else { "contributor" }))
-    curator = clients[Int(Caller.curator)]
-    for id in 1..=person_count { _ = new_person(curator, "Person {id}", status_of(id).name) }
-    var both = [1, 2].map(poet_id => PlainPoem { id: new_poem(curator, poet_id), poet_id })
+  with_accounts(() => {
+    for id in 1..=person_count { _ = new_person(hodan, "Person {id}", status_of(id).name) }
+    var both = [1, 2].map(poet_id => PlainPoem { id: new_poem(hodan, poet_id), poet_id })
     for _ in 0..15 {
       for edit poem in both {
-        for _ in 0..4 { poem.edit_at_random(edit rng, clients) }
-        for _ in 0..2 { poem.respell_at_random(edit rng, clients) }
+        for _ in 0..4 { poem.edit_at_random(edit rng) }
+        for _ in 0..2 { poem.respell_at_random(edit rng) }
       }
 
       for poem in both {
-        poem.check_versions(curator)
-        poem.check_recordings(curator)
+        poem.check_versions()
+        poem.check_recordings()
         poem.check_links()
-        poem.check_replies(curator)
+        poem.check_replies()
       }
     }
   })

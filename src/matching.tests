@@ -1,10 +1,12 @@
 import keys
 import random
-import server/scenarios { Reply, TestClient }
-import ./model
-import ./scenes {
-  added, group, hear, ignore, new_person, roob, taught_and_heard, teach, test_keys, with_server,
+import server/scenarios { Reply }
+import ./cast {
+  asli, bile, cali, deeqa, entries, group, hear, hear_pupils, hodan, ignore, pupils, roob,
+  teach_pupils, warsame, with_roob,
 }
+import ./model
+import ./scenes { added, line_up, new_poem, record, teach, test_keys, unlink }
 
 with scenarios
 with Keys, keys.KeyChecks = test_keys()
@@ -15,9 +17,10 @@ data ShownSource is Json { text: Text? }
 data ShownWording is Json { text: Text?, sources: List<ShownSource> }
 
 // Returns each wording's text and its sources' texts. The list of lines has to agree.
-fn wordings_of(by: TestClient, line: Int) -> List<(Text?, List<Text?>)> {
-  shown = json.decode<List<ShownWording>>(by.get("/poems/1/lines/{line}").json_at("wordings"))
-  listed = by.get("/poems/1/lines").json_at("items.{line - 1}.wordings")
+fn wordings_of(line: Int) -> List<(Text?, List<Text?>)> {
+  shown =
+    json.decode<List<ShownWording>>(hodan.get("/poems/{roob}/lines/{line}").json_at("wordings"))
+  listed = hodan.get("/poems/{roob}/lines").json_at("items.{line - 1}.wordings")
   expect json.decode<List<ShownWording>>(listed) == shown
   shown.map(wording => (wording.text, wording.sources.map(source => source.text)))
 }
@@ -27,69 +30,70 @@ fn changes_and_doubt(line: Reply) -> (Int, Bool) {
 }
 
 test "ignored habits aren't changes, each person keeps their spelling, and undoing it is exact" {
-  with_server(() => {
-    (asli, bile, cali) = ("Roob la'aan", "roob la’aan,", "Roobla'aan")
-    hodan = taught_and_heard([asli, bile, cali])
-    first = hodan.get("/poems/1/lines/1")
+  with_roob(() => {
+    (asli_text, bile_text, cali_text) = ("Roob la'aan", "roob la’aan,", "Roobla'aan")
+    teach_pupils()
+    hear_pupils([asli_text, bile_text, cali_text])
+    first = hodan.get("/poems/{roob}/lines/1")
     expect first.int_at("wordings.size") == 3 and changes_and_doubt(first) == (2, true)
 
-    ignore(hodan, ["case", "apostrophes", "punctuation"])
-    second = hodan.get("/poems/1/lines/1")
-    expect wordings_of(hodan, 1) == [(asli, [asli, bile]), (cali, [cali])]
+    ignore(["case", "apostrophes", "punctuation"])
+    second = hodan.get("/poems/{roob}/lines/1")
+    expect wordings_of(1) == [(asli_text, [asli_text, bile_text]), (cali_text, [cali_text])]
     expect changes_and_doubt(second) == (1, false)
-    expect second.json_at("wordings.1.inferred_entries")
-      == `[{"person_id":4,"teacher_id":1,"certainty":"certain"}]`
+    expect second.json_at("wordings.1.inferred_entries") == entries([(cali, warsame, "certain")])
 
-    ignore(hodan, all_four)
-    third = hodan.get("/poems/1/lines/1")
-    expect wordings_of(hodan, 1) == [(asli, [asli, bile, cali])]
+    ignore(all_four)
+    third = hodan.get("/poems/{roob}/lines/1")
+    expect wordings_of(1) == [(asli_text, [asli_text, bile_text, cali_text])]
     expect changes_and_doubt(third) == (0, false)
-    expect third.text_at("people.2.name") == "Bile" and third.text_at("people.2.line.text") == bile
-    expect hodan.get("/recordings/2").text_at("lines.0") == bile
+    expect third.text_at("people.2.name") == "Bile"
+      and third.text_at("people.2.line.text") == bile_text
+    expect hodan.get("/recordings/2").text_at("lines.0") == bile_text
 
-    ignore(hodan, [])
-    expect hodan.get("/poems/1/lines/1").body == first.body
+    ignore([])
+    expect hodan.get("/poems/{roob}/lines/1").body == first.body
   })
 }
 
 test "an apostrophe is never skipped, an omission is never a text, and only A to Z have a case" {
-  with_server(() => {
-    hodan = taught_and_heard([])
-    ignore(hodan, all_four)
-    hear(hodan, 2, ["go'aan", "...", "É"], `{"lines":[1,2,3]}`)
-    hear(hodan, 3, ["goaan", "?", "é"], `{"lines":[1,2,3]}`)
-    hear(hodan, 4, ["go'an"], `{"lines":[1],"left_out":[2]}`)
-    expect wordings_of(hodan, 1).size == 3
-    expect wordings_of(hodan, 2) == [("...", ["...", "?"]), (none, [none])]
-    expect hodan.get("/poems/1/lines/2").int_at("fewest_changes") == 1
-    expect wordings_of(hodan, 3).size == 2
+  with_roob(() => {
+    teach_pupils()
+    ignore(all_four)
+    hear(asli, ["go'aan", "...", "É"], `{"lines":[1,2,3]}`)
+    hear(bile, ["goaan", "?", "é"], `{"lines":[1,2,3]}`)
+    hear(cali, ["go'an"], `{"lines":[1],"left_out":[2]}`)
+    expect wordings_of(1).size == 3
+    expect wordings_of(2) == [("...", ["...", "?"]), (none, [none])]
+    expect hodan.get("/poems/{roob}/lines/2").int_at("fewest_changes") == 1
+    expect wordings_of(3).size == 2
   })
 }
 
 test "ignoring a habit can bring out a tie" {
-  with_server(() => {
-    hodan = taught_and_heard(["geel", "geel", "ari"])
-    deeqa = new_person(hodan, "Deeqa", "living")
-    _ = teach(hodan, 1, 1, deeqa)
-    hear(hodan, deeqa, ["Ari"], `{"lines":[1]}`)
-    expect changes_and_doubt(hodan.get("/poems/1/lines/1")) == (2, false)
+  with_roob(() => {
+    teach_pupils()
+    hear_pupils(["geel", "geel", "ari"])
+    _ = teach(hodan, roob, warsame, deeqa)
+    hear(deeqa, ["Ari"], `{"lines":[1]}`)
+    expect changes_and_doubt(hodan.get("/poems/{roob}/lines/1")) == (2, false)
 
-    ignore(hodan, ["case"])
-    line = hodan.get("/poems/1/lines/1")
+    ignore(["case"])
+    line = hodan.get("/poems/{roob}/lines/1")
     expect changes_and_doubt(line) == (2, true) and line.int_at("explanations.size") == 2
-    expect hodan.get("/poems/1/whom-to-ask").json_at("nobody_to_ask") == "[1]"
+    expect hodan.get("/poems/{roob}/whom-to-ask").json_at("nobody_to_ask") == "[1]"
   })
 }
 
 test "chains that differ only in spelling aren't split, in the poem that ignores it" {
-  with_server(() => {
-    (_, _, hodan) = roob()
-    for poem in [1, scenes.new_poem(hodan, 1)] {
-      for pupil in 2..=4 { _ = teach(hodan, poem, 1, pupil) }
-      expect hodan.delete("/poems/{poem}/people/3/teacher").status() == 204
-      for (reciter, text) in [(2, "Roob"), (3, "roob")] {
-        id = added(scenes.record(hodan, poem, reciter, [text]))
-        _ = scenes.line_up(hodan, id, `{"lines":[1]}`)
+  with_roob(() => {
+    other = new_poem(hodan, warsame)
+    for poem in [roob, other] {
+      for pupil in pupils { _ = teach(hodan, poem, warsame, pupil) }
+      expect unlink(hodan, poem, bile).status() == 204
+      for (reciter, text) in [(asli, "Roob"), (bile, "roob")] {
+        id = added(record(hodan, poem, reciter, [text]))
+        _ = line_up(hodan, id, `{"lines":[1]}`)
       }
 
       advice = hodan.get("/poems/{poem}/whom-to-ask")
@@ -98,87 +102,88 @@ test "chains that differ only in spelling aren't split, in the poem that ignores
       expect advice.json_at("missing_teachers.0.lines") == "[1]"
     }
 
-    before = hodan.get("/poems/2/whom-to-ask").body
-    ignore(hodan, ["case"])
-    expect hodan.get("/poems/1/whom-to-ask").json_at("missing_teachers") == "[]"
-    expect hodan.get("/poems/2/whom-to-ask").body == before
+    before = hodan.get("/poems/{other}/whom-to-ask").body
+    ignore(["case"])
+    expect hodan.get("/poems/{roob}/whom-to-ask").json_at("missing_teachers") == "[]"
+    expect hodan.get("/poems/{other}/whom-to-ask").body == before
   })
 }
 
 test "a wording has its commonest spelling, and in a tie the earliest recording's of those" {
-  with_server(() => {
-    hodan = taught_and_heard([])
-    ignore(hodan, ["case"])
-    _ = new_person(hodan, "Deeqa")
+  with_roob(() => {
+    teach_pupils()
+    ignore(["case"])
 
     // The recordings aren't in the order of their reciters.
     for (reciter, text, shown) in [
-      (5, "ARI", "ARI"),
-      (4, "ari", "ARI"),
-      (3, "Ari", "ARI"),
-      (2, "Ari", "Ari"),
-      (1, "ari", "ari"),
+      (deeqa, "ARI", "ARI"),
+      (cali, "ari", "ARI"),
+      (bile, "Ari", "ARI"),
+      (asli, "Ari", "Ari"),
+      (warsame, "ari", "ari"),
     ] {
-      hear(hodan, reciter, [text], `{"lines":[1]}`)
-      expect wordings_of(hodan, 1).map(wording => wording.0) == [shown]
+      hear(reciter, [text], `{"lines":[1]}`)
+      expect wordings_of(1).map(wording => wording.0) == [shown]
     }
   })
 }
 
 test "a group makes one wording on its line alone, and applies to a later recording" {
-  with_server(() => {
-    hodan = taught_and_heard([])
-    hear(hodan, 2, ["gabadh", "gabadh"], `{"lines":[1,2]}`)
-    hear(hodan, 3, ["gabar", "gabar"], `{"lines":[1,2]}`)
-    before = hodan.get("/poems/1/whom-to-ask")
+  with_roob(() => {
+    teach_pupils()
+    hear(asli, ["gabadh", "gabadh"], `{"lines":[1,2]}`)
+    hear(bile, ["gabar", "gabar"], `{"lines":[1,2]}`)
+    before = hodan.get("/poems/{roob}/whom-to-ask")
     expect before.text_at("ask.0.person.name") == "Cali"
     expect before.json_at("ask.0.could_settle") == "[1,2]"
 
     expect group(hodan, 1, [["gabadh", "gabar"]]).status() == 204
-    line = hodan.get("/poems/1/lines/1")
+    line = hodan.get("/poems/{roob}/lines/1")
     expect line.int_at("fewest_changes") == 0
-    expect wordings_of(hodan, 1) == [("gabadh", ["gabadh", "gabar"])]
+    expect wordings_of(1) == [("gabadh", ["gabadh", "gabar"])]
     expect line.text_at("people.3.name") == "Cali"
     expect line.json_at("people.3.line") == `{"basis":"inferred","possible_wordings":[1]}`
-    expect hodan.get("/poems/1/whom-to-ask").json_at("ask.0.could_settle") == "[2]"
+    expect hodan.get("/poems/{roob}/whom-to-ask").json_at("ask.0.could_settle") == "[2]"
 
     expect group(hodan, 1, []).status() == 204
-    expect hodan.get("/poems/1/whom-to-ask").body == before.body
+    expect hodan.get("/poems/{roob}/whom-to-ask").body == before.body
     expect group(hodan, 1, [["gabadh", "gabar"]]).status() == 204
 
-    hear(hodan, 4, ["gabar"], `{"lines":[1]}`)
-    expect wordings_of(hodan, 1) == [("gabar", ["gabadh", "gabar", "gabar"])]
+    hear(cali, ["gabar"], `{"lines":[1]}`)
+    expect wordings_of(1) == [("gabar", ["gabadh", "gabar", "gabar"])]
   })
 }
 
 test "a grouped text still joins others once it's withdrawn, but isn't shown" {
-  with_server(() => {
-    hodan = taught_and_heard(["gabadh", "gabar", "Gabar"])
-    ignore(hodan, ["case"])
+  with_roob(() => {
+    teach_pupils()
+    hear_pupils(["gabadh", "gabar", "Gabar"])
+    ignore(["case"])
     expect group(hodan, 1, [["gabadh", "gabar"]]).status() == 204
-    expect wordings_of(hodan, 1).size == 1
+    expect wordings_of(1).size == 1
 
     expect hodan.post("/recordings/2/withdraw", "").status() == 204
-    expect wordings_of(hodan, 1) == [("gabadh", ["gabadh", "Gabar"])]
-    expect not hodan.get("/poems/1/lines/1").contains("gabar")
-    expect hodan.get("/poems/1/lines/1/spellings").body == `{"same":[["gabadh","gabar"]]}`
+    expect wordings_of(1) == [("gabadh", ["gabadh", "Gabar"])]
+    expect not hodan.get("/poems/{roob}/lines/1").contains("gabar")
+    expect hodan.get("/poems/{roob}/lines/1/spellings").body == `{"same":[["gabadh","gabar"]]}`
     expect group(hodan, 1, [["gabadh", "gabar"]]).status() == 204
 
-    ignore(hodan, [])
-    expect wordings_of(hodan, 1).size == 2
+    ignore([])
+    expect wordings_of(1).size == 2
   })
 }
 
 test "two groups are one wording if a text of each matches, even where nobody has either now" {
-  with_server(() => {
-    hodan = taught_and_heard(["a", "b", "B"])
-    hear(hodan, 1, ["c"], `{"lines":[1]}`)
+  with_roob(() => {
+    teach_pupils()
+    hear_pupils(["a", "b", "B"])
+    hear(warsame, ["c"], `{"lines":[1]}`)
     expect group(hodan, 1, [["a", "b"], ["c", "B"]]).status() == 204
     for id in [2, 3] { _ = hodan.post("/recordings/{id}/withdraw", "") }
-    expect wordings_of(hodan, 1) == [("a", ["a"]), ("c", ["c"])]
+    expect wordings_of(1) == [("a", ["a"]), ("c", ["c"])]
 
-    ignore(hodan, ["case"])
-    expect wordings_of(hodan, 1) == [("a", ["a", "c"])]
+    ignore(["case"])
+    expect wordings_of(1) == [("a", ["a", "c"])]
   })
 }
 

@@ -1,22 +1,21 @@
 import keys
 import server/scenarios
-import ./scenes { account, new_person, test_keys, with_server }
+import ./cast { ayaan, hodan, idil, liban, unknown_id, with_accounts }
+import ./scenes { new_person, test_keys }
 
 with scenarios
 with Keys, keys.KeyChecks = test_keys()
 
 test "a contributor adds people, and a listener can't" {
-  with_server(() => {
-    ayaan = account("ayaan", "contributor")
+  with_accounts(() => {
     expect new_person(ayaan, "Cali") != new_person(ayaan, "Cali")  // Names are often shared.
     expect ayaan.post("/people", `{"name":""}`).status() == 400
-    expect account("liban", "listener").post("/people", `{"name":"Cali"}`).status() == 403
+    expect liban.post("/people", `{"name":"Cali"}`).status() == 403
   })
 }
 
 test "people are found by part of their name, by those who are signed in" {
-  with_server(() => {
-    (ayaan, liban) = (account("ayaan", "contributor"), account("liban", "listener"))
+  with_accounts(() => {
     _ = new_person(ayaan, "Cali Warsame")
     id = new_person(ayaan, "Xaawo Jaamac", "living")
     expect liban.get("/people").int_at("items.size") == 2
@@ -28,14 +27,13 @@ test "people are found by part of their name, by those who are signed in" {
 }
 
 test "a person is corrected by whoever entered them, or by a curator" {
-  with_server(() => {
-    (ayaan, bile) = (account("ayaan", "contributor"), account("bile", "contributor"))
+  with_accounts(() => {
     path = "/people/{new_person(ayaan, "Cali", "living")}"
-    expect bile.patch(path, `{"name":"Xasan"}`).status() == 403
+    expect idil.patch(path, `{"name":"Xasan"}`).status() == 403
     expect ayaan.patch(path, `{"name":"Cali Warsame"}`).status() == 204
-    expect account("hodan", "curator").patch(path, `{"status":"deceased"}`).status() == 204
+    expect hodan.patch(path, `{"status":"deceased"}`).status() == 204
     expect ayaan.patch(path, `{"status":"living"}`).status() == 403  // It's now the curator's.
-    expect bile.get(path).body == `{"id":1,"name":"Cali Warsame","status":"deceased"}`
-    expect ayaan.patch("/people/9", `{"name":"Xasan"}`).status() == 404
+    expect idil.get(path).body == `{"id":1,"name":"Cali Warsame","status":"deceased"}`
+    expect ayaan.patch("/people/{unknown_id}", `{"name":"Xasan"}`).status() == 404
   })
 }

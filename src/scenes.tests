@@ -1,5 +1,5 @@
 // Helpers for tests that run the real server beside an empty database, on a simulated network and
-// clock.
+// clock. cast.tests has the accounts, people and poem that most of them start with.
 import json
 import keys { FakeKeys }
 import server/db { Schema }
@@ -64,47 +64,6 @@ pub fn record(
 
 pub fn line_up(by: TestClient, recording_id: Int, alignment: Str) -> Reply {
   by.put("/recordings/{recording_id}/alignment", alignment)
-}
-
-// Records a reciter of poem 1, and lines that up.
-pub fn hear(curator: TestClient, reciter_id: Int, lines: List<Text>, alignment: Str) {
-  expect line_up(curator, added(record(curator, 1, reciter_id, lines)), alignment).status() == 204
-}
-
-// Sets what poem 1 ignores.
-pub fn ignore(curator: TestClient, habits: List<Text>) {
-  body = json.object().put("ignore", habits).finish()
-  expect curator.put("/poems/1/spelling", body).status() == 204
-}
-
-// Replaces the groups of a line of poem 1.
-pub fn group(by: TestClient, line: Int, same: List<List<Text>>) -> Reply {
-  by.put("/poems/1/lines/{line}/spellings", json.object().put("same", same).finish())
-}
-
-// These are the ids that `roob` gives.
-pub const warsame = 1
-pub const asli = 2
-pub const bile = 3
-pub const cali = 4
-
-// Adds people 1 to 4, who are Warsame, Asli, Bile and Cali, and poem 1, by Warsame. Only he has
-// died. Returns the contributor who entered them, a second contributor and a curator.
-pub fn roob() -> (TestClient, TestClient, TestClient) {
-  ayaan = account("ayaan", "contributor")
-  _ = new_person(ayaan, "Warsame")
-  for name in ["Asli", "Bile", "Cali"] { _ = new_person(ayaan, name, "living") }
-  _ = new_poem(ayaan, 1)
-  (ayaan, account("idil", "contributor"), account("hodan", "curator"))
-}
-
-// Warsame taught Asli, Bile and Cali, and the first of them are recorded with these texts as
-// line 1. Returns a curator.
-pub fn taught_and_heard(texts: List<Text>) -> TestClient {
-  (_, _, hodan) = roob()
-  for pupil in 2..=4 { _ = teach(hodan, 1, 1, pupil) }
-  for at, text in texts { hear(hodan, at + 2, [text], `{"lines":[1]}`) }
-  hodan
 }
 
 pub fn refusal_of(reply: Reply) -> (Int, Text)? {

@@ -153,19 +153,28 @@ fn Archive.correct(edit self, by: Caller, owner: Caller, take after: Archive, re
   }
 }
 
+// A correction is drawn in proportion to its weight.
+table Correction | weight: Size {
+  rename         | 3
+  retitle        | 1
+  change_poet    | 1
+}
+
+const corrections = Correction.all.flat_map(kind => List.filled(kind.weight, kind))
+
 // A third of the time, a name or a title is sent as it already stands.
 fn Archive.correct_at_random(edit self, edit rng: random.Rng, by: Caller) {
   var after = copy self
   (id, poem_id) = (1 + rng.below(@people.size), 1 + rng.below(@poems.size))
-  (kind, name) = (rng.below(5), "Name {rng.below(3)}")
-  if kind < 3 {
+  (kind, name) = (corrections[rng.below(corrections.size)], "Name {rng.below(3)}")
+  if kind is :rename {
     after.people[id] = Person { by, name }
     reply = by.client().patch("/people/{id}", json.object().put("name", name).finish())
     @correct(by, @people[id].by, after, reply)
     expect by.client().get("/people/{id}").text_at("name") == @people[id].name
   } else {
     var poem = Poem { ..@poems[poem_id], by }
-    if kind == 3 {
+    if kind is :retitle {
       poem.title = name
     } else {
       poem.poet_id = if id == 1 { none } else { id }
@@ -180,13 +189,24 @@ fn Archive.correct_at_random(edit self, edit rng: random.Rng, by: Caller) {
   }
 }
 
+// A piece of work is drawn in proportion to its weight.
+table Work | weight: Size {
+  record   | 2
+  line_up  | 2
+  withdraw | 1
+  link     | 1
+  unlink   | 1
+}
+
+const works = Work.all.flat_map(kind => List.filled(kind.weight, kind))
+
 // Adds some work or takes some away. main.tests checks which of these requests are refused.
 fn Archive.work_at_random(edit self, edit rng: random.Rng) {
   (id, other_id) = (1 + rng.below(@people.size), 1 + rng.below(@people.size))
   poem_id = 1 + rng.below(@poems.size)
   by = if rng.below(2) == 0 { @poems[poem_id].by } else { Caller.all[rng.below(3)] }
-  match rng.below(7) {
-    0 | 1 => {
+  match works[rng.below(works.size)] {
+    :record => {
       teacher_id: Int? = if rng.below(3) == 0 {
         none
       } else {
@@ -203,23 +223,23 @@ fn Archive.work_at_random(edit self, edit rng: random.Rng) {
 
       @recordings[added(reply)] = Recording { by, poem_id, person_ids }
     }
-    2 | 3 => {
+    :line_up => {
       recording_id = rng.choice(@recordings.keys()) else return
       alignment = if id % 2 == 0 { `{"lines":[1]}` } else { `{"lines":[null],"left_out":[1]}` }
       if line_up(hodan, recording_id, alignment).status() == 204 {
         @recordings[recording_id].is_lined_up = true
       }
     }
-    4 => {
+    :withdraw => {
       recording_id = rng.choice(@recordings.keys()) else return
       expect hodan.post("/recordings/{recording_id}/withdraw", "").status() == 204
       @recordings[recording_id].is_lined_up = false
     }
-    5 => if not @links.has((poem_id, id))
+    :link => if not @links.has((poem_id, id))
         and teach(by.client(), poem_id, other_id, id).status() == 204 {
       @links[(poem_id, id)] = Link { by, teacher_id: other_id }
     }
-    else => {
+    :unlink => {
       key = rng.choice(@links.keys()) else return
       expect unlink(hodan, key.0, key.1).status() == 204
       _ = @links.swap_remove(key)

@@ -1,45 +1,61 @@
+// A new name or title can't be blank, which means that it has only white space, controls and
+// invisible marks.
+import json
 import keys
 import random
-import server/scenarios
+import sql
+import server/scenarios { Reply, TestClient }
 import server/test_db
 import ./cast { ayaan, ayaan_account, roob, warsame, with_old_data, with_roob }
-import ./database { Migrations }
-import ./main
 import ./scenes { added, admin, test_keys }
 
 with scenarios
 with Keys, keys.KeyChecks = test_keys()
 
-test "a name of only white space is refused, and no other is trimmed" {
-  with_roob(() => {
-    person = ayaan.post("/people", `{"name":" "}`)
-    expect person.status() == 400 and person.text_at("field") == "name"
-    poem = ayaan.post("/poems", `{"title":"\t\u00a0"}`)
-    expect poem.status() == 400 and poem.text_at("field") == "title"
-    id = added(ayaan.post("/people", `{"name":" Asli "}`))
-    expect ayaan.get("/people/{id}").text_at("name") == " Asli "
+const person_path: Text = "/people/{warsame}"
+const poem_path: Text = "/poems/{roob}"
 
-    // A search isn't a name, so it may be blank.
-    expect ayaan.get("/people?name=%20").int_at("items.size") == 1
-  })
+fn name_field(path: Str) -> Str {
+  if path.starts_with("/poems") { "title" } else { "name" }
 }
 
-test "an invisible name is refused, and a mark beside other text is kept" {
+// Adds an account, a person or a poem, or else corrects the one at this path.
+fn send_name(by: TestClient, path: Str, name: Str) -> Reply {
+  body = json.object().put(name_field(path), name)
+  match path {
+    "/accounts" => by.post(path, body.put("role", "listener").finish())
+    "/people" | "/poems" => by.post(path, body.finish())
+    else => by.patch(path, body.finish())
+  }
+}
+
+fn is_refused(by: TestClient, path: Str, name: Str) -> Bool {
+  reply = send_name(by, path, name)
+  reply.status() == 400 and reply.text_at("field") == name_field(path)
+}
+
+fn stored_names() -> List<List<Text?>> {
+  test_db.rows("""
+    select name from account union all select name from person union all select title from poem
+    order by 1
+    """)
+}
+
+test "a blank name is refused, and no other is trimmed" {
   with_roob(() => {
-    for (path, field, name) in [
-      ("/people", "name", "\u{200e}"),
-      ("/accounts", "name", "\u{ad}"),
-      ("/people/{warsame}", "name", "\u{7}"),
-      ("/poems", "title", " \u{200f}"),
-      ("/people", "name", "\u{0}"),
-      ("/poems/{roob}", "title", "\u{0}"),
-    ] {
-      refusal = send_name(path, field, name)
-      expect refusal.status() == 400 and refusal.text_at("field") == field
+    expect is_refused(admin(), "/accounts", "\u{ad}")
+    by = each(ayaan, admin())
+    for name in [" ", "\u{200e}", "\u{0}"] { expect is_refused(by, "/people", name) }
+    for title in ["\t\u{a0}", " \u{200f}"] { expect is_refused(by, "/poems", title) }
+    expect is_refused(by, person_path, "\u{7}") and is_refused(by, poem_path, "\u{0}")
+
+    for name in [" Asli ", "\u{200f}Asli"] {
+      id = added(send_name(by, "/people", name))
+      expect by.get("/people/{id}").text_at("name") == name
     }
 
-    id = added(send_name("/people", "name", "\u{200f}Asli"))
-    expect admin().get("/people/{id}").text_at("name") == "\u{200f}Asli"
+    // A search isn't a name, so it may be blank.
+    expect by.get("/people?name=%20").int_at("items.size") == 1
   })
 }
 
@@ -66,92 +82,60 @@ const white_space: Text =
   " \t\n\u{b}\u{c}\r\u{85}\u{a0}\u{1680}\u{2028}\u{2029}\u{202f}\u{205f}\u{3000}"
     + "\u{2000}\u{2001}\u{2002}\u{2003}\u{2004}\u{2005}\u{2006}\u{2007}\u{2008}\u{2009}\u{200a}"
 
+// A sample of the other characters that are unseen.
+const controls: Text = "\u{1}\u{1f}\u{7f}\u{9f}"
+const marks: Text = "\u{ad}\u{61c}\u{200b}\u{200e}\u{200f}\u{202a}\u{202e}\u{2061}\u{2069}\u{feff}"
+
 test "each route that takes a name refuses what's unseen alone, and keeps it around other text" {
   set_time_limit(120s)
   var rng = random.new(1)
-  marks = "\u{1}\u{1f}\u{7f}\u{9f}\u{ad}\u{61c}\u{200e}\u{200f}\u{202a}\u{202e}\u{2061}\u{2069}"
-  spaces = "{white_space}\u{200b}\u{feff}{marks}".char_list()
+  unseen = "{white_space}{controls}{marks}".char_list()
   with_roob(() => {
-    for space in spaces {
-      blank = "{space}" + "{spaces[rng.below(spaces.size)]}".repeat(rng.below(3))
-      for (path, field) in [
-        ("/accounts", "name"),
-        ("/people", "name"),
-        ("/people/{warsame}", "name"),
-        ("/poems", "title"),
-        ("/poems/{roob}", "title"),
-      ] {
+    for c in unseen {
+      blank = "{c}" + "{unseen[rng.below(unseen.size)]}".repeat(rng.below(3))
+      for path in ["/accounts", "/people", person_path, "/poems", poem_path] {
         before = stored_names()
-        refusal = send_name(path, field, blank)
-        expect refusal.status() == 400 and refusal.text_at("field") == field
+        expect is_refused(admin(), path, blank)
         expect stored_names() == before
 
         name = "{blank}{path}{blank}"
-        _ = send_name(path, field, name)
+        _ = send_name(admin(), path, name)
         expect stored_names().has([name])
       }
     }
   })
 }
 
-fn send_name(path: Str, field: Str, name: Str) -> scenarios.Reply {
-  body = json.object().put(field, name)
-  match path {
-    "/accounts" => admin().post(path, body.put("role", "listener").finish())
-    "/people" | "/poems" => admin().post(path, body.finish())
-    else => admin().patch(path, body.finish())
-  }
-}
-
-fn stored_names() -> List<List<Text?>> {
-  test_db.rows("""
-    select name from account union all select name from person union all select title from poem
-    order by 1
-    """)
-}
-
 test "a blank name that's already stored still opens, and can be kept or corrected" {
+  (stored, other_blank) = each((" ", "  "), ("\u{200e}", "\u{200f}"))
+  by = each(ayaan, admin())
   inserts: List<Sql> = [
-    "update account set name = ' ' where id = {ayaan_account}",
-    "update person set name = ' ' where id = {warsame}",
-    "update poem set title = ' ', poet_id = null where id = {roob}",
+    "update account set name = {stored} where id = {ayaan_account}",
+    "update person set name = {stored} where id = {warsame}",
+    "update poem set title = {stored}, poet_id = null where id = {roob}",
   ]
 
-  // This is the last release that took a blank name.
+  // This is the last release that took any name.
   with_old_data(next_migration: "create index recording_by_reciter", inserts, () => {
-    expect ayaan.patch("/people/{warsame}", `{"status":"deceased"}`).status() == 204
-    expect ayaan.patch("/poems/{roob}", `{"poet_id":1}`).status() == 204
-    expect ayaan.get("/people/{warsame}").body == `{"id":1,"name":" ","status":"deceased"}`
-    expect ayaan.get("/poems/{roob}/people").json_at("poem")
-      == `{"id":1,"title":" ","poet_id":1,"poet":" "}`
+    expect by.patch(person_path, `{"status":"unknown"}`).status() == 204
+    expect by.patch(poem_path, json.object().put("poet_id", warsame).finish()).status() == 204
+    expect by.get(person_path).body
+      == json.object().put("id", warsame).put("name", stored).put("status", "unknown").finish()
+    expect by.get("{poem_path}/people").json_at("poem")
+      == json.object()
+        .put("id", roob)
+        .put("title", stored)
+        .put("poet_id", warsame)
+        .put("poet", stored)
+        .finish()
 
-    for (path, field) in [("/people/{warsame}", "name"), ("/poems/{roob}", "title")] {
-      for (name, status) in [(" ", 204), ("  ", 400), ("Asli", 204), (" ", 400)] {
-        expect ayaan.patch(path, json.object().put(field, name).finish()).status() == status
+    for path in [person_path, poem_path] {
+      expect by.get(path).text_at(name_field(path)) == stored
+      for (name, status) in [(stored, 204), (other_blank, 400), ("Asli", 204), (stored, 400)] {
+        expect send_name(by, path, name).status() == status
       }
 
-      expect ayaan.get(path).text_at(field) == "Asli"
-    }
-  })
-}
-
-test "an invisible name that's already stored can be kept or corrected" {
-  inserts: List<Sql> = [
-    "insert into person (name, status, entered_by) values (chr(8206), 'living', 1)",
-    "insert into poem (title, entered_by) values (chr(8206), 1)",
-  ]
-
-  test_db.run(main.main, Migrations.steps, inserts: inserts, () => {
-    for (path, field) in [("/people/{warsame}", "name"), ("/poems/{roob}", "title")] {
-      expect admin().get(path).text_at(field) == "\u{200e}"
-      for (name, status) in [
-        ("\u{200e}", 204),
-        ("\u{200f}", 400),
-        ("Asli", 204),
-        ("\u{200e}", 400),
-      ] {
-        expect send_name(path, field, name).status() == status
-      }
+      expect by.get(path).text_at(name_field(path)) == "Asli"
     }
   })
 }

@@ -1,80 +1,52 @@
 #!/usr/bin/env python3
 """Runs the largest poem that the limits allow through the built server.
 
-An unrecorded poet taught 500 living pupils. 200 of them are recorded, and no two agree on any of
-500 lines, so every line is a 200-way tie that any of the other 300 could settle. Then all
-four habits are ignored and each line's texts are grouped in pairs, which doubles the texts to load.
-Every recording is complete. In a second poem, all but one of them have just the first line.
+In the main poem, an unrecorded poet taught 500 living pupils. 200 of them have complete recordings,
+and no two agree on any of 500 lines.
+- `fill_poem` enters it. Every line is a 200-way tie that any of the other 300 could settle.
+- `respell_poem` ignores all four habits and groups each line's texts in pairs, which doubles the
+  texts to load. `read_poem` and `read_versions` check the answers before and after that.
+- `split_poem` takes away the reciters' teachers, so that each heads a chain of their own.
+
+Two more poems are at other limits.
+- `check_most_omissions` has 200 complete recordings, and all but one have just the first line.
+- `check_longest_chain` has 500 people in one line of descent, and the largest possible request.
 """
-import json
-import os
-import re
-import secrets
-import subprocess
-import time
-import urllib.error
-import urllib.request
+from serving import add, call, servers, slowest
 
 PUPILS, RECORDINGS, LINES, LINE_BYTES, PAGE = 500, 200, 500, 1000, 50
 HABITS = ["case", "apostrophes", "punctuation", "spaces"]
-TOKEN = secrets.token_hex(16)
-slowest = {}
-
-
-def call(method, path, body=None, status=200):
-    data = None if body is None else json.dumps(body).encode()
-    headers = {"authorization": f"Bearer {TOKEN}", "content-type": "application/json"}
-    request = urllib.request.Request(os.environ["URL"] + path, data, headers, method=method)
-    started = time.monotonic()
-    try:
-        reply = urllib.request.urlopen(request, timeout=60)
-    except urllib.error.HTTPError as refusal:
-        reply = refusal
-    text = reply.read()
-    route = method + " " + re.sub(r"\d+", ":n", path)
-    slowest[route] = max(slowest.get(route, 0), time.monotonic() - started)
-    assert reply.status == status, (method, path, reply.status, text[:300])
-    return json.loads(text) if text else None
-
-
-def wait_for_server():
-    for _ in range(300):
-        try:
-            return urllib.request.urlopen(os.environ["URL"] + "/healthz", timeout=5)
-        except OSError:
-            time.sleep(0.1)
-    raise SystemExit("the server didn't start")
 
 
 def add_person(name):
-    return call("POST", "/people", {"name": name, "status": "living"}, 201)["id"]
+    return add("/people", {"name": name, "status": "living"})
 
 
-def version(reciter):
+def recorded_lines(reciter):
     # JSON takes six bytes for each \x01, so the first page of lines is the largest possible page.
     letters = "\x01" * PAGE + "A" * (LINES - PAGE)
     return [f" {reciter}:{line}".rjust(LINE_BYTES, letters[line]) for line in range(LINES)]
 
 
 def fill_poem():
-    poet = call("POST", "/people", {"name": "Poet", "status": "deceased"}, 201)["id"]
-    poem = "/poems/%d" % call("POST", "/poems", {"title": "Roob", "poet_id": poet}, 201)["id"]
+    poet = add("/people", {"name": "Poet", "status": "deceased"})
+    poem = "/poems/%d" % add("/poems", {"title": "Roob", "poet_id": poet})
     pupils = [add_person(f"Pupil {number}") for number in range(PUPILS)]
     for pupil in pupils:
-        call("PUT", f"{poem}/people/{pupil}/teacher", {"teacher_id": poet}, 204)
+        call("PUT", f"{poem}/people/{pupil}/teacher", {"teacher_id": poet}, status=204)
     for pupil in pupils[:RECORDINGS]:
-        body = {"reciter_id": pupil, "teacher_id": poet, "lines": version(pupil)}
-        recording = "/recordings/%d" % call("POST", f"{poem}/recordings", body, 201)["id"]
+        body = {"reciter_id": pupil, "teacher_id": poet, "lines": recorded_lines(pupil)}
+        recording = "/recordings/%d" % add(f"{poem}/recordings", body)
         alignment = {"lines": list(range(1, LINES + 1)), "is_complete": True}
-        call("PUT", f"{recording}/alignment", alignment, 204)
+        call("PUT", f"{recording}/alignment", alignment, status=204)
     assert call("GET", recording)["lines"] == body["lines"]
 
     # One more of anything is refused.
     extra = add_person("One too many")
-    call("PUT", f"{poem}/people/{extra}/teacher", {"teacher_id": poet}, 409)
-    call("POST", f"{poem}/recordings", {"reciter_id": extra, "lines": ["kow"]}, 409)
-    call("POST", f"{poem}/recordings", {"reciter_id": extra, "lines": ["kow"] * (LINES + 1)}, 400)
-    call("PUT", f"{recording}/alignment", {"lines": list(range(2, LINES + 2))}, 409)
+    call("PUT", f"{poem}/people/{extra}/teacher", {"teacher_id": poet}, status=409)
+    call("POST", f"{poem}/recordings", {"reciter_id": extra, "lines": ["kow"]}, status=409)
+    call("POST", f"{poem}/recordings", {"reciter_id": extra, "lines": ["kow"] * (LINES + 1)}, status=400)
+    call("PUT", f"{recording}/alignment", {"lines": list(range(2, LINES + 2))}, status=409)
     return poem
 
 
@@ -100,11 +72,11 @@ def read_versions(poem, wordings):
     last = reciters[-1]
     assert call("GET", f"{poem}/people/{last['id']}/version")["lines"] == [
         {"line": line, "basis": "recorded", "text": text, "recording_id": last["recording_ids"][0]}
-        for line, text in enumerate(version(last["id"]), 1)
+        for line, text in enumerate(recorded_lines(last["id"]), 1)
     ]
 
     # Every wording ties for the poet, and each is spelled as its earliest recording has it.
-    tied = [version(person["id"]) for person in reciters[:: RECORDINGS // wordings]]
+    tied = [recorded_lines(person["id"]) for person in reciters[:: RECORDINGS // wordings]]
     assert call("GET", f"{poem}/people/{poet['id']}/version")["lines"] == [
         {"line": line, "basis": "inferred", "possible_texts": list(texts)}
         for line, texts in enumerate(zip(*tied), 1)
@@ -112,12 +84,12 @@ def read_versions(poem, wordings):
 
 
 def respell_poem(poem):
-    call("PUT", f"{poem}/spelling", {"ignore": HABITS}, 204)
+    call("PUT", f"{poem}/spelling", {"ignore": HABITS}, status=204)
     people = call("GET", f"{poem}/people")["people"]
-    versions = [version(person["id"]) for person in people if person["recording_ids"]]
-    for line, texts in enumerate(zip(*versions), 1):
+    recorded = [recorded_lines(person["id"]) for person in people if person["recording_ids"]]
+    for line, texts in enumerate(zip(*recorded), 1):
         body = {"same": [list(texts[at : at + 2]) for at in range(0, RECORDINGS, 2)]}
-        call("PUT", f"{poem}/lines/{line}/spellings", body, 204)
+        call("PUT", f"{poem}/lines/{line}/spellings", body, status=204)
         if line in (1, LINES):
             assert call("GET", f"{poem}/lines/{line}/spellings") == body
 
@@ -129,7 +101,7 @@ def split_poem(poem):
         call("DELETE", f"{poem}/people/{reciter}/teacher", status=204)
 
     # The poet has his one recorded pupil's wording, and every other is in another chain.
-    paired = [version(reciter) for reciter in reciters[::2]]
+    paired = [recorded_lines(reciter) for reciter in reciters[::2]]
     assert call("GET", f"{poem}/people/{poet['id']}/version")["lines"] == [
         {"line": line, "basis": "inferred", "likely_text": texts[0], "other_chain_texts": list(texts[1:])}
         for line, texts in enumerate(zip(*paired), 1)
@@ -143,12 +115,12 @@ def split_poem(poem):
 
 def check_most_omissions():
     poet = add_person("Poet")
-    poem = "/poems/%d" % call("POST", "/poems", {"title": "Ari", "poet_id": poet}, 201)["id"]
+    poem = "/poems/%d" % add("/poems", {"title": "Ari", "poet_id": poet})
     for count in [1] * (RECORDINGS - 1) + [LINES]:
         body = {"reciter_id": add_person("Pupil"), "teacher_id": poet, "lines": ["kow"] * count}
-        recording = "/recordings/%d" % call("POST", f"{poem}/recordings", body, 201)["id"]
+        recording = "/recordings/%d" % add(f"{poem}/recordings", body)
         alignment = {"lines": list(range(1, count + 1)), "is_complete": True}
-        call("PUT", f"{recording}/alignment", alignment, 204)
+        call("PUT", f"{recording}/alignment", alignment, status=204)
 
     lines = call("GET", f"{poem}/people/{poet}/version")["lines"]
     assert [line["likely_text"] for line in lines] == ["kow"] + [None] * (LINES - 1)
@@ -158,27 +130,23 @@ def check_most_omissions():
 
 
 def check_longest_chain():
-    poem = "/poems/%d" % call("POST", "/poems", {"title": "Geel"}, 201)["id"]
+    poem = "/poems/%d" % add("/poems", {"title": "Geel"})
     chain = [add_person(f"Link {number}") for number in range(PUPILS)]
     for teacher, pupil in zip(chain, chain[1:]):
-        call("PUT", f"{poem}/people/{pupil}/teacher", {"teacher_id": teacher}, 204)
-    refusal = call("PUT", f"{poem}/people/{chain[0]}/teacher", {"teacher_id": chain[-1]}, 409)
+        call("PUT", f"{poem}/people/{pupil}/teacher", {"teacher_id": teacher}, status=204)
+    refusal = call("PUT", f"{poem}/people/{chain[0]}/teacher", {"teacher_id": chain[-1]}, status=409)
     assert "their own teachers" in refusal["error"]
 
     # JSON takes six bytes for each of these, which makes the largest possible request.
     for reciter, letter in (chain[0], "\x01"), (chain[-1], "\x02"):
         body = {"reciter_id": reciter, "lines": [letter * LINE_BYTES] * LINES}
-        recording = "/recordings/%d" % call("POST", f"{poem}/recordings", body, 201)["id"]
+        recording = "/recordings/%d" % add(f"{poem}/recordings", body)
         assert call("GET", recording)["lines"] == body["lines"]
-        call("PUT", f"{recording}/alignment", {"lines": list(range(1, LINES + 1))}, 204)
+        call("PUT", f"{recording}/alignment", {"lines": list(range(1, LINES + 1))}, status=204)
     assert len(call("GET", f"{poem}/lines/1")["wordings"][1]["inferred_entries"]) == PUPILS - 1
 
 
-with open("server.log", "w") as log:
-    settings = {**os.environ, "ADMIN_TOKEN": TOKEN}
-    server = subprocess.Popen([os.environ["PROGRAM"]], env=settings, stderr=log)
-try:
-    wait_for_server()
+def main():
     largest = fill_poem()
     read_poem(largest, RECORDINGS)
     read_versions(largest, RECORDINGS)
@@ -188,11 +156,11 @@ try:
     split_poem(largest)
     check_most_omissions()
     check_longest_chain()
-except BaseException:
-    print(open("server.log").read()[-2000:])
-    raise
+
+
+try:
+    with servers():
+        main()
 finally:
-    server.terminate()
-    server.wait()
     for route, seconds in slowest.items():
         print(f"{seconds:6.2f}s {route}")

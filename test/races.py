@@ -3,47 +3,25 @@
 
 Each round starts its requests together, a little out of step, and has an exact outcome.
 """
-import json
-import os
 import random
-import secrets
-import subprocess
 import time
-import urllib.error
-import urllib.request
 from concurrent.futures import ThreadPoolExecutor
 
+from serving import ADMIN, PORT, add, call, send, servers
+
 ROUNDS = 200
-ADMIN = secrets.token_hex(16)
-PORTS = [int(os.environ["PORT"]) + copy for copy in range(2)]
+PORTS = [PORT, PORT + 1]
 pool = ThreadPoolExecutor(3)
-
-
-def call(method, path, body=None, token=ADMIN, port=PORTS[0]):
-    data = None if body is None else json.dumps(body).encode()
-    headers = {"authorization": f"Bearer {token}", "content-type": "application/json"}
-    request = urllib.request.Request(f"http://127.0.0.1:{port}{path}", data, headers, method=method)
-    try:
-        reply = urllib.request.urlopen(request, timeout=60)
-    except urllib.error.HTTPError as refusal:
-        reply = refusal
-    return reply.status, json.loads(reply.read() or "null")
-
-
-def add(path, body, token=ADMIN):
-    status, reply = call("POST", path, body, token)
-    assert status == 201, (path, status, reply)
-    return reply["id"]
 
 
 def race(*requests):
     """Sends the requests at once, to alternate servers, and returns their statuses."""
 
-    def send(at):
+    def send_one(at):
         time.sleep(random.uniform(0, 0.004))
-        return call(*requests[at], port=PORTS[at % 2])[0]
+        return send(*requests[at], port=PORTS[at % 2])[0]
 
-    return list(pool.map(send, range(len(requests))))
+    return list(pool.map(send_one, range(len(requests))))
 
 
 def teach(poem, teacher, learner, token=ADMIN):
@@ -51,7 +29,7 @@ def teach(poem, teacher, learner, token=ADMIN):
 
 
 def link_count(poem):
-    people = call("GET", f"{poem}/people")[1]["people"]
+    people = call("GET", f"{poem}/people")["people"]
     return sum(person["teacher_id"] is not None for person in people)
 
 
@@ -68,30 +46,31 @@ def withdraw_while_lining_up(poem, people, contributor):
         ("PUT", f"{recording}/alignment", {"lines": [1]}),
     )
     assert statuses in ([204, 204], [204, 409]), statuses
-    assert call("GET", f"{poem}/lines")[1]["items"] == []
+    assert call("GET", f"{poem}/lines")["items"] == []
 
 
 def repeat_a_link_while_it_is_deleted(poem, people, contributor):
     link = teach(poem, people[0], people[1], contributor)
-    assert call(*link)[0] == 204
+    call(*link, status=204)
     statuses = race(("DELETE", link[1]), link)
     assert statuses in ([204, 204], [204, 403]) and link_count(poem) == 0, statuses
 
 
 def delete_a_link_while_it_is_confirmed(poem, people, contributor):
     link = teach(poem, people[0], people[1], contributor)
-    assert call(*link)[0] == 204
+    call(*link, status=204)
     delete = "DELETE", link[1], None, contributor
     statuses = race(teach(poem, people[0], people[1]), delete)
     assert statuses in ([204, 204], [204, 403]), statuses
-    assert call(*delete)[0] == 403 and link_count(poem) == 1
+    call(*delete, status=403)
+    assert link_count(poem) == 1
 
 
 def record_with_two_teachers(poem, people, contributor):
     bodies = [{"reciter_id": people[2], "teacher_id": one, "lines": ["kow"]} for one in people[:2]]
     statuses = race(*(("POST", f"{poem}/recordings", body, contributor) for body in bodies))
     assert sorted(statuses) == [201, 409], statuses
-    teacher, reciter = call("GET", f"{poem}/people")[1]["people"]
+    teacher, reciter = call("GET", f"{poem}/people")["people"]
     assert teacher["id"] == people[statuses.index(201)] and len(reciter["recording_ids"]) == 1
 
 
@@ -101,12 +80,12 @@ def correct_while_lining_up(_poem, _people, contributor):
     recording = add(f"{poem}/recordings", {"reciter_id": reciter, "lines": ["kow"]}, contributor)
 
     def names():
-        shown = call("GET", f"{poem}/people")[1]
+        shown = call("GET", f"{poem}/people")
         return shown["people"][0]["name"], shown["poem"]["title"]
 
     def line_up():
         time.sleep(random.uniform(0, 0.004))
-        assert call("PUT", f"/recordings/{recording}/alignment", {"lines": [1]})[0] == 204
+        call("PUT", f"/recordings/{recording}/alignment", {"lines": [1]}, status=204)
         return names()
 
     # Whichever names the curator sees once it's lined up are there to stay.
@@ -121,27 +100,27 @@ def correct_while_lining_up(_poem, _people, contributor):
 
 def rename_a_teacher_while_a_recording_names_them(poem, people, contributor):
     teacher = add("/people", {"name": "Warsame"}, contributor)
-    assert call(*teach(poem, teacher, people[0], contributor))[0] == 204
+    call(*teach(poem, teacher, people[0], contributor), status=204)
     path = f"/people/{teacher}"
 
     def record():
         time.sleep(random.uniform(0, 0.004))
         body = {"reciter_id": people[0], "teacher_id": teacher, "lines": ["kow"]}
-        assert call("POST", f"{poem}/recordings", body, port=PORTS[1])[0] == 201
-        return call("GET", path)[1]["name"]
+        call("POST", f"{poem}/recordings", body, port=PORTS[1], status=201)
+        return call("GET", path)["name"]
 
     # Whichever name is seen once the recording is saved is there to stay.
     seen = pool.submit(record)
     [renamed] = race(("PATCH", path, {"name": "Faarax"}, contributor))
     expected = {204: "Faarax", 403: "Warsame"}[renamed]
-    assert seen.result() == call("GET", path)[1]["name"] == expected, (seen.result(), expected)
+    assert seen.result() == call("GET", path)["name"] == expected, (seen.result(), expected)
 
 
 def line_up_three(poem, people):
     recordings = []
     for reciter, text in zip(people, "abc"):
         recording = add(f"{poem}/recordings", {"reciter_id": reciter, "lines": [text]})
-        assert call("PUT", f"/recordings/{recording}/alignment", {"lines": [1]})[0] == 204
+        call("PUT", f"/recordings/{recording}/alignment", {"lines": [1]}, status=204)
         recordings.append(f"/recordings/{recording}")
     return recordings
 
@@ -152,40 +131,23 @@ def replace_a_setting_three_ways(poem, people, _contributor):
     habits = [{"ignore": items} for items in (["case"], ["spaces", "case"], ["apostrophes"])]
     for path, values in (f"{poem}/lines/1/spellings", groups), (f"{poem}/spelling", habits):
         statuses = race(*(("PUT", path, value) for value in values))
-        assert statuses == [204] * 3 and call("GET", path)[1] in values, statuses
+        assert statuses == [204] * 3 and call("GET", path) in values, statuses
 
 
 def regroup_a_withdrawn_text_while_it_is_dropped(poem, people, _contributor):
     recordings = line_up_three(poem, people)
     path = f"{poem}/lines/1/spellings"
-    assert call("PUT", path, {"same": [["a", "b"]]})[0] == 204
-    assert call("POST", f"{recordings[1]}/withdraw")[0] == 204
+    call("PUT", path, {"same": [["a", "b"]]}, status=204)
+    call("POST", f"{recordings[1]}/withdraw", status=204)
 
     # Either the drop comes last, or it leaves nothing that has "b".
     statuses = race(("PUT", path, {"same": []}), ("PUT", path, {"same": [["b", "c"]]}))
-    assert statuses in ([204, 204], [204, 409]) and call("GET", path)[1] == {"same": []}, statuses
-
-
-def wait_for_server(port):
-    for _ in range(300):
-        try:
-            return urllib.request.urlopen(f"http://127.0.0.1:{port}/healthz", timeout=5)
-        except OSError:
-            time.sleep(0.1)
-    raise SystemExit("a server didn't start")
-
-
-def start(port):
-    settings = {**os.environ, "ADMIN_TOKEN": ADMIN, "PORT": str(port)}
-    with open("server.log", "a") as log:
-        return subprocess.Popen([os.environ["PROGRAM"]], env=settings, stderr=log)
+    assert statuses in ([204, 204], [204, 409]) and call("GET", path) == {"same": []}, statuses
 
 
 def main():
-    for port in PORTS:
-        wait_for_server(port)
     account = add("/accounts", {"name": "Ayaan", "role": "contributor"})
-    contributor = call("POST", f"/accounts/{account}/token")[1]["token"]
+    contributor = call("POST", f"/accounts/{account}/token", status=201)["token"]
     people = [add("/people", {"name": name}) for name in ("Asli", "Bile", "Cali")]
     for scene in (
         close_a_circle,
@@ -202,13 +164,5 @@ def main():
             scene("/poems/%d" % add("/poems", {"title": "Roob"}), people, contributor)
 
 
-servers = [start(port) for port in PORTS]
-try:
+with servers(PORTS):
     main()
-except BaseException:
-    print(open("server.log").read()[-2000:])
-    raise
-finally:
-    for server in servers:
-        server.terminate()
-        server.wait()

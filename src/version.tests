@@ -1,5 +1,5 @@
 import keys
-import server/scenarios { TestClient, anonymous }
+import server/scenarios { anonymous }
 import ./cast {
   add_family, asli, bile, cali, deeqa, faarax, group, guuleed, hear, hear_pupils, hodan, ignore,
   liban, roob, teach_pupils, unknown_id, version_of, warsame, with_roob,

@@ -1,40 +1,159 @@
 # Who Taught the Poem
 
-An HTTP service on Postgres that follows a Somali poem from reciter to reciter, and works out where
-each differing line most likely entered its transmission.
+A Somali poem is passed on by word of mouth, so families abroad may remember the same poem a little
+differently. This service keeps what each reciter said and who taught them. From that, it works out
+where each differing line most likely came in, even if that was with someone who left no recording.
 
-## Running it
-Postgres 14 or later has to be installed.
+Contributors enter the people, their teachers and their recordings. A curator then lines the recordings
+up, by saying which line of the poem each recorded line is. Listeners can see where the wordings branch,
+or read the whole poem as one person had it. When the evidence can't decide, the service says so, and
+tells the curator which living reciter to ask. It's an HTTP API that keeps its data in Postgres.
+
+## The words that it uses
+- A **recording** is the text of what one reciter said. It's never edited, though it can be withdrawn.
+- A **reading** is how one reciter has one line of the poem, once their recording is lined up. It's
+  either a recorded text or an **omission**, which means that they leave the line out.
+- A **wording** is one form of a line. Readings share a wording if their texts are the same, or differ
+  only in what the curator has called spelling. Leaving the line out is a wording too.
+- A **link** says who taught the poem to whom. The poem's **teaching tree** has its poet, its reciters
+  and everyone in a link.
+- A **chain** is one connected part of that tree. Its **head** is the person who has no known teacher,
+  and the rest learned the poem from them, directly or through others.
+- A **change** is a pupil whose wording isn't their teacher's.
+- An **explanation** of a line gives a wording, recorded or not, to each person in a chain that has a
+  reading of it, and contradicts no reading. A **best** one has the fewest changes, and several may tie.
+- A person's **version** is the whole poem as they had it. Their own readings are quoted, and the other
+  lines are **inferred** from the best explanations.
+- A person or a poem is **in use** once someone else's work, or a recording that's lined up, depends on
+  it. After that, only a curator can change its name, title or poet.
+
+## Trying it
+You need Stet, Postgres 14 or later, curl 7.82 or later, and jq. Run everything below in one shell, from
+this folder. These commands start the server on a development database, and wait until it answers:
 
     export ADMIN_TOKEN=$(openssl rand -hex 16)
-    stet run        # serves http://127.0.0.1:8080, on a development database
-    stet release    # writes a release to out/, which uses the Postgres that DATABASE_URL names
+    stet run > server.log 2>&1 &
+    curl -s --retry 600 --retry-delay 1 --retry-connrefused 127.0.0.1:8080/healthz
 
+The first run makes a new database, and later ones use it again. To get a new one, stop the server and
+delete the folder that server.log names. The example adds its own people and poem, so it's safe on a
+used database too, where only the ids in the replies differ.
+
+The admin's token may do everything, so these three helpers use it for every request. `add` prints the
+id of what it added.
+
+```sh
+url=127.0.0.1:${PORT:-8080}
+auth="Authorization: Bearer $ADMIN_TOKEN"
+get() { curl -sS -H "$auth" "$url$1"; }
+put() { curl -sS -H "$auth" "$url$1" -X PUT --json "$2"; }
+add() { curl -sS -H "$auth" "$url$1" --json "$2" | jq .id; }
+```
+
+**Enter a poem.** Warsame made Roob and taught it to Asli, Bile and Cali. He left no recording.
+
+```sh
+warsame=$(add /people '{"name": "Warsame", "status": "deceased"}')
+asli=$(add /people '{"name": "Asli", "status": "living"}')
+bile=$(add /people '{"name": "Bile", "status": "living"}')
+cali=$(add /people '{"name": "Cali", "status": "living"}')
+roob=$(add /poems '{"title": "Roob", "poet_id": '$warsame'}')
+for pupil in $asli $bile $cali; do
+  put /poems/$roob/people/$pupil/teacher '{"teacher_id": '$warsame'}'
+done
+```
+
+**Add two recordings, and line them up** as lines 1 and 2. Asli and Bile differ on the first line.
+
+```sh
+hear() {
+  recording=$(add /poems/$roob/recordings '{"reciter_id": '$1', "lines": '"$2"'}')
+  put /recordings/$recording/alignment '{"lines": [1, 2]}'
+}
+hear $asli '["Roobkii gugaa yimid", "Geelii waa daaqay"]'
+hear $bile '["Roobkii dayrtaa yimid", "Geelii waa daaqay"]'
+```
+
+**Ask where the difference came in.** One change explains it, but two explanations tie. Either Bile
+(person 3) changed wording 1, which is Asli's, or Asli (person 2) changed wording 2, which is Bile's.
+
+```sh
+get /poems/$roob/lines/1 | jq '{fewest_changes, is_uncertain, explanations}'
+```
+```json
+{"fewest_changes": 1, "is_uncertain": true, "explanations": [
+  {"inferred_changes": [{"teacher_id": 1, "learner_id": 3, "from": 1, "to": 2}]},
+  {"inferred_changes": [{"teacher_id": 1, "learner_id": 2, "from": 2, "to": 1}]}]}
+```
+
+**Read Warsame's version.** Both of his lines are marked as inferred, and the first shows the tie.
+
+```sh
+get /poems/$roob/people/$warsame/version | jq .
+```
+```json
+{"person": {"id": 1, "name": "Warsame"}, "waiting_recording_ids": [], "lines": [
+  {"basis": "inferred", "line": 1, "possible_texts": ["Roobkii gugaa yimid", "Roobkii dayrtaa yimid"]},
+  {"basis": "inferred", "line": 2, "likely_text": "Geelii waa daaqay"}]}
+```
+
+**Find out whom to ask.** Cali is living, and could settle line 1.
+
+```sh
+get /poems/$roob/whom-to-ask | jq .
+```
+```json
+{"ask": [{
+   "person": {"id": 4, "name": "Cali", "status": "living", "teacher_id": 1, "recording_ids": []},
+   "could_settle": [1], "could_narrow": []}],
+ "nobody_to_ask": [], "missing_teachers": []}
+```
+
+**Record Cali's answer.** It agrees with Asli's, so just one best explanation is left, in which Bile
+made the change. Warsame's first line now has a likely text.
+
+```sh
+hear $cali '["Roobkii gugaa yimid", "Geelii waa daaqay"]'
+get /poems/$roob/lines/1 | jq '{is_uncertain, explanations}'
+get /poems/$roob/people/$warsame/version | jq '.lines[0]'
+```
+```json
+{"is_uncertain": false, "explanations": [
+  {"inferred_changes": [{"teacher_id": 1, "learner_id": 3, "from": 1, "to": 2}]}]}
+{"basis": "inferred", "line": 1, "likely_text": "Roobkii gugaa yimid"}
+```
+
+When you've finished, `kill $!` stops the server.
+
+## How far you can rely on it
+**The reasoning is proved,** for any people, teachers and readings that it's given. A line's count of
+changes is the fewest that fit its readings. A line is called uncertain exactly when its best
+explanations differ. A person is only quoted from their own reading, letter for letter, and an inferred
+line is never shown as their words. The curator is sent to someone about a line exactly when they're
+living and the best explanations disagree on their wording.
+
+**The database checks the main rules about stored data on every write.** For example, nobody can be
+among their own teachers, and a recorded line can't be edited.
+
+**The rest is only tested.** That includes saving and loading the evidence, writing the JSON, who may
+do what, and whether someone's answer could settle a tie or only narrow it.
+
+[The last section](#whats-proved-and-what-isnt) gives all of this in full. `stet prove --thorough`
+checks the proofs, and `stet test --thorough --scripts` runs the tests.
+
+# Reference
+NOTES.md lists the rules that must always hold, and a few smaller ones that aren't given here.
+
+## Running it for others
+`stet release` writes a release to out/, which uses the Postgres that `DATABASE_URL` names.
 `ADMIN_TOKEN` is the only token of account 1, the first admin. To replace it, change it and restart.
 `HOST` and `PORT` say where it listens, and `HOSTS` lists the names that it answers to.
 
 Give it at least 1 GB of memory if a poem may reach the limits below. With less, that poem's versions
 and whom-to-ask may get 507, and if many callers ask for those at once, some may get 500 or 504.
 
-## An example
-Warsame made a poem, and taught it to Asli, Bile and Cali. Asli and Bile differ on a line, and only
-Cali is left to ask. In another shell, with the same `ADMIN_TOKEN` and a new database:
-
-```sh
-api() { curl -s -X "$1" "127.0.0.1:${PORT:-8080}$2" -H "Authorization: Bearer $ADMIN_TOKEN" ${3:+--json "$3"}; echo; }
-api POST /people '{"name": "Warsame", "status": "deceased"}'
-for name in Asli Bile Cali; do api POST /people '{"name": "'$name'", "status": "living"}'; done
-api POST /poems '{"title": "Roob", "poet_id": 1}'
-api POST /poems/1/recordings '{"reciter_id": 2, "teacher_id": 1, "lines": ["Roobkii gugaa yimid"]}'
-api POST /poems/1/recordings '{"reciter_id": 3, "teacher_id": 1, "lines": ["Roobkii dayrtaa yimid"]}'
-api PUT /poems/1/people/4/teacher '{"teacher_id": 1}'
-for id in 1 2; do api PUT /recordings/$id/alignment '{"lines": [1]}'; done
-api GET /poems/1/lines/1        # one change, which came with either Asli or Bile
-api GET /poems/1/whom-to-ask    # Cali could settle line 1
-```
-
 ## Routes
-Each takes a bearer token. The roles are `listener`, `contributor`, `curator` and `admin`, and each
+Each route takes a bearer token. The roles are `listener`, `contributor`, `curator` and `admin`, and each
 may do all that those before it may. A contributor can only change or withdraw their own entries,
 and can't put back a teacher link that a curator took away.
 
@@ -69,9 +188,9 @@ these characters. Any other is kept exactly, and one that's already stored can b
 - Invisible marks: U+00AD, U+061C, U+200B to U+200F, U+202A to U+202E, U+2060 to U+2069 and U+FEFF.
 
 **Teachers.** No link is invented, not even to the poet, and a poet has no teacher for their own poem.
-Only `PUT` replaces a teacher. A recording that names a different one from its reciter's
-gets 409 `other_teacher`, with the present teacher's name, whoever sends it. A curator who `PUT`s a
-link again makes it theirs. A recording or a contributor's `PUT` that repeats a link leaves it as it is.
+Only `PUT` replaces a teacher. A recording that names a different one from its reciter's gets 409
+`other_teacher`, with the present teacher's name, whoever sends it. A curator who `PUT`s a link again
+makes it theirs. A recording or a contributor's `PUT` that repeats a link leaves it as it is.
 A recording keeps the `teacher_id` that it was sent with for good, and shows it beside `reciter_id`. It's
 null if none was sent, and for one saved before teachers were kept. The tree only follows the links.
 
@@ -109,7 +228,7 @@ apply to later recordings, and outlast withdrawals and new alignments.
 Texts are one wording if any series of matches and groups joins them. Each `PUT` replaces its whole
 value, and an empty list undoes it. Neither corrects the poem, puts it in use or changes a recording.
 
-**Reading a line.** A change is a pupil whose wording isn't their teacher's.
+**One line in full.** The reply has these fields, beside `fewest_changes` and `is_uncertain`.
 - `wordings` are in the order of their earliest recordings. Each has its `sources`, with their own
   `text`, and its `text` is the one that most of them have, or in a tie the earliest recording's of
   those. A null `text` is an omission.
@@ -146,10 +265,8 @@ chain that has a reading of a split line is listed as a `person`, unless they're
 `lines` in ascending order. Most lines come first, and then the lowest id.
 
 ## What's proved, and what isn't
-An *explanation* of a line gives a wording, recorded or not, to each person in a chain that has a
-reading of it, and contradicts no reading. A *best* one has the fewest changes.
-
-**Proved,** for any people, teachers and readings:
+### Proved
+These hold for any people, teachers and readings.
 
 *Spelling*
 - Two readings of a line are one wording exactly when both are omissions, or a series of matches and
@@ -200,49 +317,59 @@ reading of it, and contradicts no reading. A *best* one has the fewest changes.
 - Adding a recording never calls the function that deletes a teacher link. That nothing else in it
   deletes one is only tested.
 
-**Where the proofs stop.** They're about working out an answer from the people, readings and settings
-that a function is handed. Handing it the right ones is only tested: loading them, splitting the
-readings into lines, giving each line its own settings and its poem's complete recordings, and choosing
-whose version it is. So is writing the answer as JSON. The proofs don't show that an answer is always
-given, or that any list but a version's lines is in order. Nor do they rule out a list repeating an
-item, unless a rule above does.
+### Where the proofs stop
+The proofs are about working out an answer from the people, readings and settings that a function is
+handed. Handing it the right ones is only tested: loading them, splitting the readings into lines,
+giving each line its own settings and its poem's complete recordings, and choosing whose version it is.
+So is writing the answer as JSON. The proofs don't show that an answer is always given, or that any
+list but a version's lines is in order. Nor do they rule out a list repeating an item, unless a rule
+above does.
 
 The claims are on `matching.compare_line`, `omissions.add_to`, `report.in_full`, `report.summary`,
 `version.items_for`, `advice.whom_to_ask`, `lineage.arrange` and `recordings.add_recording`. Their terms
-are defined beside them, and in src/meaning.stet, src/matching_terms.stet, src/report_terms.stet,
-src/version_terms.stet and src/missing_teachers.stet.
+are defined beside them, and in src/readings.stet, src/meaning.stet, src/missing_teachers.stet and the
+three src/*_terms.stet files.
 
-**Checked on every call,** which fails with 500 otherwise: everyone who was loaded is in the tree, and
-the readings for a version or for whom to ask are in order of line. Before anything is inferred about a
-line, it's checked that each of its readings is by one of those people, and that nobody has two.
+### Checked on every call
+A request fails with 500 unless everyone who was loaded is in the tree, and the readings for a version
+or for whom to ask are in order of line. Before anything is inferred about a line, it's checked that
+each of its readings is by one of those people, and that nobody has two.
 
-**Checked by the database on every write,** and tested: nobody is among their own teachers; a poet
-has no teacher; a recorded line is never edited or deleted, and a recording's teacher never changes; a
-reading points to that reciter's own recording, which isn't withdrawn; a reciter has at most one complete
-recording of a poem, and it has a line placed; a link that's on record as taken away by a curator is only
-put back by one; a link is never edited; the name, title or poet of what's in use only changes in a row
-that's saved as a curator's; account 1 has no stored token; and a poem's limits. Writes that race to
-close a circle, give the poet a teacher, line up a withdrawn recording or rename what's coming into
-use are tried in every order of their statements and commits, and test/races.py races the routes on
-two real servers.
+### Checked by the database on every write
+- Nobody is among their own teachers, and a poet has no teacher.
+- A link is never edited. One that's on record as taken away by a curator is only put back by a curator.
+- A recorded line is never edited or deleted, and a recording's teacher never changes.
+- A reading points to that reciter's own recording, which isn't withdrawn.
+- A reciter has at most one complete recording of a poem, and it has a line placed.
+- The name, title or poet of what's in use only changes in a row that's saved as a curator's.
+- Account 1 has no stored token.
+- A poem stays within its limits.
 
-**Only tested:**
-- Whether an answer could settle a tie or only narrow it, against a model that tries every explanation.
-- Saving and loading the rows, and passing them to the proved functions, against plain lists.
-- That each line is compared under its poem's present settings and no others, so that undoing one
-  gives back the earlier answers, against a slow model that tries every step.
-- That only the recordings that a curator now calls complete are treated so, and so that undoing it
-  gives back the earlier answers, against a model that keeps just the alignments as they were sent.
-- Who has a version, and that it follows the present recordings, teachers and settings, against the
-  lines' own replies. It's read in a transaction that can't write.
-- That each of a person's recordings that stands is either quoted in their version or listed as waiting.
-- Which settings are refused, that they read back as sent, and that of those sent at once one is kept
-  whole.
-- The JSON, the order of lists, and that odd characters come back unchanged.
-- Who may use each route and change each entry, putting a curator's removals on record, and retries.
-- That a contributor's correction is refused just if it would relabel someone else's work, against a
-  model of the names that each piece of work is shown under.
-- Refusing another teacher, confirming a link, and that a refused request saves nothing.
-- Which names are refused as invisible, for every character of Unicode.
-- That just an account's newest token works.
-- The largest poem, with and without every setting, which test/largest.py runs through the built server.
+These rules are tested too. Writes that race to close a circle, give the poet a teacher, line up a
+withdrawn recording or rename what's coming into use are tried in every order of their statements and
+commits, and test/races.py races the routes on two real servers.
+
+### Only tested
+- Whether an answer could settle a tie or only narrow it is compared with a model that tries every
+  explanation.
+- The rows that are saved, loaded and passed to the proved functions are compared with plain lists.
+- Each line is compared under its poem's present settings and no others, so undoing one gives back the
+  earlier answers. A slow model that tries every step checks this.
+- Only the recordings that a curator now calls complete are treated so, and undoing that gives back the
+  earlier answers. A model that keeps just the alignments as they were sent checks this.
+- The right people have a version, and it follows the present recordings, teachers and settings. It's
+  compared with the lines' own replies, and it's read in a transaction that can't write.
+- Each of a person's recordings that stands is either quoted in their version or listed as waiting.
+- Bad settings are refused, others read back as sent, and of those sent at once one is kept whole.
+- The JSON has the right shape, lists are in order, and odd characters come back unchanged.
+- Only the right roles may use each route and change each entry, a curator's removals are put on
+  record, and a retry saves nothing twice.
+- A contributor's correction is refused just if it would relabel someone else's work. A model of the
+  names that each piece of work is shown under checks this.
+- A recording that names another teacher is refused, a curator can confirm a link, and a refused
+  request saves nothing.
+- Just the invisible names are refused, which is tried for every character of Unicode.
+- Just an account's newest token works.
+- The largest poem is answered, with and without every setting. test/largest.py runs it through the
+  built server.
+- The example above gives the replies that it shows. test/readme.py runs it.

@@ -126,7 +126,7 @@ get /poems/$roob/people/$warsame/version | jq '.lines[0]'
 When you've finished, `kill $!` stops the server.
 
 ## How far you can rely on it
-**The reasoning is proved,** for any people, teachers and readings that it's given. A line's count of
+**These rules are proved,** for any people, teachers and readings that are loaded. A line's count of
 changes is the fewest that fit its readings. A line is called uncertain exactly when its best
 explanations differ. A person is only quoted from their own reading, letter for letter, and an inferred
 line is never shown as their words. The curator is sent to someone about a line exactly when they're
@@ -135,7 +135,7 @@ living and the best explanations disagree on their wording.
 **The database checks the main rules about stored data on every write.** For example, nobody can be
 among their own teachers, and a recorded line can't be edited.
 
-**The rest is only tested.** That includes saving and loading the evidence, writing the JSON, who may
+**Some jobs are only tested.** They include saving and loading the evidence, writing the JSON, who may
 do what, and whether someone's answer could settle a tie or only narrow it.
 
 [The last section](#whats-proved-and-what-isnt) gives all of this in full. `stet prove --thorough`

@@ -7,7 +7,7 @@ import server/scenarios { Reply, TestClient }
 import server/test_db
 import ./database { Migrations }
 import ./main
-import ./scenes { account, added, line_up, record, teach, with_token }
+import ./scenes { added, line_up, record, teach, with_token }
 
 // ## Accounts
 
